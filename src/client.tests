@@ -1,0 +1,19 @@
+// A client for the tests that run the real main on a simulated network, disk and clock.
+import server/scenarios { write_bytes }
+
+pub const server_settings: List<Str> = ["--listen", "127.0.0.1:8090"]
+
+// Sends a request on the named connection, which stays open. Returns the reply without its last
+// newline, or "" if there wasn't one.
+pub fn send(connection: Str, request: Str) -> Text {
+  write_bytes(connection, "{request}\n", 10s).bytes().utf8_lossy().trim_suffix("\n")
+}
+
+// Returns the word that names a rejection, or else the whole reply.
+pub fn rejection(reply: Str) -> Text {
+  if reply.words().list() is ["ERR", name, ..] { name } else { reply }
+}
+
+pub fn deposit_request(queue: Str, key: Str, error: Str, body: Str) -> Text {
+  "DEPOSIT {queue} {key} {error.size} {body.size}\n{error}\n{body}"
+}

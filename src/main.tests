@@ -1,0 +1,50 @@
+// These tests run the real main on a simulated network, disk and clock.
+import server/scenarios { close, power_loss, start, write_bytes }
+import ./client { deposit_request, rejection, send, server_settings }
+
+with scenarios
+
+fn with_server(scenario: fn()) { scenarios.run(main, settings: server_settings, scenario) }
+
+test "a deposit survives a power failure, byte for byte" {
+  with_server(() => {
+    body = List.filled_by(256, i => u8(i))
+    request = concat(["DEPOSIT orders a 4 256\r\noops\r\n", body, "\r\n"])
+    expect write_bytes("shop", request, 1s).bytes() == "OK message=1\n"
+
+    power_loss()
+    start([])
+    expect write_bytes("ann", "SHOW 1\n", 1s).bytes().ends_with(concat(["\noops\n", body, "\n"]))
+    expect rejection(send("ann", "SHOW 2")) == "missing"
+    expect rejection(send("ann", "SHOW one")) == "arguments"
+  })
+}
+
+test "after a malformed request, the lines that follow aren't run as commands" {
+  with_server(() => {
+    smuggled = deposit_request("orders", "a", "oops", "body")
+    for (request, expected) in [
+      ("HELLO", "unknown"),
+      ("DEPOSIT orders a 4", "framing"),
+      ("DEPOSIT orders é 4 4", "framing"),
+      ("DEPOSIT orders a 4 1048577", "framing"),
+      ("DEPOSIT orders a 65537 4", "framing"),
+      ("DEPOSIT orders a 4 3\noops\nbody", "framing"),
+    ] {
+      reply = write_bytes("shop", "{request}\n{smuggled}\n", 1s)
+      expect rejection(reply.bytes().utf8_lossy()) == expected
+      expect reply.is_closed()
+      close("shop")
+    }
+
+    expect rejection(send("ann", "SHOW 1")) == "missing"
+  })
+}
+
+test "a deposit that's cut off isn't stored" {
+  with_server(() => {
+    expect send("shop", "DEPOSIT orders a 4 100\noops\nhalf") == ""
+    close("shop")
+    expect rejection(send("ann", "SHOW 1")) == "missing"
+  })
+}

@@ -1,0 +1,11 @@
+// Why a request was rejected. The client gets "ERR", the case's name and its explanation. A
+// rejected request changes nothing.
+//
+// The connection is closed when it's unclear where the next request starts, since otherwise a line
+// of some message's body could be run as a command.
+pub table Rejection | closes: Bool | explanation: Str {
+  unknown           | true         | "there's no such command"
+  framing           | true         | "the request or its payload is malformed or too large"
+  arguments         | false        | "an argument is missing, malformed or out of range"
+  missing           | false        | "nothing has that id"
+}

@@ -1,0 +1,81 @@
+// Handles one connection. A write gets its reply only once it's safely on disk, and a read sees
+// only what's on disk.
+import error
+import net
+import server/listener { Connection }
+import server/rules
+import server/store
+import ./filing
+import ./protocol
+import ./queries
+import ./rejection { Rejection }
+import ./state { database, Letter }
+
+pub const options: listener.Options = listener.Options {
+  idle_timeout: 10m,
+  request_read_timeout: 30s,
+  shutdown_timeout: 4s,
+  files_per_connection: 0,
+}
+
+pub fn handle_connection(edit connection: Connection) {
+  loop {
+    connection.mark_idle()  // A shutdown doesn't wait for a connection that is between requests.
+    line = connection.read_line(protocol.max_line_size)
+    var reply = respond(edit connection, line) catch e {
+      match e {
+        Rejection(reason) => {
+          connection.send("ERR {reason.name} {reason.explanation}\n")
+          if reason.closes { return }
+        }
+        error.Error(failure) => {
+          Log.line("the store failed: {failure}")
+          connection.send(store_failure_reply(failure))
+        }
+        listener.EndReason(reason) => fail reason
+      }
+
+      continue
+    }
+
+    reply.push('\n')
+    connection.send(reply)
+  }
+}
+
+fn store_failure_reply(failure: error.Error) -> Str {
+  if not failure.had_no_effect() { return "ERR unsure this may or may not have been saved\n" }
+  if failure.status == 507 { return "ERR full there's no room, and nothing was saved\n" }
+  "ERR down the store failed, and nothing was saved\n"
+}
+
+pub fn send_goodbye(socket: net.Conn, reason: listener.EndReason) {
+  match reason {
+    :full => _ = Net.write(socket, "ERR crowded the server is too busy\n")
+    :too_long => _ = Net.write(socket, "ERR framing the line is too long\n")
+    :draining | :idle | :stopped(_) | :closed | :aborted => {}
+  }
+}
+
+// Reads the rest of the request that begins with `line`, and returns the reply to it.
+fn respond(edit connection: Connection, line: [u8]) -> List<u8> {
+  match protocol.parse(line) {
+    :deposit(queue, key, error_size, body_size) => {
+      error_text = read_payload(edit connection, error_size)
+      body = read_payload(edit connection, body_size)
+      letter = Letter { queue, key, error: error_text, body }
+      id = database.change(rules.no_caller(), (state, _) => filing.deposit(edit state, letter))
+      "OK message={id}".into_bytes()
+    }
+    :query(query) => store.read_state(database.state(), state => queries.run(state, query))
+  }
+}
+
+// The line ending after a payload catches a client that counted its size wrongly.
+fn read_payload(edit connection: Connection, size: protocol.BodySize) -> List<u8> {
+  payload = connection.read_exact(size)
+  var ending = connection.read_exact(1)
+  if ending == "\r" { ending = connection.read_exact(1) }
+  if ending != "\n" { fail Rejection.framing }
+  payload
+}

@@ -1,0 +1,23 @@
+// Names, ids and payloads. Each one's limits are part of its type, so they're checked once, where
+// it's read from a request or from the disk.
+
+pub const max_body_size = 1 << 20
+pub const max_error_size = 64 << 10
+
+// Ids count from 1, and are never reused.
+pub type MessageId = distinct Int
+
+// Where a message failed, and where consumers will collect it.
+pub type Queue = Text where is_name(it)
+
+// A service's own name for a message.
+pub type MessageKey = Text where is_name(it)
+
+pub type Body = List<u8> where it.size <= max_body_size
+
+// This is kept as bytes, so that a message is never turned away for its error's encoding.
+pub type ErrorText = List<u8> where it.size <= max_error_size
+
+fn is_name(text: Str) -> Bool {
+  1 <= text.size <= 200 and text.bytes.all(c => c is '!'..='~')
+}
