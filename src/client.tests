@@ -1,7 +1,18 @@
 // A client for the tests that run the real main on a simulated network, disk and clock.
 import server/scenarios { write_bytes }
 
-pub const server_settings: List<Str> = ["--listen", "127.0.0.1:8090"]
+pub const server_settings: List<Str> = [
+  "--listen", "127.0.0.1:8090", "SERVICE_TOKENS=shop:service-token-for-tests",
+  "ENGINEER_TOKENS=ann:engineer-token-for-tests",
+]
+
+pub fn connect_service(connection: Str) {
+  expect send(connection, "AUTH service service-token-for-tests") == "OK"
+}
+
+pub fn connect_engineer(connection: Str) {
+  expect send(connection, "AUTH engineer engineer-token-for-tests") == "OK"
+}
 
 // Sends a request on the named connection, which stays open. Returns the reply without its last
 // newline, or "" if there wasn't one.

@@ -1,7 +1,7 @@
 // dead-letters --listen HOST:PORT [--data DIR]
 //
 // Sorts failed messages by the shape of their errors, and replays each group in growing batches.
-// README.md describes the protocol.
+// SERVICE_TOKENS and ENGINEER_TOKENS say who may connect. README.md describes the protocol.
 import cli
 import net
 import system
@@ -9,6 +9,7 @@ import tasks
 import server/listener
 import server/saved_state
 import server/saved_state_disk
+import ./access
 import ./state { database }
 import ./talk
 
@@ -17,13 +18,13 @@ data Options is cli.Cli {
   data: cli.File?,      // the folder that holds the messages (data by default)
 }
 
-fn serve(address: net.Address) {
+fn serve(address: net.Address, tokens: access.Tokens) {
   has_listened = listener.serve(
     address.host,
     address.port,
     talk.options,
     port => Console.line("listening on {address.line_with_port(port)}"),
-    connection => talk.handle_connection(edit connection),
+    connection => talk.handle_connection(edit connection, tokens),
     talk.send_goodbye,
   )
   if not has_listened { tasks.quit(1) }
@@ -34,8 +35,9 @@ fn serve(address: net.Address) {
 fn main() {
   system.private_file_modes()  // so that this machine's other users can't read the messages
   options = cli.read<Options>("dead-letters")
+  tokens = access.read_tokens()
   folder: Path = options.data?.path() else "data"
   with saved_state.Store = saved_state_disk.open_in(database, folder) {
-    database.upkeep().run(() => serve(options.listen))
+    database.upkeep().run(() => serve(options.listen, tokens))
   }
 }

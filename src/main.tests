@@ -1,10 +1,30 @@
 // These tests run the real main on a simulated network, disk and clock.
 import server/scenarios { close, power_loss, start, write_bytes }
-import ./client { deposit_request, rejection, send, server_settings }
+import ./client {
+  connect_engineer, connect_service, deposit_request, rejection, send, server_settings,
+}
 
 with scenarios
 
-fn with_server(scenario: fn()) { scenarios.run(main, settings: server_settings, scenario) }
+// Runs `scenario` with a service on the connection "shop", and an engineer on "ann".
+fn with_server(scenario: fn()) {
+  scenarios.run(main, settings: server_settings, () => {
+    connect()
+    scenario()
+  })
+}
+
+fn connect() {
+  connect_service("shop")
+  connect_engineer("ann")
+}
+
+fn cut_power_and_restart() {
+  for connection in ["shop", "ann"] { close(connection) }
+  power_loss()
+  start([])
+  connect()
+}
 
 test "a deposit survives a power failure, byte for byte" {
   with_server(() => {
@@ -12,8 +32,7 @@ test "a deposit survives a power failure, byte for byte" {
     request = concat(["DEPOSIT orders a 4 256\r\noops\r\n", body, "\r\n"])
     expect write_bytes("shop", request, 1s).bytes() == "OK message=1\n"
 
-    power_loss()
-    start([])
+    cut_power_and_restart()
     expect write_bytes("ann", "SHOW 1\n", 1s).bytes().ends_with(concat(["\noops\n", body, "\n"]))
     expect rejection(send("ann", "SHOW 2")) == "missing"
     expect rejection(send("ann", "SHOW one")) == "arguments"
@@ -34,7 +53,7 @@ test "after a malformed request, the lines that follow aren't run as commands" {
       reply = write_bytes("shop", "{request}\n{smuggled}\n", 1s)
       expect rejection(reply.bytes().utf8_lossy()) == expected
       expect reply.is_closed()
-      close("shop")
+      connect_service("shop")
     }
 
     expect rejection(send("ann", "SHOW 1")) == "missing"
@@ -46,5 +65,30 @@ test "a deposit that's cut off isn't stored" {
     expect send("shop", "DEPOSIT orders a 4 100\noops\nhalf") == ""
     close("shop")
     expect rejection(send("ann", "SHOW 1")) == "missing"
+  })
+}
+
+test "nothing is done for a client without a token for its role" {
+  with_server(() => {
+    smuggled = deposit_request("orders", "a", "oops", "body")
+    for first_line in [
+      "SHOW 1",
+      "AUTH service",
+      "AUTH service wrong",
+      "AUTH admin engineer-token-for-tests",
+      "AUTH engineer service-token-for-tests",
+    ] {
+      reply = write_bytes("stranger", "{first_line}\n{smuggled}\n", 1s)
+      expect rejection(reply.bytes().utf8_lossy()) == "token"
+      expect reply.is_closed()
+    }
+
+    expect rejection(send("ann", "SHOW 1")) == "missing"
+  })
+}
+
+test "a service can't use an engineer's commands" {
+  with_server(() => {
+    for request in ["SHOW 1"] { expect rejection(send("shop", request)) == "forbidden" }
   })
 }

@@ -1,6 +1,6 @@
 // Parses the first line of a request. README.md lists the commands.
 import ./rejection { Rejection }
-import ./values { MessageId, MessageKey, Queue, max_body_size, max_error_size }
+import ./values { MessageId, MessageKey, Queue, Role, max_body_size, max_error_size }
 
 pub const max_line_size = 4_096
 
@@ -13,6 +13,12 @@ pub type Request =
   | query(Query)
 
 pub type Query = | show(MessageId)
+
+// Parses a connection's first line, and returns the role and the token.
+pub fn parse_sign_in(line: [u8]) -> (Role, Text)? {
+  ["AUTH", role, token] = (try line.utf8()).words().list() else return none
+  (try Role.from_name(role), token)
+}
 
 pub fn parse(line: [u8]) -> Request {
   text = line.utf8() else fail Rejection.unknown

@@ -6,6 +6,9 @@
 pub table Rejection | closes: Bool | explanation: Str {
   unknown           | true         | "there's no such command"
   framing           | true         | "the request or its payload is malformed or too large"
+  token             | true         | "begin with AUTH, a role and a token for that role"
+  throttled         | true         | "this address has sent too many wrong tokens"
+  forbidden         | false        | "only an engineer may do that"
   arguments         | false        | "an argument is missing, malformed or out of range"
   missing           | false        | "nothing has that id"
 }

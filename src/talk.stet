@@ -5,6 +5,7 @@ import net
 import server/listener { Connection }
 import server/rules
 import server/store
+import ./access { Caller }
 import ./filing
 import ./protocol
 import ./queries
@@ -18,14 +19,18 @@ pub const options: listener.Options = listener.Options {
   files_per_connection: 0,
 }
 
-pub fn handle_connection(edit connection: Connection) {
+pub fn handle_connection(edit connection: Connection, tokens: access.Tokens) {
+  caller = sign_in(edit connection, tokens) catch Rejection(reason) {
+    return send_rejection(edit connection, reason)
+  }
+
   loop {
     connection.mark_idle()  // A shutdown doesn't wait for a connection that is between requests.
     line = connection.read_line(protocol.max_line_size)
-    var reply = respond(edit connection, line) catch e {
+    var reply = respond(edit connection, caller, line) catch e {
       match e {
         Rejection(reason) => {
-          connection.send("ERR {reason.name} {reason.explanation}\n")
+          send_rejection(edit connection, reason)
           if reason.closes { return }
         }
         error.Error(failure) => {
@@ -43,6 +48,19 @@ pub fn handle_connection(edit connection: Connection) {
   }
 }
 
+fn sign_in(edit connection: Connection, tokens: access.Tokens) -> Caller {
+  connection.mark_idle()
+  line = connection.read_line(protocol.max_line_size)
+  (role, token) = protocol.parse_sign_in(line) else fail Rejection.token
+  caller = tokens.sign_in(connection.socket, role, token)
+  connection.send("OK\n")
+  caller
+}
+
+fn send_rejection(edit connection: Connection, reason: Rejection) {
+  connection.send("ERR {reason.name} {reason.explanation}\n")
+}
+
 fn store_failure_reply(failure: error.Error) -> Str {
   if not failure.had_no_effect() { return "ERR unsure this may or may not have been saved\n" }
   if failure.status == 507 { return "ERR full there's no room, and nothing was saved\n" }
@@ -58,8 +76,11 @@ pub fn send_goodbye(socket: net.Conn, reason: listener.EndReason) {
 }
 
 // Reads the rest of the request that begins with `line`, and returns the reply to it.
-fn respond(edit connection: Connection, line: [u8]) -> List<u8> {
-  match protocol.parse(line) {
+fn respond(edit connection: Connection, caller: Caller, line: [u8]) -> List<u8> {
+  request = protocol.parse(line)
+  if not access.may_send(caller.role, request) { fail Rejection.forbidden }
+
+  match request {
     :deposit(queue, key, error_size, body_size) => {
       error_text = read_payload(edit connection, error_size)
       body = read_payload(edit connection, body_size)
