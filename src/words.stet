@@ -1,0 +1,150 @@
+// Splits an error's text into words, and judges how likely each is to vary within one cause.
+
+// Only this much of an error is used to sort it. The message keeps all of it.
+const max_words = 100
+const max_word_size = 100
+
+pub type Kind =
+  | anchor  // It names the cause or gives the error its shape, so it's never masked.
+  | plain   // It's probably part of the wording, but may be a name.
+  | value   // It looks like data, such as an id, a time or an address.
+
+pub data Word { text: Text, kind: Kind, follows_space: Bool }
+
+const spaces = ascii_set_where(c => c <= ' ' or c == 0x7f)
+const punctuation = ascii_set(".,:;=!?()[]\{}<>'\"`")
+const quotes = ascii_set("'\"`")
+const url_endings = ascii_set("'\"`()<>")
+
+// Two errors that differ in one of these have different causes, however alike they are otherwise.
+const cause_words: Set<Text> = Set.of(
+  """
+    aborted already broken can't canceled cancelled cannot closed conflict corrupt deadlock declined
+    denied duplicate empty exceeded exhausted expired forbidden full insufficient invalid locked
+    malformed mismatch missing nil no not null overflow refused rejected required reset revoked timed
+    timeout unauthorized unavailable undefined unexpected unknown unreachable unsupported
+    """.words()
+    .map(word => Text(word))
+)
+
+pub fn of_error(error: [u8]) -> List<Word> {
+  text = error.utf8_lossy()
+
+  // Elsewhere quotes surround data, but in JSON they surround the wording too.
+  quotes_hold_values = not text.contains("\":")
+  var words = List<Word>()
+  for line in without_stack_frames(text) { add_words(edit words, line, quotes_hold_values) }
+  words
+}
+
+// One cause can be reached by many paths, so the frames of a stack trace are left out. So are the
+// lines of source code that Python indents below a frame.
+fn without_stack_frames(text: Str) -> List<Str> {
+  var kept = List<Str>(), frame_indent: Int? = none
+  for line in text.lines() {
+    indent = line.skip(0, spaces)
+    if frame_indent is some(outer) and indent > outer { continue }
+    is_frame = indent > 0
+      and ["at ", "from ", "File \"", "... "].any(start => line.trim_start().starts_with(start))
+    frame_indent = if is_frame { indent } else { none }
+    if not is_frame { kept.push(line) }
+  }
+
+  kept
+}
+
+fn add_words(edit words: List<Word>, line: Str, quotes_hold_values: Bool) {
+  var at = line.skip(0, spaces)
+  while at < line.size and words.size < max_words {
+    rest = line[at..]
+    quoted = if quotes_hold_values { quoted_value(rest) } else { none }
+    text = quoted else first_word(rest)
+    words.push(Word {
+      text: printable(text.first_bytes(max_word_size)),
+      kind: if quoted is none { kind_of(text, words) } else { :value },
+      follows_space: at == 0 or spaces.has(line[at - 1]),
+    })
+
+    at = line.skip(at + text.size, spaces)
+  }
+}
+
+// Returns the quotation that the text starts with, unless it seems to quote another error.
+fn quoted_value(text: Str) -> Str? {
+  if not quotes.has(text[0]) { return none }
+  closing = 1 + (try text.bytes[1..].find(text[0]))
+  if text[1..closing].split_in(spaces).any(word => names_a_cause(word.trim_chars(punctuation))) {
+    return none
+  }
+
+  text[..closing + 1]
+}
+
+// Returns the word that the text starts with. A punctuation mark is a word by itself.
+fn first_word(text: Str) -> Str {
+  if punctuation.has(text[0]) { return text[..1] }
+
+  var is_url = false
+  for at in 1..text.size {
+    if text.bytes[at..].starts_with("://") { is_url = true }
+    ends_here = if is_url { url_endings.has(text[at]) } else { separates_words(text, at) }
+    if ends_here or spaces.has(text[at]) { return text[..at] }
+  }
+
+  text
+}
+
+// Punctuation doesn't split "can't", "db.internal", "12:30" or "1,000".
+fn separates_words(text: Str, at: Int) -> Bool {
+  if not punctuation.has(text[at]) { return false }
+  next = text.get(at + 1) else return true
+  match text[at] {
+    '.' | '\'' => not (next.is_letter() or next.is_digit())
+    ':' | ',' => not next.is_digit()
+    else => true
+  }
+}
+
+fn kind_of(text: Str, earlier: [Word]) -> Kind {
+  if punctuation.has(text[0]) or is_status_code(text, earlier) { return :anchor }
+  if looks_like_data(text) { return :value }
+
+  // The first word usually says what failed.
+  if earlier.is_empty() or names_a_cause(text) { :anchor } else { :plain }
+}
+
+fn looks_like_data(text: Str) -> Bool {
+  text.bytes.any(c => c.is_digit() or c is '@' | '/' | '\\')
+    or (text.size >= 8 and text.bytes.all(c => c.to_digit(16) is not none))
+}
+
+// "HTTP 404" and "HTTP 503" are different causes, although both end in a number.
+fn is_status_code(text: Str, earlier: [Word]) -> Bool {
+  if not text.bytes.any(c => c.is_digit()) { return false }
+  label =
+    earlier.last_where(word => not word.text.bytes.all(c => punctuation.has(c))) else return false
+  match label.text.lower_ascii()[..] {
+    "http" | "http/1.1" | "http/2" | "status" | "code" | "status_code" | "errno" => text.size <= 3
+    "sqlstate" => text.size == 5
+    else => false
+  }
+}
+
+fn names_a_cause(text: Str) -> Bool {
+  is_capitals = text.bytes.all(c => c is 'A'..='Z' | '_')
+  is_constant = is_capitals and text.size >= 5 and (text.starts_with("E") or text.has('_'))
+  is_constant
+    or text.ends_with("Error")
+    or text.ends_with("Exception")
+    or cause_words.has(text.lower_ascii())
+}
+
+// Words end up in listings, where a control character could end a line or drive a terminal.
+fn printable(text: Str) -> Text {
+  var safe = ""
+  for c in text.chars {
+    safe.push_char(if c.is_unsafe_to_print() { '?' } else { c })
+  }
+
+  safe
+}
