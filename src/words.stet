@@ -11,6 +11,10 @@ pub type Kind =
 
 pub data Word { text: Text, kind: Kind, follows_space: Bool }
 
+pub fn Word.is_wording(self) -> Bool {
+  @kind is not :value and not @text.bytes.all(c => punctuation.has(c))
+}
+
 const spaces = ascii_set_where(c => c <= ' ' or c == 0x7f)
 const punctuation = ascii_set(".,:;=!?()[]\{}<>'\"`")
 const quotes = ascii_set("'\"`")
