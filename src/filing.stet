@@ -1,9 +1,74 @@
-// Takes messages in.
-import ./state { Letter, State }
-import ./values { MessageId }
+// Takes messages in, and files each under the group for its error.
+import ./rejection { Rejection }
+import ./state { Group, Letter, Message, State }
+import ./templates { Template }
+import ./values { Body, ErrorText, GroupId, MessageId, MessageKey, Queue }
+import ./words { Word }
 
-pub fn deposit(edit state: State, letter: Letter) -> MessageId {
+// Filing compares an error with each of its queue's templates, so this limits that work.
+const max_templates_per_queue = 1_000
+
+pub data Deposit { queue: Queue, key: MessageKey, error: ErrorText, body: Body }
+
+// A repeat of an unresolved message returns that message, so a service can safely try again.
+pub fn deposit(edit state: State, deposit: Deposit, now: Moment) -> (MessageId, GroupId) {
+  Deposit { queue, key, error, body } = deposit
+  if state.messages.find(it => it.key, (queue, key)) is some((id, earlier)) {
+    if state.letter(id).body != body { fail Rejection.conflict }
+    return (id, earlier.group)
+  }
+
+  group = group_for(edit state, queue, error)
   id = state.new_message_id()
-  state.letters.insert(id, letter)
+  state.letters.insert(id, Letter { error, body, deposited_at: now })
+  state.messages.insert(id, Message { queue, key, group })
+  (id, group)
+}
+
+// Returns the group for an error, after widening its template or making a new one if need be.
+pub fn group_for(edit state: State, queue: Queue, error: ErrorText) -> GroupId {
+  error_words = words.of_error(error)
+  if closest_template(state, queue, error_words) is some((id, template)) {
+    if state.groups.get(id)?.template != some(template) {
+      state.groups.put(id, Group { queue, template })
+    }
+
+    return id
+  }
+
+  unsorted = unsorted_group(state, queue)
+  template_count = state.groups.count_by(it => it.queue, queue)
+    - if unsorted is none { 0 } else { 1 }
+  if template_count < max_templates_per_queue {
+    return add_group(edit state, Group { queue, template: Template(error_words) })
+  }
+
+  unsorted else add_group(edit state, Group { queue, template: none })
+}
+
+// Returns the group whose template is least vague once it fits the error, and that template. The
+// older group wins a tie.
+fn closest_template(state: State, queue: Queue, error: [Word]) -> (GroupId, Template)? {
+  var closest: (GroupId, Template)? = none
+  for row in state.groups.all_with_key(it => it.queue, queue) {
+    widened = row.value().template?.widened(error) else continue
+    if closest is some((_, best)) and best.vagueness() <= widened.vagueness() { continue }
+    closest = (row.key(), widened)
+  }
+
+  closest
+}
+
+fn unsorted_group(state: State, queue: Queue) -> GroupId? {
+  for row in state.groups.all_with_key(it => it.queue, queue) {
+    if row.value().template is none { return row.key() }
+  }
+
+  none
+}
+
+fn add_group(edit state: State, take group: Group) -> GroupId {
+  id = state.new_group_id()
+  state.groups.insert(id, group)
   id
 }

@@ -30,7 +30,7 @@ test "a deposit survives a power failure, byte for byte" {
   with_server(() => {
     body = List.filled_by(256, i => u8(i))
     request = concat(["DEPOSIT orders a 4 256\r\noops\r\n", body, "\r\n"])
-    expect write_bytes("shop", request, 1s).bytes() == "OK message=1\n"
+    expect write_bytes("shop", request, 1s).bytes() == "OK message=1 group=1\n"
 
     cut_power_and_restart()
     expect write_bytes("ann", "SHOW 1\n", 1s).bytes().ends_with(concat(["\noops\n", body, "\n"]))

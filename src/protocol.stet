@@ -1,16 +1,18 @@
-// Parses the first line of a request. README.md lists the commands.
+// Parses a request, which is a line and any payloads that it announces. README.md lists the
+// commands.
+import ./filing { Deposit }
 import ./rejection { Rejection }
-import ./values { MessageId, MessageKey, Queue, Role, max_body_size, max_error_size }
+import ./values {
+  Body, ErrorText, MessageId, MessageKey, Queue, Role, max_body_size, max_error_size,
+}
 
 pub const max_line_size = 4_096
 
-pub type BodySize = Int where 0 <= it <= max_body_size
-pub type ErrorSize = Int where 0 <= it <= max_error_size
+pub type PayloadSize = Int where 0 <= it <= max_body_size
 
-// A size in a request is that of a payload, which follows the line.
-pub type Request =
-  | deposit(queue: Queue, key: MessageKey, error_size: ErrorSize, body_size: BodySize)
-  | query(Query)
+pub type Request = command(Command) | query(Query)
+
+pub type Command = | deposit(Deposit)
 
 pub type Query = | show(MessageId)
 
@@ -20,26 +22,36 @@ pub fn parse_sign_in(line: [u8]) -> (Role, Text)? {
   (try Role.from_name(role), token)
 }
 
-pub fn parse(line: [u8]) -> Request {
+pub fn parse<E>(line: [u8], read_payload: fn(PayloadSize) -> List<u8> fails E) -> Request {
   text = line.utf8() else fail Rejection.unknown
   words = text.words().list()
   command = words.first() else fail Rejection.unknown
   arguments = words[1..]
   match command {
-    "DEPOSIT" => parse_deposit(arguments) else fail Rejection.framing
+    "DEPOSIT" => :command(parse_deposit(arguments, read_payload))
     "SHOW" => :query(:show(MessageId(only_number(arguments))))
     else => fail Rejection.unknown
   }
 }
 
-fn parse_deposit(arguments: [Str]) -> Request? {
-  [queue, key, error_size, body_size] = arguments else return none
-  :deposit(
-    try Queue.of(queue),
-    try MessageKey.of(key),
-    try ErrorSize.of(try error_size.parse_digits(10)),
-    try BodySize.of(try body_size.parse_digits(10)),
-  )
+fn parse_deposit<E>(
+  arguments: [Str],
+  read_payload: fn(PayloadSize) -> List<u8> fails E,
+) -> Command {
+  [queue_name, key_name, error_word, body_word] = arguments else fail Rejection.framing
+  queue = Queue.of(queue_name) else fail Rejection.framing
+  key = MessageKey.of(key_name) else fail Rejection.framing
+  error_size = payload_size(error_word, max_error_size)
+  body_size = payload_size(body_word, max_body_size)
+  error: ErrorText = read_payload(error_size)
+  body: Body = read_payload(body_size)
+  :deposit(Deposit { queue, key, error, body })
+}
+
+fn payload_size(word: Str, limit: PayloadSize) -> PayloadSize {
+  size = word.parse_digits(10) else fail Rejection.framing
+  if size > limit { fail Rejection.framing }
+  size
 }
 
 fn number(word: Str) -> Int { word.parse_digits(10) else fail Rejection.arguments }

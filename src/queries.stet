@@ -1,6 +1,5 @@
 // The commands that only read. Each returns its reply, without the last newline.
 import ./protocol { Query }
-import ./rejection { Rejection }
 import ./state { State }
 import ./values { MessageId }
 
@@ -11,9 +10,11 @@ pub fn run(state: State, query: Query) -> List<u8> {
 }
 
 fn show(state: State, id: MessageId) -> List<u8> {
-  letter = state.letters.get(id) else fail Rejection.missing
+  message = state.message(id)
+  letter = state.letter(id)
   concat([
-    "OK message={id} queue={letter.queue} key={letter.key}",
+    "OK message={id} queue={message.queue} key={message.key} group={message.group}",
+    " deposited={letter.deposited_at}",
     " error_size={letter.error.size} body_size={letter.body.size}\n",
     letter.error,
     "\n",

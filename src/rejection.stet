@@ -11,4 +11,5 @@ pub table Rejection | closes: Bool | explanation: Str {
   forbidden         | false        | "only an engineer may do that"
   arguments         | false        | "an argument is missing, malformed or out of range"
   missing           | false        | "nothing has that id"
+  conflict          | false        | "an unresolved message has that key and a different body"
 }

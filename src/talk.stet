@@ -6,11 +6,11 @@ import server/listener { Connection }
 import server/rules
 import server/store
 import ./access { Caller }
-import ./filing
+import ./commands
 import ./protocol
 import ./queries
 import ./rejection { Rejection }
-import ./state { database, Letter }
+import ./state { database }
 
 pub const options: listener.Options = listener.Options {
   idle_timeout: 10m,
@@ -77,23 +77,18 @@ pub fn send_goodbye(socket: net.Conn, reason: listener.EndReason) {
 
 // Reads the rest of the request that begins with `line`, and returns the reply to it.
 fn respond(edit connection: Connection, caller: Caller, line: [u8]) -> List<u8> {
-  request = protocol.parse(line)
+  request = protocol.parse(line, size => read_payload(edit connection, size))
   if not access.may_send(caller.role, request) { fail Rejection.forbidden }
 
   match request {
-    :deposit(queue, key, error_size, body_size) => {
-      error_text = read_payload(edit connection, error_size)
-      body = read_payload(edit connection, body_size)
-      letter = Letter { queue, key, error: error_text, body }
-      id = database.change(rules.no_caller(), (state, _) => filing.deposit(edit state, letter))
-      "OK message={id}".into_bytes()
-    }
+    :command(command) =>
+      database.change(rules.no_caller(), (state, tx) => commands.run(edit state, command, tx.now))
     :query(query) => store.read_state(database.state(), state => queries.run(state, query))
   }
 }
 
 // The line ending after a payload catches a client that counted its size wrongly.
-fn read_payload(edit connection: Connection, size: protocol.BodySize) -> List<u8> {
+fn read_payload(edit connection: Connection, size: protocol.PayloadSize) -> List<u8> {
   payload = connection.read_exact(size)
   var ending = connection.read_exact(1)
   if ending == "\r" { ending = connection.read_exact(1) }

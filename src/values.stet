@@ -6,6 +6,7 @@ pub const max_error_size = 64 << 10
 
 // Ids count from 1, and are never reused.
 pub type MessageId = distinct Int
+pub type GroupId = distinct Int
 
 // A service deposits and consumes messages. An engineer may also inspect, replay and discard them.
 pub type Role = service | engineer
