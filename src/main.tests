@@ -89,6 +89,8 @@ test "nothing is done for a client without a token for its role" {
 
 test "a service can't use an engineer's commands" {
   with_server(() => {
-    for request in ["SHOW 1"] { expect rejection(send("shop", request)) == "forbidden" }
+    for request in ["QUEUES", "GROUPS orders", "MESSAGES 1", "SHOW 1"] {
+      expect rejection(send("shop", request)) == "forbidden"
+    }
   })
 }

@@ -3,7 +3,7 @@
 import ./filing { Deposit }
 import ./rejection { Rejection }
 import ./values {
-  Body, ErrorText, MessageId, MessageKey, Queue, Role, max_body_size, max_error_size,
+  Body, ErrorText, GroupId, MessageId, MessageKey, Queue, Role, max_body_size, max_error_size,
 }
 
 pub const max_line_size = 4_096
@@ -14,7 +14,11 @@ pub type Request = command(Command) | query(Query)
 
 pub type Command = | deposit(Deposit)
 
-pub type Query = | show(MessageId)
+pub type Query =
+  | queues(after: Queue?)
+  | groups(queue: Queue, skip: Int)
+  | messages(group: GroupId, after: MessageId)
+  | show(MessageId)
 
 // Parses a connection's first line, and returns the role and the token.
 pub fn parse_sign_in(line: [u8]) -> (Role, Text)? {
@@ -25,14 +29,22 @@ pub fn parse_sign_in(line: [u8]) -> (Role, Text)? {
 pub fn parse<E>(line: [u8], read_payload: fn(PayloadSize) -> List<u8> fails E) -> Request {
   text = line.utf8() else fail Rejection.unknown
   words = text.words().list()
-  command = words.first() else fail Rejection.unknown
-  arguments = words[1..]
-  match command {
-    "DEPOSIT" => :command(parse_deposit(arguments, read_payload))
-    "SHOW" => :query(:show(MessageId(only_number(arguments))))
+  match words[..] {
+    ["DEPOSIT", ..] => :command(parse_deposit(words[1..], read_payload))
+    ["QUEUES"] => :query(:queues(none))
+    ["QUEUES", after] => :query(:queues(parse_queue(after)))
+    ["GROUPS", queue] => :query(:groups(parse_queue(queue), 0))
+    ["GROUPS", queue, skip] => :query(:groups(parse_queue(queue), number(skip)))
+    ["MESSAGES", group] => :query(:messages(GroupId(number(group)), MessageId(0)))
+    ["MESSAGES", group, after] =>
+      :query(:messages(GroupId(number(group)), MessageId(number(after))))
+    ["SHOW", message] => :query(:show(MessageId(number(message))))
+    [word, ..] if is_command(word) => fail Rejection.arguments
     else => fail Rejection.unknown
   }
 }
+
+fn is_command(word: Str) -> Bool { word is "QUEUES" | "GROUPS" | "MESSAGES" | "SHOW" }
 
 fn parse_deposit<E>(
   arguments: [Str],
@@ -56,7 +68,4 @@ fn payload_size(word: Str, limit: PayloadSize) -> PayloadSize {
 
 fn number(word: Str) -> Int { word.parse_digits(10) else fail Rejection.arguments }
 
-fn only_number(arguments: [Str]) -> Int {
-  [word] = arguments else fail Rejection.arguments
-  number(word)
-}
+fn parse_queue(word: Str) -> Queue { Queue.of(word) else fail Rejection.arguments }

@@ -1,20 +1,63 @@
 // The commands that only read. Each returns its reply, without the last newline.
 import ./protocol { Query }
-import ./state { State }
-import ./values { MessageId }
+import ./rejection { Rejection }
+import ./state { Message, State }
+import ./values { GroupId, MessageId, Queue }
+
+const page_size = 100
 
 pub fn run(state: State, query: Query) -> List<u8> {
   match query {
+    :queues(after) => listing(queues(state, after))
+    :groups(queue, skip) => listing(groups(state, queue, skip))
+    :messages(group, after) => listing(messages(state, group, after))
     :show(id) => show(state, id)
   }
+}
+
+fn listing(lines: [Text]) -> List<u8> {
+  var reply = "OK {lines.size}"
+  for line in lines { reply.add("\n{line}") }
+  reply.into_bytes()
+}
+
+fn queues(state: State, after: Queue?) -> List<Text> {
+  var lines = List<Text>(), previous = after
+  while lines.size < page_size {
+    next = state.groups.all_by(it => it.queue).after(previous).limit(1).values().first() else break
+    message_count = state.messages.all_by(it => it.key).under(next.queue).count()
+    group_count = state.groups.count_by(it => it.queue, next.queue)
+    lines.push("queue={next.queue} messages={message_count} groups={group_count}")
+    previous = next.queue
+  }
+
+  lines
+}
+
+// The largest groups come first, since those are the causes to fix first.
+fn groups(state: State, queue: Queue, skip: Int) -> List<Text> {
+  ids = state.groups.all_with_key(it => it.queue, queue).keys()
+  if skip >= ids.size { return [] }
+  ids.sorted_by(id => -state.group_size(id))[skip..].first_items(page_size).map(id => {
+    "group={id} messages={state.group_size(id)} cause={state.group(id).cause()}"
+  })
+}
+
+fn messages(state: State, group: GroupId, after: MessageId) -> List<Text> {
+  if not state.groups.has(group) { fail Rejection.missing }
+  page = state.messages.all_with_key(it => it.group, group).after(after).limit(page_size)
+  page.map(row => describe_message(row.key(), row.value()))
+}
+
+fn describe_message(id: MessageId, message: Message) -> Text {
+  "message={id} queue={message.queue} key={message.key} group={message.group}"
 }
 
 fn show(state: State, id: MessageId) -> List<u8> {
   message = state.message(id)
   letter = state.letter(id)
   concat([
-    "OK message={id} queue={message.queue} key={message.key} group={message.group}",
-    " deposited={letter.deposited_at}",
+    "OK {describe_message(id, message)} deposited={letter.deposited_at}",
     " error_size={letter.error.size} body_size={letter.body.size}\n",
     letter.error,
     "\n",

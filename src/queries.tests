@@ -1,0 +1,60 @@
+import ./client { deposit_request }
+import ./desk { Desk }
+
+test "an engineer can go from the queues down to one message" {
+  var desk = Desk {}
+  expect desk.send("QUEUES") == "OK 0"
+  _ = desk.deposit("a", "timeout after 30s")
+  _ = desk.deposit("b", "user alice not found")
+  _ = desk.deposit("c", "user bob not found")
+  _ = desk.send(deposit_request("orders-eu", "a", "oops", ""))
+
+  expect desk.send("QUEUES") == """
+    OK 2
+    queue=orders messages=3 groups=2
+    queue=orders-eu messages=1 groups=1
+    """
+  expect desk.send("GROUPS orders") == """
+    OK 2
+    group=2 messages=2 cause=user <*> not found
+    group=1 messages=1 cause=timeout after 30s
+    """
+  expect desk.send("MESSAGES 2") == """
+    OK 2
+    message=2 queue=orders key=b group=2
+    message=3 queue=orders key=c group=2
+    """
+  expect desk.send("SHOW 3") == """
+    OK message=3 queue=orders key=c group=2 deposited=1970-01-01T00:00:00.000Z error_size=18 body_size=9
+    user bob not found
+    body of c
+    """
+}
+
+test "listings come 100 lines at a time" {
+  var desk = Desk {}
+  for n in 100..=200 { _ = desk.deposit("{n}", "oops") }
+  for n in 100..=200 {
+    _ = desk.send(deposit_request("q{n}", "a", "oops", ""))
+    _ = desk.send(deposit_request("web", "{n}", "HTTP {n}", ""))
+  }
+
+  for (first_page, second_page, rest) in [
+    ("QUEUES", "QUEUES q198", "OK 3\nqueue=q199 "),
+    ("GROUPS web", "GROUPS web 100", "OK 1\ngroup=203 "),
+    ("MESSAGES 1", "MESSAGES 1 100", "OK 1\nmessage=101 "),
+  ] {
+    expect desk.send(first_page).lines().size == 101
+    expect desk.send(second_page).starts_with(rest)
+  }
+
+  expect desk.send("GROUPS web 9223372036854775807") == "OK 0"
+}
+
+test "a bad query is told why" {
+  var desk = Desk {}
+  expect desk.send("MESSAGES 1") == "ERR missing"
+  for request in ["GROUPS", "GROUPS é", "GROUPS a -1", "SHOW 1 2", "SHOW 9223372036854775808"] {
+    expect desk.send(request) == "ERR arguments"
+  }
+}
