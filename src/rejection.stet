@@ -12,4 +12,5 @@ pub table Rejection | closes: Bool | explanation: Str {
   arguments         | false        | "an argument is missing, malformed or out of range"
   missing           | false        | "nothing has that id"
   conflict          | false        | "an unresolved message has that key and a different body"
+  ended | false | "that replay has ended"
 }
