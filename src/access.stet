@@ -35,7 +35,9 @@ pub fn Tokens.sign_in(self, socket: net.Conn, role: Role, token: Str) -> Caller 
 }
 
 pub table may_send(role: Role, request: Request) -> Bool {
-  :engineer | _                     => true
-  :service  | :command(:deposit(_)) => true
-  :service  | _                     => false
+  :engineer | _                        => true
+  :service  | :command(:deposit(_))    => true
+  :service  | :command(:collect(_, _)) => true
+  :service  | :command(:confirm(_))    => true
+  :service  | _                        => false
 }

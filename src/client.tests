@@ -28,3 +28,20 @@ pub fn rejection(reply: Str) -> Text {
 pub fn deposit_request(queue: Str, key: Str, error: Str, body: Str) -> Text {
   "DEPOSIT {queue} {key} {error.size} {body.size}\n{error}\n{body}"
 }
+
+// Returns the values of the named fields in a reply, with spaces between them.
+pub fn fields(reply: Str, names: Str) -> Text {
+  names.words()
+    .map(name => {
+      field = reply.words().first_where(word => word.starts_with("{name}="))
+        else panic("no {name} in {reply}")
+      Text(field.trim_prefix("{name}="))
+    })
+    .join(" ")
+}
+
+// Returns the receipts in a reply to COLLECT.
+pub fn receipts(reply: Str) -> List<Text> {
+  expect reply.starts_with("OK ")
+  reply.lines().filter(line => line.starts_with("receipt=")).map(line => fields(line, "receipt"))
+}

@@ -1,14 +1,31 @@
 // The commands that write. Each edits a draft of the State, which is discarded if it's rejected.
 import ./filing
 import ./protocol { Command }
+import ./replays { Delivery }
 import ./state { State }
 
-// Returns the reply, without its last newline.
-pub fn run(edit state: State, command: Command, now: Moment) -> List<u8> {
+// Returns the reply, without its last newline. `by` is the name on the client's token.
+pub fn run(edit state: State, command: Command, by: Str, now: Moment) -> List<u8> {
+  var reply = "OK"
   match command {
     :deposit(deposit) => {
       (id, group) = filing.deposit(edit state, deposit, now)
-      "OK message={id} group={group}".into_bytes()
+      reply.add(" message={id} group={group}")
     }
+    :collect(queue, count) => return deliver(replays.collect(edit state, queue, count))
+    :confirm(receipt) => replays.confirm(edit state, receipt, by, now)
+    :replay(group, plan) => reply.add(" replay={replays.start(edit state, group, plan)}")
   }
+
+  reply.into_bytes()
+}
+
+fn deliver(deliveries: [Delivery]) -> List<u8> {
+  var reply = "OK {deliveries.size}".into_bytes()
+  for Delivery { receipt, key, body } in deliveries {
+    reply.extend("\nreceipt={receipt.message}.{receipt.attempt} key={key} body_size={body.size}\n")
+    reply.extend(body)
+  }
+
+  reply
 }

@@ -1,5 +1,5 @@
 // Handles requests as talk.stet does, but with no network and no disk.
-import ./client { deposit_request }
+import ./client { deposit_request, fields, receipts }
 import ./commands
 import ./protocol
 import ./queries
@@ -24,7 +24,7 @@ fn respond(edit state: State, request: Str, now: Moment) -> List<u8> {
   })
 
   match parsed {
-    :command(command) => commands.run(edit state, command, now)
+    :command(command) => commands.run(edit state, command, "ann", now)
     :query(query) => queries.run(state, query)
   }
 }
@@ -33,3 +33,26 @@ fn respond(edit state: State, request: Str, now: Moment) -> List<u8> {
 pub fn Desk.deposit(edit self, key: Str, error: Str) -> Text {
   @send(deposit_request("orders", key, error, "body of {key}"))
 }
+
+// Deposits messages with the same error, whose keys are their ids.
+pub fn Desk.deposit_many(edit self, count: Int, error: Str) {
+  for _ in 0..count {
+    id = @state.messages.size() + @state.outcomes.size() + 1
+    expect @deposit("{id}", error).starts_with("OK message={id} ")
+  }
+}
+
+// Collects from the queue "orders", and returns the receipts.
+pub fn Desk.collect(edit self, count: Int = 1_000) -> List<Text> {
+  receipts(@send("COLLECT orders {count}"))
+}
+
+// Collects and confirms all that can be collected now, and returns how many that was.
+pub fn Desk.pass_batch(edit self) -> Size {
+  collected = @collect()
+  for receipt in collected { expect @send("CONFIRM {receipt}") == "OK" }
+  collected.size
+}
+
+// Returns some fields of replay 1's status, in the order that they're asked for.
+pub fn Desk.status(edit self, names: Str) -> Text { fields(@send("STATUS 1"), names) }

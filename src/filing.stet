@@ -21,7 +21,7 @@ pub fn deposit(edit state: State, deposit: Deposit, now: Moment) -> (MessageId, 
   group = group_for(edit state, queue, error)
   id = state.new_message_id()
   state.letters.insert(id, Letter { error, body, deposited_at: now })
-  state.messages.insert(id, Message { queue, key, group })
+  state.messages.insert(id, Message { queue, key, group, place: state.new_place() })
   (id, group)
 }
 

@@ -89,7 +89,7 @@ test "nothing is done for a client without a token for its role" {
 
 test "a service can't use an engineer's commands" {
   with_server(() => {
-    for request in ["QUEUES", "GROUPS orders", "MESSAGES 1", "SHOW 1"] {
+    for request in ["QUEUES", "GROUPS orders", "MESSAGES 1", "SHOW 1", "REPLAY 1", "STATUS 1"] {
       expect rejection(send("shop", request)) == "forbidden"
     }
   })

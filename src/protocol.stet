@@ -1,9 +1,11 @@
 // Parses a request, which is a line and any payloads that it announces. README.md lists the
 // commands.
 import ./filing { Deposit }
+import ./pace { BatchSize, FailureLimit, Plan }
 import ./rejection { Rejection }
 import ./values {
-  Body, ErrorText, GroupId, MessageId, MessageKey, Queue, Role, max_body_size, max_error_size,
+  Body, ErrorText, GroupId, MessageId, MessageKey, Queue, Receipt, ReplayId, Role, max_body_size,
+  max_error_size,
 }
 
 pub const max_line_size = 4_096
@@ -12,13 +14,18 @@ pub type PayloadSize = Int where 0 <= it <= max_body_size
 
 pub type Request = command(Command) | query(Query)
 
-pub type Command = | deposit(Deposit)
+pub type Command =
+  | deposit(Deposit)
+  | collect(queue: Queue, count: BatchSize)
+  | confirm(Receipt)
+  | replay(group: GroupId, plan: Plan)
 
 pub type Query =
   | queues(after: Queue?)
   | groups(queue: Queue, skip: Int)
   | messages(group: GroupId, after: MessageId)
   | show(MessageId)
+  | status(ReplayId)
 
 // Parses a connection's first line, and returns the role and the token.
 pub fn parse_sign_in(line: [u8]) -> (Role, Text)? {
@@ -31,6 +38,10 @@ pub fn parse<E>(line: [u8], read_payload: fn(PayloadSize) -> List<u8> fails E) -
   words = text.words().list()
   match words[..] {
     ["DEPOSIT", ..] => :command(parse_deposit(words[1..], read_payload))
+    ["COLLECT", queue, count] => :command(:collect(parse_queue(queue), parse_batch_size(count)))
+    ["CONFIRM", receipt] => :command(:confirm(parse_receipt(receipt) else fail Rejection.arguments))
+    ["REPLAY", group, ..] => :command(:replay(GroupId(number(group)), parse_plan(words[2..])))
+    ["STATUS", replay] => :query(:status(ReplayId(number(replay))))
     ["QUEUES"] => :query(:queues(none))
     ["QUEUES", after] => :query(:queues(parse_queue(after)))
     ["GROUPS", queue] => :query(:groups(parse_queue(queue), 0))
@@ -44,7 +55,9 @@ pub fn parse<E>(line: [u8], read_payload: fn(PayloadSize) -> List<u8> fails E) -
   }
 }
 
-fn is_command(word: Str) -> Bool { word is "QUEUES" | "GROUPS" | "MESSAGES" | "SHOW" }
+fn is_command(word: Str) -> Bool {
+  word is "COLLECT" | "CONFIRM" | "REPLAY" | "STATUS" | "QUEUES" | "GROUPS" | "MESSAGES" | "SHOW"
+}
 
 fn parse_deposit<E>(
   arguments: [Str],
@@ -64,6 +77,34 @@ fn payload_size(word: Str, limit: PayloadSize) -> PayloadSize {
   size = word.parse_digits(10) else fail Rejection.framing
   if size > limit { fail Rejection.framing }
   size
+}
+
+fn parse_plan(options: [Str]) -> Plan {
+  var sample: BatchSize = 5, max_batch: BatchSize = 1_000, failure_limit: FailureLimit = 10
+  for option in options {
+    match option.cut('=') {
+      ("sample", some(value)) => sample = parse_batch_size(value)
+      ("max_batch", some(value)) => max_batch = parse_batch_size(value)
+      ("failure_limit", some(value)) =>
+        failure_limit = FailureLimit.of(number(value)) else fail Rejection.arguments
+      else => fail Rejection.arguments
+    }
+  }
+
+  if sample > max_batch { fail Rejection.arguments }
+  Plan { sample, max_batch, failure_limit }
+}
+
+fn parse_batch_size(word: Str) -> BatchSize {
+  BatchSize.of(number(word)) else fail Rejection.arguments
+}
+
+fn parse_receipt(word: Str) -> Receipt? {
+  (message, attempt) = word.cut('.')
+  Receipt {
+    message: MessageId(try message.parse_digits(10)),
+    attempt: try attempt?.parse_digits(10),
+  }
 }
 
 fn number(word: Str) -> Int { word.parse_digits(10) else fail Rejection.arguments }

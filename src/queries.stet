@@ -1,8 +1,8 @@
 // The commands that only read. Each returns its reply, without the last newline.
 import ./protocol { Query }
 import ./rejection { Rejection }
-import ./state { Message, State }
-import ./values { GroupId, MessageId, Queue }
+import ./state { Message, Outcome, State }
+import ./values { GroupId, MessageId, Queue, ReplayId }
 
 const page_size = 100
 
@@ -12,6 +12,7 @@ pub fn run(state: State, query: Query) -> List<u8> {
     :groups(queue, skip) => listing(groups(state, queue, skip))
     :messages(group, after) => listing(messages(state, group, after))
     :show(id) => show(state, id)
+    :status(id) => "OK {describe_replay(state, id)}".into_bytes()
   }
 }
 
@@ -50,10 +51,20 @@ fn messages(state: State, group: GroupId, after: MessageId) -> List<Text> {
 }
 
 fn describe_message(id: MessageId, message: Message) -> Text {
+  custody = match message.custody {
+    :waiting => "waiting"
+    :out(_) => "out"
+  }
+
   "message={id} queue={message.queue} key={message.key} group={message.group}"
+    + " state={custody} attempts={message.attempts}"
 }
 
 fn show(state: State, id: MessageId) -> List<u8> {
+  if state.outcomes.get(id) is some(outcome) {
+    return "OK {describe_outcome(id, outcome)}".into_bytes()
+  }
+
   message = state.message(id)
   letter = state.letter(id)
   concat([
@@ -63,4 +74,20 @@ fn show(state: State, id: MessageId) -> List<u8> {
     "\n",
     letter.body,
   ])
+}
+
+fn describe_outcome(id: MessageId, outcome: Outcome) -> Text {
+  ending = match outcome.ending {
+    :confirmed(by) => "state=confirmed at={outcome.at} by={by}"
+  }
+
+  "message={id} queue={outcome.queue} key={outcome.key} {ending}"
+}
+
+fn describe_replay(state: State, id: ReplayId) -> Text {
+  replay = state.replay(id)
+  pace = replay.pace
+  "replay={id} queue={replay.queue} group={replay.group} status={pace.status.name}"
+    + " batch={pace.batch} left={state.left_to_replay(replay).count()} out={pace.out}"
+    + " confirmed={pace.confirmed} failed={pace.failed} failure_limit={pace.plan.failure_limit}"
 }

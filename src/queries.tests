@@ -21,14 +21,12 @@ test "an engineer can go from the queues down to one message" {
     """
   expect desk.send("MESSAGES 2") == """
     OK 2
-    message=2 queue=orders key=b group=2
-    message=3 queue=orders key=c group=2
+    message=2 queue=orders key=b group=2 state=waiting attempts=0
+    message=3 queue=orders key=c group=2 state=waiting attempts=0
     """
-  expect desk.send("SHOW 3") == """
-    OK message=3 queue=orders key=c group=2 deposited=1970-01-01T00:00:00.000Z error_size=18 body_size=9
-    user bob not found
-    body of c
-    """
+  expect desk.send("SHOW 3")
+    == "OK message=3 queue=orders key=c group=2 state=waiting attempts=0"
+      + " deposited=1970-01-01T00:00:00.000Z error_size=18 body_size=9\nuser bob not found\nbody of c"
 }
 
 test "listings come 100 lines at a time" {

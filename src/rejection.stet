@@ -12,5 +12,7 @@ pub table Rejection | closes: Bool | explanation: Str {
   arguments         | false        | "an argument is missing, malformed or out of range"
   missing           | false        | "nothing has that id"
   conflict          | false        | "an unresolved message has that key and a different body"
-  ended | false | "that replay has ended"
+  replaying         | false        | "that group already has a running or paused replay"
+  stale             | false        | "that receipt isn't the message's latest, or has been used"
+  ended             | false        | "that replay has ended"
 }

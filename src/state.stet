@@ -1,22 +1,43 @@
 // The stored data, and the rules that every change to it has to follow.
 import server/saved_state
 import server/store
+import ./pace { Pace }
 import ./rejection { Rejection }
 import ./templates { Template }
-import ./values { Body, ErrorText, GroupId, MessageId, MessageKey, Queue }
+import ./values { Body, ErrorText, GroupId, MessageId, MessageKey, Queue, Receipt, ReplayId }
 
 // The part of an unresolved message that's large and never changes.
 pub data Letter { error: ErrorText, body: Body, deposited_at: Moment }
 
 // The rest of an unresolved message.
-pub data Message { queue: Queue, key: MessageKey, group: GroupId }
+pub data Message {
+  queue: Queue,
+  key: MessageKey,
+  group: GroupId,
+  place: Place,
+  custody: Custody = :waiting,
+  attempts: Int = 0,  // How often it has been handed out.
+}
 
-pub data MessageIndexes { key: store.Index<(Queue, MessageKey)>, group: store.Index<GroupId> }
+// A place in line. Each message that's filed gets a later one than all before it.
+pub type Place = distinct Int
+
+pub type Custody = waiting | out(replay: ReplayId)
+
+pub data MessageIndexes {
+  key: store.Index<(Queue, MessageKey)>,
+  group: store.Index<GroupId>,
+  line: store.Index<(GroupId, Place)>,  // The messages that aren't out with a consumer.
+}
 
 pub MessageIndexes is store.Indexes<MessageId, Message> {
   fn add_keys(edit self, _id: MessageId, message: Message) {
     @key.add_unique((message.queue, message.key))
     @group.add(message.group)
+    match message.custody {
+      :waiting => @line.add((message.group, message.place))
+      :out(_) => {}
+    }
   }
 }
 
@@ -30,10 +51,29 @@ pub GroupIndexes is store.Indexes<GroupId, Group> {
   fn add_keys(edit self, _id: GroupId, group: Group) { @queue.add(group.queue) }
 }
 
+// A replay covers the messages that were in line in its group when it started.
+pub data Replay { queue: Queue, group: GroupId, last_place: Place, pace: Pace }
+
+pub data ReplayIndexes { open: store.Index<GroupId>, running: store.Index<Queue> }
+
+pub ReplayIndexes is store.Indexes<ReplayId, Replay> {
+  fn add_keys(edit self, _id: ReplayId, replay: Replay) {
+    if not replay.pace.status.has_ended() { @open.add_unique(replay.group) }
+    if replay.pace.status is :running { @running.add(replay.queue) }
+  }
+}
+
+// What's kept of a message once it has left.
+pub data Outcome { queue: Queue, key: MessageKey, ending: Ending, at: Moment }
+pub type Ending = | confirmed(by: Text)
+
 pub type State {
   pub letters: store.Table<MessageId, Letter, store.OnDisk> = store.Table(),
   pub messages: store.Table<MessageId, Message, store.InMemory, MessageIndexes> = store.Table(),
   pub groups: store.Table<GroupId, Group, store.InMemory, GroupIndexes> = store.Table(),
+  pub replays: store.Table<ReplayId, Replay, store.InMemory, ReplayIndexes> = store.Table(),
+  pub readonly outcomes: store.Table<MessageId, Outcome, store.OnDisk> = store.Table(),
+  pub readonly last_place: Place = Place(0),
   messages_deposited: Int = 0,
   groups_made: Int = 0,
 }
@@ -56,10 +96,24 @@ pub fn State.new_group_id(edit self) -> GroupId {
   GroupId(@groups_made)
 }
 
+pub fn State.new_replay_id(self) -> ReplayId { ReplayId(@replays.size() + 1) }
+
+pub fn State.new_place(edit self) -> Place {
+  @last_place = Place(Int(@last_place) + 1)
+  @last_place
+}
+
 // ## Lookups
 
 pub fn State.message(self, id: MessageId) -> Message {
   @messages.get(id) else fail Rejection.missing
+}
+
+// Returns the message, if the receipt still gives its holder a say in it.
+pub fn State.message_for(self, receipt: Receipt) -> Message {
+  message = @messages.get(receipt.message) else fail Rejection.stale
+  if message.custody is :waiting or message.attempts != receipt.attempt { fail Rejection.stale }
+  message
 }
 
 pub fn State.letter(self, id: MessageId) -> Letter {
@@ -71,6 +125,34 @@ pub fn State.group(self, id: GroupId) -> Group { @groups.get(id) else fail Rejec
 pub fn State.group_size(self, id: GroupId) -> Int { @messages.count_by(it => it.group, id) }
 
 pub fn Group.cause(self) -> Text { @template?.text() else "(unsorted)" }
+
+pub fn State.replay(self, id: ReplayId) -> Replay { @replays.get(id) else fail Rejection.missing }
+
+// Returns the group's replay that's running or paused.
+pub fn State.open_replay(self, group: GroupId) -> ReplayId? {
+  @replays.find(it => it.open, group).map(((id, _)) => id)
+}
+
+pub type Line = store.Iter<MessageId, Message, store.InMemory, store.ByIndex<(GroupId, Place)>>
+
+// The messages that a replay has yet to hand out, in order.
+pub fn State.left_to_replay(self, replay: Replay) -> Line {
+  @messages.all_by(it => it.line).under(replay.group).through((replay.group, replay.last_place))
+}
+
+// ## Leaving
+
+pub fn State.resolve(edit self, id: MessageId, take ending: Ending, now: Moment) {
+  message = @message(id)
+  @outcomes.insert(id, Outcome { queue: message.queue, key: message.key, ending, at: now })
+  @messages.remove(id)
+  @letters.remove(id)
+  @remove_group_if_empty(message.group)
+}
+
+pub fn State.remove_group_if_empty(edit self, id: GroupId) {
+  if @group_size(id) == 0 { @groups.remove(id) }
+}
 
 // ## Rules
 

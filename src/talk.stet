@@ -81,8 +81,11 @@ fn respond(edit connection: Connection, caller: Caller, line: [u8]) -> List<u8> 
   if not access.may_send(caller.role, request) { fail Rejection.forbidden }
 
   match request {
-    :command(command) =>
-      database.change(rules.no_caller(), (state, tx) => commands.run(edit state, command, tx.now))
+    :command(command) => database.change(rules.no_caller(), (state, tx) => {
+      // When the server is full, everything that helps to empty it has to keep working.
+      if command is not :deposit(_) { tx.allow_when_full() }
+      commands.run(edit state, command, caller.name, tx.now)
+    })
     :query(query) => store.read_state(database.state(), state => queries.run(state, query))
   }
 }

@@ -7,6 +7,10 @@ pub const max_error_size = 64 << 10
 // Ids count from 1, and are never reused.
 pub type MessageId = distinct Int
 pub type GroupId = distinct Int
+pub type ReplayId = distinct Int
+
+// Names one handing out of one message, and is written as in "17.2".
+pub data Receipt { message: MessageId, attempt: Int }
 
 // A service deposits and consumes messages. An engineer may also inspect, replay and discard them.
 pub type Role = service | engineer

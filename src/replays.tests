@@ -1,0 +1,80 @@
+import ./client { deposit_request, fields }
+import ./desk { Desk }
+
+// Returns a desk on which replay 1 has just been started, for a group of `count` messages.
+fn replaying(count: Int, options: Str) -> Desk {
+  var desk = Desk {}
+  desk.deposit_many(count, "timeout")
+  expect desk.collect() == []
+  expect desk.send("REPLAY 1 {options}") == "OK replay=1"
+  desk
+}
+
+test "a replay hands out a sample, and then larger batches until its group is empty" {
+  var desk = replaying(100, "max_batch=30")
+  for size in [5, 10, 20, 30, 30, 5, 0] { expect desk.pass_batch() == size }
+  expect desk.send("STATUS 1").starts_with(
+    "OK replay=1 queue=orders group=1 status=finished batch=30 left=0 out=0 confirmed=100"
+  )
+  expect desk.send("QUEUES") == "OK 0"
+  expect desk.send("SHOW 7")
+    == "OK message=7 queue=orders key=7 state=confirmed at=1970-01-01T00:00:00.000Z by=ann"
+}
+
+test "consumers share a batch, and the next waits for all of it" {
+  var desk = replaying(10, "sample=3")
+  expect desk.send("COLLECT orders 2")
+    == "OK 2\nreceipt=1.1 key=1 body_size=9\nbody of 1\nreceipt=2.1 key=2 body_size=9\nbody of 2"
+  expect desk.send("COLLECT mail 2") == "OK 0"
+  expect desk.collect() == ["3.1"]
+  for receipt in ["3.1", "1.1", "2.1"] {
+    expect desk.collect() == []
+    expect desk.send("CONFIRM {receipt}") == "OK"
+  }
+
+  expect desk.collect().size == 6
+}
+
+test "only a message that was handed out can be confirmed, and a repeat counts once" {
+  var desk = replaying(3, "sample=2")
+  expect desk.collect(1) == ["1.1"]
+  for receipt in ["1.0", "1.2", "2.0", "2.1", "9.1"] {
+    expect desk.send("CONFIRM {receipt}") == "ERR stale"
+  }
+
+  for _ in 0..2 { expect desk.send("CONFIRM 1.1") == "OK" }
+  expect desk.status("confirmed left") == "1 2"
+}
+
+test "a replay leaves alone other groups, and messages that arrive after it starts" {
+  var desk = replaying(2, "")
+  desk.deposit_many(1, "timeout")
+  desk.deposit_many(1, "refused")
+  expect desk.send("REPLAY 1") == "ERR replaying"
+  expect desk.pass_batch() == 2
+  expect desk.status("status") == "finished"
+
+  expect desk.send("REPLAY 2") == "OK replay=2"
+  expect desk.send("REPLAY 1") == "OK replay=3"
+  expect desk.collect(1) == ["4.1"]
+  expect desk.collect(1) == ["3.1"]
+}
+
+test "large bodies are handed out a few at a time" {
+  var desk = Desk {}
+  for n in 0..6 {
+    _ = desk.send(deposit_request("orders", "{n}", "oops", "x".repeat(1 << 20)))
+  }
+
+  _ = desk.send("REPLAY 1 sample=6")
+  expect desk.collect().size == 4
+  expect desk.collect().size == 2
+}
+
+test "a bad plan is rejected" {
+  var desk = Desk {}
+  expect desk.send("REPLAY 1") == "ERR missing"
+  for plan in ["sample=0", "sample=9 max_batch=8", "max_batch=10001", "failure_limit=0", "fast"] {
+    expect desk.send("REPLAY 1 {plan}") == "ERR arguments"
+  }
+}
