@@ -34,10 +34,10 @@ pub fn Tokens.sign_in(self, socket: net.Conn, role: Role, token: Str) -> Caller 
   }
 }
 
-pub table may_send(role: Role, request: Request) -> Bool {
-  :engineer | _                        => true
-  :service  | :command(:deposit(_))    => true
-  :service  | :command(:collect(_, _)) => true
-  :service  | :command(:confirm(_))    => true
-  :service  | _                        => false
+pub fn may_send(role: Role, request: Request) -> Bool {
+  match role {
+    :engineer => true
+    :service =>
+      request is :command(:deposit(_) | :collect(_, _) | :confirm(_) | :report_failure(_, _))
+  }
 }

@@ -29,6 +29,8 @@ pub fn deposit_request(queue: Str, key: Str, error: Str, body: Str) -> Text {
   "DEPOSIT {queue} {key} {error.size} {body.size}\n{error}\n{body}"
 }
 
+pub fn fail_request(receipt: Str, error: Str) -> Text { "FAIL {receipt} {error.size}\n{error}" }
+
 // Returns the values of the named fields in a reply, with spaces between them.
 pub fn fields(reply: Str, names: Str) -> Text {
   names.words()

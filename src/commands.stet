@@ -14,7 +14,12 @@ pub fn run(edit state: State, command: Command, by: Str, now: Moment) -> List<u8
     }
     :collect(queue, count) => return deliver(replays.collect(edit state, queue, count))
     :confirm(receipt) => replays.confirm(edit state, receipt, by, now)
+    :report_failure(receipt, error) =>
+      reply.add(" group={replays.report_failure(edit state, receipt, error)}")
     :replay(group, plan) => reply.add(" replay={replays.start(edit state, group, plan)}")
+    :pause(replay) => replays.pause(edit state, replay)
+    :resume(replay, accept) => replays.resume(edit state, replay, accept)
+    :cancel(replay) => replays.cancel(edit state, replay)
   }
 
   reply.into_bytes()

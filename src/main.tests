@@ -48,6 +48,8 @@ test "after a malformed request, the lines that follow aren't run as commands" {
       ("DEPOSIT orders é 4 4", "framing"),
       ("DEPOSIT orders a 4 1048577", "framing"),
       ("DEPOSIT orders a 65537 4", "framing"),
+      ("FAIL 1 4", "framing"),
+      ("FAIL 1.1 65537", "framing"),
       ("DEPOSIT orders a 4 3\noops\nbody", "framing"),
     ] {
       reply = write_bytes("shop", "{request}\n{smuggled}\n", 1s)
@@ -89,7 +91,10 @@ test "nothing is done for a client without a token for its role" {
 
 test "a service can't use an engineer's commands" {
   with_server(() => {
-    for request in ["QUEUES", "GROUPS orders", "MESSAGES 1", "SHOW 1", "REPLAY 1", "STATUS 1"] {
+    for request in [
+      "QUEUES", "GROUPS orders", "MESSAGES 1", "SHOW 1", "REPLAY 1", "PAUSE 1", "RESUME 1",
+      "CANCEL 1", "STATUS 1",
+    ] {
       expect rejection(send("shop", request)) == "forbidden"
     }
   })

@@ -18,7 +18,11 @@ pub type Command =
   | deposit(Deposit)
   | collect(queue: Queue, count: BatchSize)
   | confirm(Receipt)
+  | report_failure(receipt: Receipt, error: ErrorText)
   | replay(group: GroupId, plan: Plan)
+  | pause(ReplayId)
+  | resume(replay: ReplayId, accept: List<GroupId>)
+  | cancel(ReplayId)
 
 pub type Query =
   | queues(after: Queue?)
@@ -40,7 +44,12 @@ pub fn parse<E>(line: [u8], read_payload: fn(PayloadSize) -> List<u8> fails E) -
     ["DEPOSIT", ..] => :command(parse_deposit(words[1..], read_payload))
     ["COLLECT", queue, count] => :command(:collect(parse_queue(queue), parse_batch_size(count)))
     ["CONFIRM", receipt] => :command(:confirm(parse_receipt(receipt) else fail Rejection.arguments))
+    ["FAIL", ..] => :command(parse_failure(words[1..], read_payload))
     ["REPLAY", group, ..] => :command(:replay(GroupId(number(group)), parse_plan(words[2..])))
+    ["PAUSE", replay] => :command(:pause(ReplayId(number(replay))))
+    ["RESUME", replay, ..] =>
+      :command(:resume(ReplayId(number(replay)), words[2..].map(word => parse_accepted(word))))
+    ["CANCEL", replay] => :command(:cancel(ReplayId(number(replay))))
     ["STATUS", replay] => :query(:status(ReplayId(number(replay))))
     ["QUEUES"] => :query(:queues(none))
     ["QUEUES", after] => :query(:queues(parse_queue(after)))
@@ -56,7 +65,8 @@ pub fn parse<E>(line: [u8], read_payload: fn(PayloadSize) -> List<u8> fails E) -
 }
 
 fn is_command(word: Str) -> Bool {
-  word is "COLLECT" | "CONFIRM" | "REPLAY" | "STATUS" | "QUEUES" | "GROUPS" | "MESSAGES" | "SHOW"
+  word is "COLLECT" | "CONFIRM" | "REPLAY" | "PAUSE" | "RESUME" | "CANCEL" | "STATUS" | "QUEUES"
+    | "GROUPS" | "MESSAGES" | "SHOW"
 }
 
 fn parse_deposit<E>(
@@ -71,6 +81,15 @@ fn parse_deposit<E>(
   error: ErrorText = read_payload(error_size)
   body: Body = read_payload(body_size)
   :deposit(Deposit { queue, key, error, body })
+}
+
+fn parse_failure<E>(
+  arguments: [Str],
+  read_payload: fn(PayloadSize) -> List<u8> fails E,
+) -> Command {
+  [receipt_word, error_word] = arguments else fail Rejection.framing
+  receipt = parse_receipt(receipt_word) else fail Rejection.framing
+  :report_failure(receipt, read_payload(payload_size(error_word, max_error_size)))
 }
 
 fn payload_size(word: Str, limit: PayloadSize) -> PayloadSize {
@@ -93,6 +112,10 @@ fn parse_plan(options: [Str]) -> Plan {
 
   if sample > max_batch { fail Rejection.arguments }
   Plan { sample, max_batch, failure_limit }
+}
+
+fn parse_accepted(option: Str) -> GroupId {
+  GroupId(number(option.strip_prefix("accept=") else fail Rejection.arguments))
 }
 
 fn parse_batch_size(word: Str) -> BatchSize {

@@ -67,10 +67,11 @@ fn show(state: State, id: MessageId) -> List<u8> {
 
   message = state.message(id)
   letter = state.letter(id)
+  error = message.new_error else letter.error
   concat([
     "OK {describe_message(id, message)} deposited={letter.deposited_at}",
-    " error_size={letter.error.size} body_size={letter.body.size}\n",
-    letter.error,
+    " error_size={error.size} body_size={letter.body.size}\n",
+    error,
     "\n",
     letter.body,
   ])
@@ -90,4 +91,10 @@ fn describe_replay(state: State, id: ReplayId) -> Text {
   "replay={id} queue={replay.queue} group={replay.group} status={pace.status.name}"
     + " batch={pace.batch} left={state.left_to_replay(replay).count()} out={pace.out}"
     + " confirmed={pace.confirmed} failed={pace.failed} failure_limit={pace.plan.failure_limit}"
+    + " causes={comma_list(replay.causes.map((group, count) => "{group}:{count}"))}"
+    + " accepted={comma_list(pace.accepted_causes.map(group => "{group}"))}"
+}
+
+fn comma_list(items: [Text]) -> Text {
+  if items.is_empty() { "none" } else { items.join(",") }
 }

@@ -1,8 +1,9 @@
 // Starts replays, hands their messages out, and takes the consumers' answers.
-import ./pace { BatchSize, Pace, Plan }
+import ./filing
+import ./pace { BatchSize, Failure, Pace, Plan }
 import ./rejection { Rejection }
-import ./state { Replay, State }
-import ./values { Body, GroupId, MessageId, MessageKey, Queue, Receipt, ReplayId }
+import ./state { Message, Replay, State }
+import ./values { Body, ErrorText, GroupId, MessageId, MessageKey, Queue, Receipt, ReplayId }
 
 // One COLLECT stops taking messages once their bodies add up to this.
 const max_collected_bytes = 4 << 20
@@ -17,6 +18,26 @@ pub fn start(edit state: State, group: GroupId, plan: Plan) -> ReplayId {
   state.replays.insert(id, Replay { queue, group, last_place: state.last_place, pace: Pace(plan) })
   finish_if_done(edit state, id)
   id
+}
+
+pub fn pause(edit state: State, id: ReplayId) {
+  if not state.replays.update(id, replay => replay.pace.pause()) { fail Rejection.missing }
+}
+
+// From now on, a failure that's filed under one of the accepted groups doesn't pause the replay.
+pub fn resume(edit state: State, id: ReplayId, accept: [GroupId]) {
+  var replay = state.replay(id)
+  replay.pace.resume(accept)
+  for group in accept {
+    if state.group(group).queue != replay.queue { fail Rejection.missing }
+  }
+
+  state.replays.put(id, replay)
+}
+
+// Consumers can still answer for the messages that they hold.
+pub fn cancel(edit state: State, id: ReplayId) {
+  if not state.replays.update(id, replay => replay.pace.cancel()) { fail Rejection.missing }
 }
 
 // Hands out up to `count` messages from the queue's running replays, oldest replay first.
@@ -61,6 +82,33 @@ pub fn confirm(edit state: State, receipt: Receipt, by: Str, now: Moment) {
     _ = state.replays.update(replay_id, replay => replay.pace.confirm())
     finish_if_done(edit state, replay_id)
   }
+}
+
+// Files the message under its new error, and returns the group. It goes to the back of the line,
+// where no replay that has already started will reach it.
+pub fn report_failure(edit state: State, receipt: Receipt, error: ErrorText) -> GroupId {
+  message = state.message_for(receipt)
+  group = filing.group_for(edit state, message.queue, error)
+  place = state.new_place()
+  state.messages.put(receipt.message, Message {
+    ..message,
+    group,
+    place,
+    custody: :waiting,
+    new_error: error,
+  })
+
+  state.remove_group_if_empty(message.group)
+  if message.custody is :out(replay_id) { count_failure(edit state, replay_id, :error(group)) }
+  group
+}
+
+fn count_failure(edit state: State, id: ReplayId, failure: Failure) {
+  var replay = state.replay(id)
+  replay.pace.count_failure(failure)
+  if failure is :error(group) { replay.causes.increment(group) }
+  state.replays.put(id, replay)
+  finish_if_done(edit state, id)
 }
 
 fn finish_if_done(edit state: State, id: ReplayId) {

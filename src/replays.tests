@@ -1,4 +1,4 @@
-import ./client { deposit_request, fields }
+import ./client { deposit_request, fail_request }
 import ./desk { Desk }
 
 // Returns a desk on which replay 1 has just been started, for a group of `count` messages.
@@ -77,4 +77,81 @@ test "a bad plan is rejected" {
   for plan in ["sample=0", "sample=9 max_batch=8", "max_batch=10001", "failure_limit=0", "fast"] {
     expect desk.send("REPLAY 1 {plan}") == "ERR arguments"
   }
+}
+
+test "a failure pauses the replay, and is filed under its new cause" {
+  var desk = replaying(10, "")
+  expect desk.collect(2) == ["1.1", "2.1"]
+  expect desk.send(fail_request("1.1", "user ann not found")) == "OK group=2"
+  expect desk.collect() == []
+  expect desk.send(fail_request("2.1", "user bo not found")) == "OK group=2"
+  expect desk.status("status left out failed causes accepted") == "paused 8 0 2 2:2 none"
+  expect desk.send("GROUPS orders").ends_with("\ngroup=2 messages=2 cause=user <*> not found")
+  expect desk.send("SHOW 1").ends_with("\nuser ann not found\nbody of 1")
+
+  expect desk.send("RESUME 1") == "OK"
+  expect desk.collect() == ["3.1", "4.1", "5.1", "6.1", "7.1"]
+}
+
+test "a message that fails in the same way stays in its group, for a later replay" {
+  var desk = replaying(2, "sample=1")
+  expect desk.collect() == ["1.1"]
+  expect desk.send(fail_request("1.1", "timeout")) == "OK group=1"
+  expect desk.send(fail_request("1.1", "timeout")) == "ERR stale"
+  expect desk.send("CONFIRM 1.1") == "ERR stale"
+  expect desk.send("RESUME 1") == "OK"
+  expect desk.pass_batch() == 1
+  expect desk.status("status confirmed failed") == "finished 1 1"
+
+  expect desk.send("REPLAY 1") == "OK replay=2"
+  expect desk.collect() == ["1.2"]
+  expect desk.send("CONFIRM 1.1") == "ERR stale"
+}
+
+test "a group goes once its last message has moved to another" {
+  var desk = replaying(1, "")
+  expect desk.send(fail_request(desk.collect()[0], "refused")) == "OK group=2"
+  expect desk.send("GROUPS orders") == "OK 1\ngroup=2 messages=1 cause=refused"
+}
+
+test "at its failure limit a replay ends, but still takes the answers that it's owed" {
+  var desk = replaying(20, "failure_limit=2")
+  _ = desk.collect(4)
+  for receipt in ["1.1", "2.1"] { _ = desk.send(fail_request(receipt, "refused")) }
+  expect desk.status("status") == "halted"
+  for command in ["RESUME 1", "RESUME 1 accept=2", "PAUSE 1", "CANCEL 1"] {
+    expect desk.send(command) == "ERR ended"
+  }
+
+  expect desk.send("CONFIRM 3.1") == "OK"
+  expect desk.send(fail_request("4.1", "refused")) == "OK group=2"
+  expect desk.collect() == []
+  expect desk.status("status left out confirmed failed") == "halted 16 0 1 3"
+}
+
+test "an engineer can accept a cause, so that it doesn't pause the replay again" {
+  var desk = replaying(20, "sample=1")
+  _ = desk.send(fail_request(desk.collect()[0], "bad address"))
+  expect desk.send(deposit_request("mail", "a", "oops", "")) == "OK message=21 group=3"
+  for group in [3, 9] { expect desk.send("RESUME 1 accept={group}") == "ERR missing" }
+  expect desk.send("RESUME 1 accept=2") == "OK"
+
+  _ = desk.send(fail_request(desk.collect()[0], "bad address"))
+  expect desk.status("status accepted") == "running 2"
+  _ = desk.send(fail_request(desk.collect()[0], "bad price"))
+  expect desk.status("status causes") == "paused 2:2,4:1"
+}
+
+test "an engineer can pause and cancel, and a new replay skips what's still out" {
+  var desk = replaying(3, "")
+  expect desk.collect(1) == ["1.1"]
+  expect desk.send("PAUSE 1") == "OK"
+  expect desk.collect() == []
+  expect desk.send("REPLAY 1") == "ERR replaying"
+  expect desk.send("CANCEL 1") == "OK"
+  expect desk.send("REPLAY 1") == "OK replay=2"
+  expect desk.collect() == ["2.1", "3.1"]
+  expect desk.send("CONFIRM 1.1") == "OK"
+  expect desk.status("status confirmed") == "canceled 1"
+  for command in ["PAUSE 3", "RESUME 3", "CANCEL 3"] { expect desk.send(command) == "ERR missing" }
 }

@@ -16,7 +16,8 @@ pub data Message {
   group: GroupId,
   place: Place,
   custody: Custody = :waiting,
-  attempts: Int = 0,  // How often it has been handed out.
+  new_error: ErrorText? = none,  // The latest that a consumer reported.
+  attempts: Int = 0,             // How often it has been handed out.
 }
 
 // A place in line. Each message that's filed gets a later one than all before it.
@@ -52,7 +53,13 @@ pub GroupIndexes is store.Indexes<GroupId, Group> {
 }
 
 // A replay covers the messages that were in line in its group when it started.
-pub data Replay { queue: Queue, group: GroupId, last_place: Place, pace: Pace }
+pub data Replay {
+  queue: Queue,
+  group: GroupId,
+  last_place: Place,
+  pace: Pace,
+  causes: Map<GroupId, Int> = Map(),  // How many of its failures were filed under each group.
+}
 
 pub data ReplayIndexes { open: store.Index<GroupId>, running: store.Index<Queue> }
 
