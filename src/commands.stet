@@ -12,11 +12,12 @@ pub fn run(edit state: State, command: Command, by: Str, now: Moment) -> List<u8
       (id, group) = filing.deposit(edit state, deposit, now)
       reply.add(" message={id} group={group}")
     }
-    :collect(queue, count) => return deliver(replays.collect(edit state, queue, count))
+    :collect(queue, count) => return deliver(replays.collect(edit state, queue, count, now))
     :confirm(receipt) => replays.confirm(edit state, receipt, by, now)
     :report_failure(receipt, error) =>
       reply.add(" group={replays.report_failure(edit state, receipt, error)}")
-    :replay(group, plan) => reply.add(" replay={replays.start(edit state, group, plan)}")
+    :replay(group, plan, lease) =>
+      reply.add(" replay={replays.start(edit state, group, plan, lease)}")
     :pause(replay) => replays.pause(edit state, replay)
     :resume(replay, accept) => replays.resume(edit state, replay, accept)
     :cancel(replay) => replays.cancel(edit state, replay)

@@ -3,6 +3,7 @@ import ./client { deposit_request, fields, receipts }
 import ./commands
 import ./protocol
 import ./queries
+import ./replays
 import ./state { State }
 
 pub type Desk { pub state: State = State.new(), pub now: Moment = Moment.epoch() }
@@ -56,3 +57,9 @@ pub fn Desk.pass_batch(edit self) -> Size {
 
 // Returns some fields of replay 1's status, in the order that they're asked for.
 pub fn Desk.status(edit self, names: Str) -> Text { fields(@send("STATUS 1"), names) }
+
+// Lets time pass, and does what leases.stet would.
+pub fn Desk.wait(edit self, time: Duration) {
+  @now += time
+  replays.take_back_overdue(edit @state, @now) catch e { panic("rejected: {e.name}") }
+}

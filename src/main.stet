@@ -10,6 +10,7 @@ import server/listener
 import server/saved_state
 import server/saved_state_disk
 import ./access
+import ./leases
 import ./state { database }
 import ./talk
 
@@ -26,6 +27,7 @@ fn serve(address: net.Address, tokens: access.Tokens) {
     port => Console.line("listening on {address.line_with_port(port)}"),
     connection => talk.handle_connection(edit connection, tokens),
     talk.send_goodbye,
+    background: leases.watch,
   )
   if not has_listened { tasks.quit(1) }
 }

@@ -1,7 +1,8 @@
 // These tests run the real main on a simulated network, disk and clock.
-import server/scenarios { close, power_loss, start, write_bytes }
+import server/scenarios { close, power_loss, start, wait, write_bytes }
 import ./client {
-  connect_engineer, connect_service, deposit_request, rejection, send, server_settings,
+  connect_engineer, connect_service, deposit_request, fields, receipts, rejection, send,
+  server_settings,
 }
 
 with scenarios
@@ -97,5 +98,29 @@ test "a service can't use an engineer's commands" {
     ] {
       expect rejection(send("shop", request)) == "forbidden"
     }
+  })
+}
+
+// Deposits this many messages with one cause, and starts replay 1 for them.
+fn start_replay(count: Int, options: Str) {
+  for n in 1..=count {
+    expect send("shop", deposit_request("orders", "{n}", "timeout", "body of {n}"))
+      == "OK message={n} group=1"
+  }
+
+  expect send("ann", "REPLAY 1 {options}") == "OK replay=1"
+}
+
+test "a message that's out survives a restart, and comes back if its consumer never answers" {
+  with_server(() => {
+    start_replay(3, "sample=2 lease=30")
+    expect receipts(send("shop", "COLLECT orders 9")) == ["1.1", "2.1"]
+
+    cut_power_and_restart()
+    expect send("shop", "COLLECT orders 9") == "OK 0"
+    expect send("shop", "CONFIRM 1.1") == "OK"
+    wait(31s)
+    expect fields(send("ann", "STATUS 1"), "status out confirmed failed") == "paused 0 1 1"
+    expect fields(send("ann", "SHOW 2"), "group state") == "1 overdue"
   })
 }

@@ -11,6 +11,7 @@ import ./values {
 pub const max_line_size = 4_096
 
 pub type PayloadSize = Int where 0 <= it <= max_body_size
+type LeaseSeconds = Int where 1 <= it <= 24 * 60 * 60
 
 pub type Request = command(Command) | query(Query)
 
@@ -19,7 +20,7 @@ pub type Command =
   | collect(queue: Queue, count: BatchSize)
   | confirm(Receipt)
   | report_failure(receipt: Receipt, error: ErrorText)
-  | replay(group: GroupId, plan: Plan)
+  | replay(group: GroupId, plan: Plan, lease: Duration)
   | pause(ReplayId)
   | resume(replay: ReplayId, accept: List<GroupId>)
   | cancel(ReplayId)
@@ -45,7 +46,7 @@ pub fn parse<E>(line: [u8], read_payload: fn(PayloadSize) -> List<u8> fails E) -
     ["COLLECT", queue, count] => :command(:collect(parse_queue(queue), parse_batch_size(count)))
     ["CONFIRM", receipt] => :command(:confirm(parse_receipt(receipt) else fail Rejection.arguments))
     ["FAIL", ..] => :command(parse_failure(words[1..], read_payload))
-    ["REPLAY", group, ..] => :command(:replay(GroupId(number(group)), parse_plan(words[2..])))
+    ["REPLAY", group, ..] => :command(parse_replay(GroupId(number(group)), words[2..]))
     ["PAUSE", replay] => :command(:pause(ReplayId(number(replay))))
     ["RESUME", replay, ..] =>
       :command(:resume(ReplayId(number(replay)), words[2..].map(word => parse_accepted(word))))
@@ -98,20 +99,23 @@ fn payload_size(word: Str, limit: PayloadSize) -> PayloadSize {
   size
 }
 
-fn parse_plan(options: [Str]) -> Plan {
+fn parse_replay(group: GroupId, options: [Str]) -> Command {
   var sample: BatchSize = 5, max_batch: BatchSize = 1_000, failure_limit: FailureLimit = 10
+  var lease = 5m
   for option in options {
     match option.cut('=') {
       ("sample", some(value)) => sample = parse_batch_size(value)
       ("max_batch", some(value)) => max_batch = parse_batch_size(value)
       ("failure_limit", some(value)) =>
         failure_limit = FailureLimit.of(number(value)) else fail Rejection.arguments
+      ("lease", some(value)) =>
+        lease = Duration.from_seconds(LeaseSeconds.of(number(value)) else fail Rejection.arguments)
       else => fail Rejection.arguments
     }
   }
 
   if sample > max_batch { fail Rejection.arguments }
-  Plan { sample, max_batch, failure_limit }
+  :replay(group, Plan { sample, max_batch, failure_limit }, lease)
 }
 
 fn parse_accepted(option: Str) -> GroupId {

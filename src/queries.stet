@@ -53,7 +53,8 @@ fn messages(state: State, group: GroupId, after: MessageId) -> List<Text> {
 fn describe_message(id: MessageId, message: Message) -> Text {
   custody = match message.custody {
     :waiting => "waiting"
-    :out(_) => "out"
+    :out(_, _) => "out"
+    :overdue => "overdue"
   }
 
   "message={id} queue={message.queue} key={message.key} group={message.group}"

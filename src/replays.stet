@@ -8,15 +8,25 @@ import ./values { Body, ErrorText, GroupId, MessageId, MessageKey, Queue, Receip
 // One COLLECT stops taking messages once their bodies add up to this.
 const max_collected_bytes = 4 << 20
 
+// Other writes wait for a change, so one takes back no more than this.
+const max_overdue_per_change = 1_000
+
 pub data Delivery { receipt: Receipt, key: MessageKey, body: Body }
 
-pub fn start(edit state: State, group: GroupId, plan: Plan) -> ReplayId {
+pub fn start(edit state: State, group: GroupId, plan: Plan, lease: Duration) -> ReplayId {
   queue = state.group(group).queue
   if state.open_replay(group) is not none { fail Rejection.replaying }
 
   id = state.new_replay_id()
-  state.replays.insert(id, Replay { queue, group, last_place: state.last_place, pace: Pace(plan) })
-  finish_if_done(edit state, id)
+  state.replays.insert(id, Replay {
+    queue,
+    group,
+    last_place: state.last_place,
+    lease,
+    pace: Pace(plan),
+  })
+
+  finish_if_done(edit state, group)
   id
 }
 
@@ -41,14 +51,14 @@ pub fn cancel(edit state: State, id: ReplayId) {
 }
 
 // Hands out up to `count` messages from the queue's running replays, oldest replay first.
-pub fn collect(edit state: State, queue: Queue, count: BatchSize) -> List<Delivery> {
+pub fn collect(edit state: State, queue: Queue, count: BatchSize, now: Moment) -> List<Delivery> {
   var deliveries = List<Delivery>(), bytes = 0
   for replay_id in state.replays.all_with_key(it => it.running, queue).keys() {
     var replay = state.replay(replay_id)
     wanted = min(replay.pace.room(), count - deliveries.size)
     for id in state.left_to_replay(replay).limit(wanted).keys() {
       if bytes >= max_collected_bytes { break }
-      delivery = hand_out(edit state, id, replay_id)
+      delivery = hand_out(edit state, id, replay_id, now)
       bytes += delivery.body.size
       deliveries.push(delivery)
     }
@@ -57,13 +67,13 @@ pub fn collect(edit state: State, queue: Queue, count: BatchSize) -> List<Delive
   deliveries
 }
 
-fn hand_out(edit state: State, id: MessageId, replay_id: ReplayId) -> Delivery {
+fn hand_out(edit state: State, id: MessageId, replay_id: ReplayId, now: Moment) -> Delivery {
   var replay = state.replay(replay_id), message = state.message(id)
   replay.pace.hand_out(1)
   state.replays.put(replay_id, replay)
 
   message.attempts += 1
-  message.custody = :out(replay_id)
+  message.custody = :out(replay_id, now + replay.lease)
   state.messages.put(id, message)
   Delivery {
     receipt: Receipt { message: id, attempt: message.attempts },
@@ -78,10 +88,11 @@ pub fn confirm(edit state: State, receipt: Receipt, by: Str, now: Moment) {
 
   message = state.message_for(receipt)
   state.resolve(receipt.message, :confirmed(by), now)
-  if message.custody is :out(replay_id) {
+  if message.custody is :out(replay_id, _) {
     _ = state.replays.update(replay_id, replay => replay.pace.confirm())
-    finish_if_done(edit state, replay_id)
   }
+
+  finish_if_done(edit state, message.group)
 }
 
 // Files the message under its new error, and returns the group. It goes to the back of the line,
@@ -99,8 +110,26 @@ pub fn report_failure(edit state: State, receipt: Receipt, error: ErrorText) -> 
   })
 
   state.remove_group_if_empty(message.group)
-  if message.custody is :out(replay_id) { count_failure(edit state, replay_id, :error(group)) }
+  if message.custody is :out(replay_id, _) { count_failure(edit state, replay_id, :error(group)) }
+  finish_if_done(edit state, message.group)
   group
+}
+
+// Returns the first few of the messages whose consumers have run out of time.
+pub fn overdue(state: State, now: Moment) -> List<MessageId> {
+  state.messages.all_by(it => it.deadline).through(now).limit(max_overdue_per_change).keys()
+}
+
+// Silence counts as a failure, since the message may be what crashed its consumer.
+pub fn take_back_overdue(edit state: State, now: Moment) {
+  for id in overdue(state, now) {
+    message = state.message(id)
+    :out(replay_id, _) = message.custody else panic("only a message that's out has a deadline")
+    place = state.new_place()
+    state.messages.put(id, Message { ..message, place, custody: :overdue })
+    count_failure(edit state, replay_id, :silence)
+    finish_if_done(edit state, message.group)
+  }
 }
 
 fn count_failure(edit state: State, id: ReplayId, failure: Failure) {
@@ -108,10 +137,11 @@ fn count_failure(edit state: State, id: ReplayId, failure: Failure) {
   replay.pace.count_failure(failure)
   if failure is :error(group) { replay.causes.increment(group) }
   state.replays.put(id, replay)
-  finish_if_done(edit state, id)
 }
 
-fn finish_if_done(edit state: State, id: ReplayId) {
+// Call this whenever a message of the group has been answered for, or has left its line.
+pub fn finish_if_done(edit state: State, group: GroupId) {
+  id = state.open_replay(group) else return
   var replay = state.replay(id)
   if state.left_to_replay(replay).limit(1).count() > 0 { return }
   replay.pace.finish_if_idle()

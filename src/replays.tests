@@ -74,7 +74,15 @@ test "large bodies are handed out a few at a time" {
 test "a bad plan is rejected" {
   var desk = Desk {}
   expect desk.send("REPLAY 1") == "ERR missing"
-  for plan in ["sample=0", "sample=9 max_batch=8", "max_batch=10001", "failure_limit=0", "fast"] {
+  for plan in [
+    "sample=0",
+    "sample=9 max_batch=8",
+    "max_batch=10001",
+    "failure_limit=0",
+    "lease=0",
+    "lease=86401",
+    "fast",
+  ] {
     expect desk.send("REPLAY 1 {plan}") == "ERR arguments"
   }
 }
@@ -154,4 +162,40 @@ test "an engineer can pause and cancel, and a new replay skips what's still out"
   expect desk.send("CONFIRM 1.1") == "OK"
   expect desk.status("status confirmed") == "canceled 1"
   for command in ["PAUSE 3", "RESUME 3", "CANCEL 3"] { expect desk.send(command) == "ERR missing" }
+}
+
+test "a consumer's silence counts as a failure, and its message goes back in line" {
+  var desk = replaying(3, "sample=1 lease=60")
+  expect desk.collect() == ["1.1"]
+  desk.wait(59s)
+  expect desk.status("status out") == "running 1"
+  desk.wait(1s)
+  expect desk.status("status out failed left") == "paused 0 1 2"
+  expect desk.send("SHOW 1").contains(" group=1 state=overdue ")
+
+  expect desk.send("RESUME 1") == "OK"
+  expect desk.collect() == ["2.1"]
+}
+
+test "a late answer is taken until the message goes out again, and isn't counted twice" {
+  var desk = replaying(3, "")
+  _ = desk.collect()
+  desk.wait(5m)
+  expect desk.send("CONFIRM 1.1") == "OK"
+  expect desk.send(fail_request("2.1", "refused")) == "OK group=2"
+  expect desk.status("status confirmed failed") == "finished 0 3"
+
+  expect desk.send("REPLAY 1") == "OK replay=2"
+  expect desk.collect() == ["3.2"]
+  expect desk.send("CONFIRM 3.1") == "ERR stale"
+}
+
+test "a replay finishes if late answers take the last of its messages" {
+  var desk = replaying(1, "")
+  _ = desk.collect()
+  desk.wait(5m)
+  expect desk.send("REPLAY 1") == "OK replay=2"
+  expect desk.send(each("CONFIRM 1.1", "FAIL 1.1 7\nrefused", "FAIL 1.1 7\ntimeout"))
+    .starts_with("OK")
+  expect desk.send("STATUS 2").contains(" status=finished ")
 }

@@ -23,12 +23,16 @@ pub data Message {
 // A place in line. Each message that's filed gets a later one than all before it.
 pub type Place = distinct Int
 
-pub type Custody = waiting | out(replay: ReplayId)
+pub type Custody =
+  | waiting
+  | out(replay: ReplayId, deadline: Moment)
+  | overdue  // It's back in line, but its last consumer may still answer until it goes out again.
 
 pub data MessageIndexes {
   key: store.Index<(Queue, MessageKey)>,
   group: store.Index<GroupId>,
   line: store.Index<(GroupId, Place)>,  // The messages that aren't out with a consumer.
+  deadline: store.Index<Moment>,        // Those that are.
 }
 
 pub MessageIndexes is store.Indexes<MessageId, Message> {
@@ -36,8 +40,8 @@ pub MessageIndexes is store.Indexes<MessageId, Message> {
     @key.add_unique((message.queue, message.key))
     @group.add(message.group)
     match message.custody {
-      :waiting => @line.add((message.group, message.place))
-      :out(_) => {}
+      :waiting | :overdue => @line.add((message.group, message.place))
+      :out(_, deadline) => @deadline.add(deadline)
     }
   }
 }
@@ -57,6 +61,7 @@ pub data Replay {
   queue: Queue,
   group: GroupId,
   last_place: Place,
+  lease: Duration,  // How long a consumer has to answer for a message.
   pace: Pace,
   causes: Map<GroupId, Int> = Map(),  // How many of its failures were filed under each group.
 }
