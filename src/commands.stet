@@ -1,8 +1,10 @@
 // The commands that write. Each edits a draft of the State, which is discarded if it's rejected.
+import ./discards
 import ./filing
 import ./protocol { Command }
 import ./replays { Delivery }
 import ./state { State }
+import ./values { DiscardId }
 
 // Returns the reply, without its last newline. `by` is the name on the client's token.
 pub fn run(edit state: State, command: Command, by: Str, now: Moment) -> List<u8> {
@@ -21,9 +23,15 @@ pub fn run(edit state: State, command: Command, by: Str, now: Moment) -> List<u8
     :pause(replay) => replays.pause(edit state, replay)
     :resume(replay, accept) => replays.resume(edit state, replay, accept)
     :cancel(replay) => replays.cancel(edit state, replay)
+    :discard_message(id, reason) =>
+      return discard_reply(discards.discard_message(edit state, id, reason, by, now), 1)
   }
 
   reply.into_bytes()
+}
+
+pub fn discard_reply(id: DiscardId, count: Int) -> List<u8> {
+  "OK discard={id} messages={count}".into_bytes()
 }
 
 fn deliver(deliveries: [Delivery]) -> List<u8> {

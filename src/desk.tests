@@ -1,6 +1,7 @@
 // Handles requests as talk.stet does, but with no network and no disk.
 import ./client { deposit_request, fields, receipts }
 import ./commands
+import ./discards
 import ./protocol
 import ./queries
 import ./replays
@@ -27,6 +28,10 @@ fn respond(edit state: State, request: Str, now: Moment) -> List<u8> {
   match parsed {
     :command(command) => commands.run(edit state, command, "ann", now)
     :query(query) => queries.run(state, query)
+    :discard_group(group, reason) => {
+      begun = discards.begin_sweep(edit state, group, reason, "ann", now)
+      commands.discard_reply(begun.discard, discards.sweep(edit state, begun, now))
+    }
   }
 }
 

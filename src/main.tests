@@ -93,8 +93,19 @@ test "nothing is done for a client without a token for its role" {
 test "a service can't use an engineer's commands" {
   with_server(() => {
     for request in [
-      "QUEUES", "GROUPS orders", "MESSAGES 1", "SHOW 1", "REPLAY 1", "PAUSE 1", "RESUME 1",
-      "CANCEL 1", "STATUS 1",
+      "QUEUES",
+      "GROUPS orders",
+      "MESSAGES 1",
+      "SHOW 1",
+      "REPLAY 1",
+      "PAUSE 1",
+      "RESUME 1",
+      "CANCEL 1",
+      "STATUS 1",
+      "DISCARD MESSAGE 1 why",
+      "DISCARD GROUP 1 why",
+      "DISCARDS",
+      "DISCARDED 1",
     ] {
       expect rejection(send("shop", request)) == "forbidden"
     }
@@ -122,5 +133,19 @@ test "a message that's out survives a restart, and comes back if its consumer ne
     wait(31s)
     expect fields(send("ann", "STATUS 1"), "status out confirmed failed") == "paused 0 1 1"
     expect fields(send("ann", "SHOW 2"), "group state") == "1 overdue"
+  })
+}
+
+test "a discard's record survives a power failure, and names the engineer" {
+  with_server(() => {
+    for key in ["a", "b"] {
+      _ = send("shop", deposit_request("orders", key, "oops", "body"))
+    }
+
+    expect send("ann", "DISCARD GROUP 1 duplicates") == "OK discard=1 messages=2"
+
+    cut_power_and_restart()
+    expect fields(send("ann", "DISCARDS"), "messages by reason") == "2 ann duplicates"
+    expect fields(send("ann", "SHOW 2"), "key state discard") == "b discarded 1"
   })
 }

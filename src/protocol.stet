@@ -4,8 +4,8 @@ import ./filing { Deposit }
 import ./pace { BatchSize, FailureLimit, Plan }
 import ./rejection { Rejection }
 import ./values {
-  Body, ErrorText, GroupId, MessageId, MessageKey, Queue, Receipt, ReplayId, Role, max_body_size,
-  max_error_size,
+  Body, DiscardId, ErrorText, GroupId, MessageId, MessageKey, Queue, Reason, Receipt, ReplayId,
+  Role, max_body_size, max_error_size,
 }
 
 pub const max_line_size = 4_096
@@ -13,7 +13,8 @@ pub const max_line_size = 4_096
 pub type PayloadSize = Int where 0 <= it <= max_body_size
 type LeaseSeconds = Int where 1 <= it <= 24 * 60 * 60
 
-pub type Request = command(Command) | query(Query)
+// A command is one change to the store, and discarding a group may take many.
+pub type Request = command(Command) | query(Query) | discard_group(group: GroupId, reason: Reason)
 
 pub type Command =
   | deposit(Deposit)
@@ -24,6 +25,7 @@ pub type Command =
   | pause(ReplayId)
   | resume(replay: ReplayId, accept: List<GroupId>)
   | cancel(ReplayId)
+  | discard_message(message: MessageId, reason: Reason)
 
 pub type Query =
   | queues(after: Queue?)
@@ -31,6 +33,8 @@ pub type Query =
   | messages(group: GroupId, after: MessageId)
   | show(MessageId)
   | status(ReplayId)
+  | discards(before: DiscardId?)
+  | discarded(discard: DiscardId, after: MessageId)
 
 // Parses a connection's first line, and returns the role and the token.
 pub fn parse_sign_in(line: [u8]) -> (Role, Text)? {
@@ -51,6 +55,10 @@ pub fn parse<E>(line: [u8], read_payload: fn(PayloadSize) -> List<u8> fails E) -
     ["RESUME", replay, ..] =>
       :command(:resume(ReplayId(number(replay)), words[2..].map(word => parse_accepted(word))))
     ["CANCEL", replay] => :command(:cancel(ReplayId(number(replay))))
+    ["DISCARD", "MESSAGE", message, ..] =>
+      :command(:discard_message(MessageId(number(message)), parse_reason(words[3..])))
+    ["DISCARD", "GROUP", group, ..] =>
+      :discard_group(GroupId(number(group)), parse_reason(words[3..]))
     ["STATUS", replay] => :query(:status(ReplayId(number(replay))))
     ["QUEUES"] => :query(:queues(none))
     ["QUEUES", after] => :query(:queues(parse_queue(after)))
@@ -60,6 +68,11 @@ pub fn parse<E>(line: [u8], read_payload: fn(PayloadSize) -> List<u8> fails E) -
     ["MESSAGES", group, after] =>
       :query(:messages(GroupId(number(group)), MessageId(number(after))))
     ["SHOW", message] => :query(:show(MessageId(number(message))))
+    ["DISCARDS"] => :query(:discards(none))
+    ["DISCARDS", before] => :query(:discards(DiscardId(number(before))))
+    ["DISCARDED", discard] => :query(:discarded(DiscardId(number(discard)), MessageId(0)))
+    ["DISCARDED", discard, after] =>
+      :query(:discarded(DiscardId(number(discard)), MessageId(number(after))))
     [word, ..] if is_command(word) => fail Rejection.arguments
     else => fail Rejection.unknown
   }
@@ -67,7 +80,7 @@ pub fn parse<E>(line: [u8], read_payload: fn(PayloadSize) -> List<u8> fails E) -
 
 fn is_command(word: Str) -> Bool {
   word is "COLLECT" | "CONFIRM" | "REPLAY" | "PAUSE" | "RESUME" | "CANCEL" | "STATUS" | "QUEUES"
-    | "GROUPS" | "MESSAGES" | "SHOW"
+    | "GROUPS" | "MESSAGES" | "SHOW" | "DISCARD" | "DISCARDS" | "DISCARDED"
 }
 
 fn parse_deposit<E>(
@@ -125,6 +138,8 @@ fn parse_accepted(option: Str) -> GroupId {
 fn parse_batch_size(word: Str) -> BatchSize {
   BatchSize.of(number(word)) else fail Rejection.arguments
 }
+
+fn parse_reason(words: [Str]) -> Reason { Reason.of(words.join(" ")) else fail Rejection.arguments }
 
 fn parse_receipt(word: Str) -> Receipt? {
   (message, attempt) = word.cut('.')

@@ -2,7 +2,7 @@
 import ./protocol { Query }
 import ./rejection { Rejection }
 import ./state { Message, Outcome, State }
-import ./values { GroupId, MessageId, Queue, ReplayId }
+import ./values { DiscardId, GroupId, MessageId, Queue, ReplayId }
 
 const page_size = 100
 
@@ -12,6 +12,8 @@ pub fn run(state: State, query: Query) -> List<u8> {
     :groups(queue, skip) => listing(groups(state, queue, skip))
     :messages(group, after) => listing(messages(state, group, after))
     :show(id) => show(state, id)
+    :discards(before) => listing(discards(state, before))
+    :discarded(discard, after) => listing(discarded(state, discard, after))
     :status(id) => "OK {describe_replay(state, id)}".into_bytes()
   }
 }
@@ -68,7 +70,7 @@ fn show(state: State, id: MessageId) -> List<u8> {
 
   message = state.message(id)
   letter = state.letter(id)
-  error = message.new_error else letter.error
+  error = state.new_errors.get(id)?.error else letter.error
   concat([
     "OK {describe_message(id, message)} deposited={letter.deposited_at}",
     " error_size={error.size} body_size={letter.body.size}\n",
@@ -81,6 +83,7 @@ fn show(state: State, id: MessageId) -> List<u8> {
 fn describe_outcome(id: MessageId, outcome: Outcome) -> Text {
   ending = match outcome.ending {
     :confirmed(by) => "state=confirmed at={outcome.at} by={by}"
+    :discarded(discard) => "state=discarded at={outcome.at} discard={discard}"
   }
 
   "message={id} queue={outcome.queue} key={outcome.key} {ending}"
@@ -98,4 +101,19 @@ fn describe_replay(state: State, id: ReplayId) -> Text {
 
 fn comma_list(items: [Text]) -> Text {
   if items.is_empty() { "none" } else { items.join(",") }
+}
+
+// The newest come first. A tab separates the reason from the cause, since neither can contain one.
+fn discards(state: State, before: DiscardId?) -> List<Text> {
+  state.discards.all().before(before).reversed().limit(page_size).to_list().map(((id, discard)) => {
+    "discard={id} queue={discard.queue} group={discard.group}"
+      + " messages={state.outcomes.count_by(it => it.discard, id)} at={discard.at} by={discard.by}"
+      + " reason={discard.reason}\tcause={discard.cause}"
+  })
+}
+
+fn discarded(state: State, discard: DiscardId, after: MessageId) -> List<Text> {
+  if not state.discards.has(discard) { fail Rejection.missing }
+  page = state.outcomes.all_with_key(it => it.discard, discard).after(after).limit(page_size)
+  page.map(row => describe_outcome(row.key(), row.value()))
 }

@@ -14,5 +14,6 @@ pub table Rejection | closes: Bool | explanation: Str {
   conflict          | false        | "an unresolved message has that key and a different body"
   replaying         | false        | "that group already has a running or paused replay"
   stale             | false        | "that receipt isn't the message's latest, or has been used"
+  out               | false        | "a consumer has that message, or all of that group's"
   ended             | false        | "that replay has ended"
 }

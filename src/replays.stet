@@ -2,7 +2,7 @@
 import ./filing
 import ./pace { BatchSize, Failure, Pace, Plan }
 import ./rejection { Rejection }
-import ./state { Message, Replay, State }
+import ./state { Message, NewError, Replay, State }
 import ./values { Body, ErrorText, GroupId, MessageId, MessageKey, Queue, Receipt, ReplayId }
 
 // One COLLECT stops taking messages once their bodies add up to this.
@@ -101,14 +101,8 @@ pub fn report_failure(edit state: State, receipt: Receipt, error: ErrorText) -> 
   message = state.message_for(receipt)
   group = filing.group_for(edit state, message.queue, error)
   place = state.new_place()
-  state.messages.put(receipt.message, Message {
-    ..message,
-    group,
-    place,
-    custody: :waiting,
-    new_error: error,
-  })
-
+  state.messages.put(receipt.message, Message { ..message, group, place, custody: :waiting })
+  state.new_errors.put(receipt.message, NewError { error })
   state.remove_group_if_empty(message.group)
   if message.custody is :out(replay_id, _) { count_failure(edit state, replay_id, :error(group)) }
   finish_if_done(edit state, message.group)

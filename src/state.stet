@@ -4,10 +4,15 @@ import server/store
 import ./pace { Pace }
 import ./rejection { Rejection }
 import ./templates { Template }
-import ./values { Body, ErrorText, GroupId, MessageId, MessageKey, Queue, Receipt, ReplayId }
+import ./values {
+  Body, DiscardId, ErrorText, GroupId, MessageId, MessageKey, Queue, Reason, Receipt, ReplayId,
+}
 
 // The part of an unresolved message that's large and never changes.
 pub data Letter { error: ErrorText, body: Body, deposited_at: Moment }
+
+// The latest error that a consumer reported for a message.
+pub data NewError { error: ErrorText }
 
 // The rest of an unresolved message.
 pub data Message {
@@ -16,8 +21,7 @@ pub data Message {
   group: GroupId,
   place: Place,
   custody: Custody = :waiting,
-  new_error: ErrorText? = none,  // The latest that a consumer reported.
-  attempts: Int = 0,             // How often it has been handed out.
+  attempts: Int = 0,  // How often it has been handed out.
 }
 
 // A place in line. Each message that's filed gets a later one than all before it.
@@ -77,14 +81,28 @@ pub ReplayIndexes is store.Indexes<ReplayId, Replay> {
 
 // What's kept of a message once it has left.
 pub data Outcome { queue: Queue, key: MessageKey, ending: Ending, at: Moment }
-pub type Ending = | confirmed(by: Text)
+pub type Ending = confirmed(by: Text) | discarded(DiscardId)
+
+pub data OutcomeIndexes { discard: store.Index<DiscardId> }
+
+pub OutcomeIndexes is store.Indexes<MessageId, Outcome> {
+  fn add_keys(edit self, _id: MessageId, outcome: Outcome) {
+    if outcome.ending is :discarded(id) { @discard.add(id) }
+  }
+}
+
+// The record of one DISCARD command. It has the group's cause, since the group may be gone.
+pub data Discard { queue: Queue, group: GroupId, cause: Text, reason: Reason, by: Text, at: Moment }
 
 pub type State {
   pub letters: store.Table<MessageId, Letter, store.OnDisk> = store.Table(),
+  pub new_errors: store.Table<MessageId, NewError, store.OnDisk> = store.Table(),
   pub messages: store.Table<MessageId, Message, store.InMemory, MessageIndexes> = store.Table(),
   pub groups: store.Table<GroupId, Group, store.InMemory, GroupIndexes> = store.Table(),
   pub replays: store.Table<ReplayId, Replay, store.InMemory, ReplayIndexes> = store.Table(),
-  pub readonly outcomes: store.Table<MessageId, Outcome, store.OnDisk> = store.Table(),
+  pub readonly outcomes: store.Table<MessageId, Outcome, store.OnDisk, OutcomeIndexes> =
+    store.Table(),
+  pub discards: store.Table<DiscardId, Discard, store.OnDisk> = store.Table(),
   pub readonly last_place: Place = Place(0),
   messages_deposited: Int = 0,
   groups_made: Int = 0,
@@ -109,6 +127,8 @@ pub fn State.new_group_id(edit self) -> GroupId {
 }
 
 pub fn State.new_replay_id(self) -> ReplayId { ReplayId(@replays.size() + 1) }
+
+pub fn State.new_discard_id(self) -> DiscardId { DiscardId(@discards.size() + 1) }
 
 pub fn State.new_place(edit self) -> Place {
   @last_place = Place(Int(@last_place) + 1)
@@ -147,10 +167,12 @@ pub fn State.open_replay(self, group: GroupId) -> ReplayId? {
 
 pub type Line = store.Iter<MessageId, Message, store.InMemory, store.ByIndex<(GroupId, Place)>>
 
-// The messages that a replay has yet to hand out, in order.
-pub fn State.left_to_replay(self, replay: Replay) -> Line {
-  @messages.all_by(it => it.line).under(replay.group).through((replay.group, replay.last_place))
+// The group's messages that aren't out with a consumer, in order, as far as `last_place`.
+pub fn State.line(self, group: GroupId, last_place: Place) -> Line {
+  @messages.all_by(it => it.line).under(group).through((group, last_place))
 }
+
+pub fn State.left_to_replay(self, replay: Replay) -> Line { @line(replay.group, replay.last_place) }
 
 // ## Leaving
 
@@ -159,6 +181,7 @@ pub fn State.resolve(edit self, id: MessageId, take ending: Ending, now: Moment)
   @outcomes.insert(id, Outcome { queue: message.queue, key: message.key, ending, at: now })
   @messages.remove(id)
   @letters.remove(id)
+  @new_errors.remove(id)
   @remove_group_if_empty(message.group)
 }
 

@@ -7,10 +7,12 @@ import server/rules
 import server/store
 import ./access { Caller }
 import ./commands
+import ./discards
 import ./protocol
 import ./queries
 import ./rejection { Rejection }
 import ./state { database }
+import ./values { GroupId, Reason }
 
 pub const options: listener.Options = listener.Options {
   idle_timeout: 10m,
@@ -87,6 +89,28 @@ fn respond(edit connection: Connection, caller: Caller, line: [u8]) -> List<u8> 
       commands.run(edit state, command, caller.name, tx.now)
     })
     :query(query) => store.read_state(database.state(), state => queries.run(state, query))
+    :discard_group(group, reason) => discard_group(group, reason, caller)
+  }
+}
+
+// Each step is a change of its own. If one fails, the rest of the messages stay in their group.
+fn discard_group(group: GroupId, reason: Reason, caller: Caller) -> List<u8> {
+  begun = database.change(rules.no_caller(), (state, tx) => {
+    tx.allow_when_full()
+    discards.begin_sweep(edit state, group, reason, caller.name, tx.now)
+  })
+
+  var total = 0
+  loop {
+    count = database.change(rules.no_caller(), (state, tx) => {
+      tx.allow_when_full()
+      discards.sweep(edit state, begun, tx.now)
+    }) catch error.Error(failure) {
+      fail failure.as_partly_done()
+    }
+
+    if count == 0 { return commands.discard_reply(begun.discard, total) }
+    total += count
   }
 }
 

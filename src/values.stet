@@ -8,6 +8,7 @@ pub const max_error_size = 64 << 10
 pub type MessageId = distinct Int
 pub type GroupId = distinct Int
 pub type ReplayId = distinct Int
+pub type DiscardId = distinct Int
 
 // Names one handing out of one message, and is written as in "17.2".
 pub data Receipt { message: MessageId, attempt: Int }
@@ -25,6 +26,13 @@ pub type Body = List<u8> where it.size <= max_body_size
 
 // This is kept as bytes, so that a message is never turned away for its error's encoding.
 pub type ErrorText = List<u8> where it.size <= max_error_size
+
+// Why an engineer discarded something.
+pub type Reason = Text where is_reason(it)
+
+fn is_reason(text: Str) -> Bool {
+  1 <= text.size <= 1_000 and not text.char_list().any(c => c.is_unsafe_to_print())
+}
 
 fn is_name(text: Str) -> Bool {
   1 <= text.size <= 200 and text.bytes.all(c => c is '!'..='~')

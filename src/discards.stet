@@ -1,0 +1,73 @@
+// Throws messages away, and records who did so and why.
+import ./rejection { Rejection }
+import ./replays
+import ./state { Discard, Place, State }
+import ./values { DiscardId, GroupId, MessageId, Reason }
+
+// Other writes wait for a change, so a group is discarded in steps of no more than this.
+const max_messages_per_step = 1_000
+const max_bytes_per_step = 8 << 20
+
+// A group's discard that has begun. It covers the messages that were in line when it did.
+pub data Sweep { discard: DiscardId, group: GroupId, last_place: Place }
+
+pub fn discard_message(
+  edit state: State,
+  id: MessageId,
+  reason: Reason,
+  by: Str,
+  now: Moment,
+) -> DiscardId {
+  message = state.message(id)
+  if message.custody is :out(_, _) { fail Rejection.out }
+
+  discard = record(edit state, message.group, reason, by, now)
+  state.resolve(id, :discarded(discard), now)
+  replays.finish_if_done(edit state, message.group)
+  discard
+}
+
+// Records the discard of a group. Call `sweep` next, until it returns 0.
+pub fn begin_sweep(
+  edit state: State,
+  group: GroupId,
+  reason: Reason,
+  by: Str,
+  now: Moment,
+) -> Sweep {
+  if not state.groups.has(group) { fail Rejection.missing }
+  if state.open_replay(group) is not none { fail Rejection.replaying }
+  if state.line(group, state.last_place).count() == 0 { fail Rejection.out }
+
+  Sweep { discard: record(edit state, group, reason, by, now), group, last_place: state.last_place }
+}
+
+// Discards some more of the messages, and returns how many.
+pub fn sweep(edit state: State, begun: Sweep, now: Moment) -> Size {
+  var count: Size = 0, bytes = 0
+  for id in state.line(begun.group, begun.last_place).limit(max_messages_per_step).keys() {
+    if bytes >= max_bytes_per_step { break }
+    letter = state.letter(id)
+    bytes += letter.body.size + letter.error.size
+    state.resolve(id, :discarded(begun.discard), now)
+    count += 1
+  }
+
+  replays.finish_if_done(edit state, begun.group)
+  count
+}
+
+fn record(edit state: State, group_id: GroupId, reason: Reason, by: Str, now: Moment) -> DiscardId {
+  group = state.group(group_id)
+  id = state.new_discard_id()
+  state.discards.insert(id, Discard {
+    queue: group.queue,
+    group: group_id,
+    cause: group.cause(),
+    reason,
+    by,
+    at: now,
+  })
+
+  id
+}
