@@ -102,6 +102,7 @@ test "a service can't use an engineer's commands" {
       "RESUME 1",
       "CANCEL 1",
       "STATUS 1",
+      "REPLAYS",
       "DISCARD MESSAGE 1 why",
       "DISCARD GROUP 1 why",
       "DISCARDS",

@@ -33,6 +33,7 @@ pub type Query =
   | messages(group: GroupId, after: MessageId)
   | show(MessageId)
   | status(ReplayId)
+  | replays(before: ReplayId?)
   | discards(before: DiscardId?)
   | discarded(discard: DiscardId, after: MessageId)
 
@@ -60,6 +61,8 @@ pub fn parse<E>(line: [u8], read_payload: fn(PayloadSize) -> List<u8> fails E) -
     ["DISCARD", "GROUP", group, ..] =>
       :discard_group(GroupId(number(group)), parse_reason(words[3..]))
     ["STATUS", replay] => :query(:status(ReplayId(number(replay))))
+    ["REPLAYS"] => :query(:replays(none))
+    ["REPLAYS", before] => :query(:replays(ReplayId(number(before))))
     ["QUEUES"] => :query(:queues(none))
     ["QUEUES", after] => :query(:queues(parse_queue(after)))
     ["GROUPS", queue] => :query(:groups(parse_queue(queue), 0))
@@ -80,7 +83,7 @@ pub fn parse<E>(line: [u8], read_payload: fn(PayloadSize) -> List<u8> fails E) -
 
 fn is_command(word: Str) -> Bool {
   word is "COLLECT" | "CONFIRM" | "REPLAY" | "PAUSE" | "RESUME" | "CANCEL" | "STATUS" | "QUEUES"
-    | "GROUPS" | "MESSAGES" | "SHOW" | "DISCARD" | "DISCARDS" | "DISCARDED"
+    | "GROUPS" | "MESSAGES" | "SHOW" | "DISCARD" | "DISCARDS" | "DISCARDED" | "REPLAYS"
 }
 
 fn parse_deposit<E>(

@@ -14,6 +14,7 @@ pub fn run(state: State, query: Query) -> List<u8> {
     :show(id) => show(state, id)
     :discards(before) => listing(discards(state, before))
     :discarded(discard, after) => listing(discarded(state, discard, after))
+    :replays(before) => listing(replays(state, before))
     :status(id) => "OK {describe_replay(state, id)}".into_bytes()
   }
 }
@@ -42,7 +43,8 @@ fn groups(state: State, queue: Queue, skip: Int) -> List<Text> {
   ids = state.groups.all_with_key(it => it.queue, queue).keys()
   if skip >= ids.size { return [] }
   ids.sorted_by(id => -state.group_size(id))[skip..].first_items(page_size).map(id => {
-    "group={id} messages={state.group_size(id)} cause={state.group(id).cause()}"
+    replay = state.open_replay(id).map(open => "{open}") else "none"
+    "group={id} messages={state.group_size(id)} replay={replay} cause={state.group(id).cause()}"
   })
 }
 
@@ -87,6 +89,12 @@ fn describe_outcome(id: MessageId, outcome: Outcome) -> Text {
   }
 
   "message={id} queue={outcome.queue} key={outcome.key} {ending}"
+}
+
+// The newest come first.
+fn replays(state: State, before: ReplayId?) -> List<Text> {
+  ids = state.replays.all().before(before).reversed().limit(page_size).keys()
+  ids.map(id => describe_replay(state, id))
 }
 
 fn describe_replay(state: State, id: ReplayId) -> Text {

@@ -16,8 +16,8 @@ test "an engineer can go from the queues down to one message" {
     """
   expect desk.send("GROUPS orders") == """
     OK 2
-    group=2 messages=2 cause=user <*> not found
-    group=1 messages=1 cause=timeout after 30s
+    group=2 messages=2 replay=none cause=user <*> not found
+    group=1 messages=1 replay=none cause=timeout after 30s
     """
   expect desk.send("MESSAGES 2") == """
     OK 2
@@ -55,4 +55,19 @@ test "a bad query is told why" {
   for request in ["GROUPS", "GROUPS é", "GROUPS a -1", "SHOW 1 2", "SHOW 9223372036854775808"] {
     expect desk.send(request) == "ERR arguments"
   }
+}
+
+test "an engineer can find the replays, and which one a group has" {
+  var desk = Desk {}
+  desk.deposit_many(2, "oops")
+  for request in ["REPLAY 1", "CANCEL 1", "REPLAY 1 sample=1 failure_limit=3"] {
+    _ = desk.send(request)
+  }
+
+  expect desk.send("GROUPS orders") == "OK 1\ngroup=1 messages=2 replay=2 cause=oops"
+  expect desk.send("REPLAYS").starts_with(
+    "OK 2\nreplay=2 queue=orders group=1 status=running batch=1 left=2 out=0 confirmed=0 failed=0"
+      + " failure_limit=3 causes=none accepted=none\nreplay=1 "
+  )
+  expect desk.send("REPLAYS 2").starts_with("OK 1\nreplay=1 queue=orders group=1 status=canceled ")
 }

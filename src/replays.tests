@@ -94,7 +94,8 @@ test "a failure pauses the replay, and is filed under its new cause" {
   expect desk.collect() == []
   expect desk.send(fail_request("2.1", "user bo not found")) == "OK group=2"
   expect desk.status("status left out failed causes accepted") == "paused 8 0 2 2:2 none"
-  expect desk.send("GROUPS orders").ends_with("\ngroup=2 messages=2 cause=user <*> not found")
+  expect desk.send("GROUPS orders")
+    .ends_with("\ngroup=2 messages=2 replay=none cause=user <*> not found")
   expect desk.send("SHOW 1").ends_with("\nuser ann not found\nbody of 1")
 
   expect desk.send("RESUME 1") == "OK"
@@ -119,7 +120,7 @@ test "a message that fails in the same way stays in its group, for a later repla
 test "a group goes once its last message has moved to another" {
   var desk = replaying(1, "")
   expect desk.send(fail_request(desk.collect()[0], "refused")) == "OK group=2"
-  expect desk.send("GROUPS orders") == "OK 1\ngroup=2 messages=1 cause=refused"
+  expect desk.send("GROUPS orders") == "OK 1\ngroup=2 messages=1 replay=none cause=refused"
 }
 
 test "at its failure limit a replay ends, but still takes the answers that it's owed" {
