@@ -36,7 +36,7 @@ pub fn group_for(edit state: State, queue: Queue, error: ErrorText) -> GroupId {
     return id
   }
 
-  unsorted = unsorted_group(state, queue)
+  unsorted = state.groups.find(it => it.unsorted, queue).map(((id, _)) => id)
   template_count = state.groups.count_by(it => it.queue, queue)
     - if unsorted is none { 0 } else { 1 }
   if template_count < max_templates_per_queue {
@@ -50,21 +50,14 @@ pub fn group_for(edit state: State, queue: Queue, error: ErrorText) -> GroupId {
 // older group wins a tie.
 fn closest_template(state: State, queue: Queue, error: [Word]) -> (GroupId, Template)? {
   var closest: (GroupId, Template)? = none
-  for row in state.groups.all_with_key(it => it.queue, queue) {
-    widened = row.value().template?.widened(error) else continue
+  for id in state.groups.all_with_key(it => it.queue, queue).keys() {
+    some(some(widened)) =
+      state.groups.read(id, group => group.template?.widened(error)) else continue
     if closest is some((_, best)) and best.vagueness() <= widened.vagueness() { continue }
-    closest = (row.key(), widened)
+    closest = (id, widened)
   }
 
   closest
-}
-
-fn unsorted_group(state: State, queue: Queue) -> GroupId? {
-  for row in state.groups.all_with_key(it => it.queue, queue) {
-    if row.value().template is none { return row.key() }
-  }
-
-  none
 }
 
 fn add_group(edit state: State, take group: Group) -> GroupId {

@@ -54,10 +54,13 @@ pub MessageIndexes is store.Indexes<MessageId, Message> {
 // fits no other, once the queue has too many groups.
 pub data Group { queue: Queue, template: Template? }
 
-pub data GroupIndexes { queue: store.Index<Queue> }
+pub data GroupIndexes { queue: store.Index<Queue>, unsorted: store.Index<Queue> }
 
 pub GroupIndexes is store.Indexes<GroupId, Group> {
-  fn add_keys(edit self, _id: GroupId, group: Group) { @queue.add(group.queue) }
+  fn add_keys(edit self, _id: GroupId, group: Group) {
+    @queue.add(group.queue)
+    if group.template is none { @unsorted.add_unique(group.queue) }
+  }
 }
 
 // A replay covers the messages that were in line in its group when it started.

@@ -59,14 +59,27 @@ pub fn Template.widened(self, error: [Word]) -> Template? {
     }
   }
 
-  if error.size != @slots.size { return none }
+  if not @can_learn(error) { return none }
   var slots = List<Slot>()
   for i, word in error { slots.push(try @slots[i].widened(word)) }
+  Template { slots }
+}
 
-  wider = Template { slots }
+// Each error is tried against every template of its queue, so this copies nothing.
+fn Template.can_learn(self, error: [Word]) -> Bool {
+  claim if result { error.size == @slots.size }
+
+  if error.size != @slots.size { return false }
+  var new_masks = 0
+  for i, word in error {
+    if @slots[i].fits(word) { continue }
+    mask = @slots[i].widened(word) else return false
+    if mask is :any_word(_) { new_masks += 1 }
+    if new_masks > max_masked_words { return false }
+  }
+
   allowance = min(error.count(word => word.is_wording()) / 3, max_masked_words)
-  if wider.masked_words() > max(allowance, @masked_words()) { return none }
-  wider
+  new_masks == 0 or @masked_words() + new_masks <= allowance
 }
 
 // Errors that differ in an anchor never share a template.
