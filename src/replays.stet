@@ -89,7 +89,9 @@ pub fn confirm(edit state: State, receipt: Receipt, by: Str, now: Moment) {
   message = state.message_for(receipt)
   state.resolve(receipt.message, :confirmed(by), now)
   if message.custody is :out(replay_id, _) {
-    _ = state.replays.update(replay_id, replay => replay.pace.confirm())
+    var replay = state.replay(replay_id)
+    replay.pace.confirm()
+    state.replays.put(replay_id, replay)
   }
 
   finish_if_done(edit state, message.group)

@@ -1,4 +1,6 @@
-// The stored data, and the rules that every change to it has to follow.
+// The stored data. The rules that every change to it has to follow are in state_rules.stet.
+part state_rules
+
 import server/saved_state
 import server/store
 import ./pace { Pace }
@@ -190,35 +192,4 @@ pub fn State.resolve(edit self, id: MessageId, take ending: Ending, now: Moment)
 
 pub fn State.remove_group_if_empty(edit self, id: GroupId) {
   if @group_size(id) == 0 { @groups.remove(id) }
-}
-
-// ## Rules
-
-pub State is saved_state.Stored {
-  // This runs after every change, and nothing is saved if a rule is broken.
-  fn rules(before: State, after: State, edit tx: saved_state.Tx) {
-    tx.guard_rule("every message is in a group", messages_have_groups(before, after))
-    tx.guard_rule("a body is never altered", letters_are_fixed(before, after))
-  }
-}
-
-// A message names just one group, so it's enough that the group exists.
-fn messages_have_groups(before: State, after: State) -> Bool {
-  after.messages.all_new_values(before.messages, it => it.group, id => after.groups.has(id))
-    and after.groups.all_changes(
-      before.groups,
-      (id, _, now) => now is not none or after.group_size(id) == 0,
-    )
-}
-
-// A letter comes and goes with its message, and isn't edited in between.
-fn letters_are_fixed(before: State, after: State) -> Bool {
-  after.letters.all_changes(
-    before.letters,
-    (id, _, _) => not (before.messages.has(id) and after.messages.has(id)),
-  )
-    and after.messages.all_changes(
-      before.messages,
-      (id, was, now) => was is not none or now is none or after.letters.has(id),
-    )
 }

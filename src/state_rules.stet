@@ -1,0 +1,112 @@
+// The rules of NOTES.md, as tests on the State before and after a change.
+part of state
+
+pub State is saved_state.Stored {
+  // This runs after every change, and nothing is saved if a rule is broken.
+  fn rules(before: State, after: State, edit tx: saved_state.Tx) {
+    tx.guard_rule("every message is in a group", messages_have_groups(before, after))
+    tx.guard_rule("a body is never altered", letters_are_fixed(before, after))
+    tx.guard_rule(
+      "a message leaves only by confirmation or a recorded discard",
+      exits_are_recorded(before, after),
+    )
+    tx.guard_rule("a record is never changed or removed", records_are_fixed(before, after))
+    tx.guard_rule(
+      "only a running replay that's below its failure limit hands out",
+      handouts_are_allowed(before, after),
+    )
+    tx.guard_rule(
+      "a replay's limit and its failures are never undone",
+      failures_are_kept(before, after),
+    )
+    tx.guard_rule(
+      "a replay hands a message out once, and to one consumer",
+      handouts_are_single(before, after),
+    )
+    tx.guard_rule(
+      "a replay counts each message that it has out",
+      handouts_are_counted(before, after),
+    )
+  }
+}
+
+// A message names just one group, so it's enough that the group exists.
+fn messages_have_groups(before: State, after: State) -> Bool {
+  after.messages.all_new_values(before.messages, it => it.group, id => after.groups.has(id))
+    and after.groups.all_changes(
+      before.groups,
+      (id, _, now) => now is not none or after.group_size(id) == 0,
+    )
+}
+
+// A letter comes and goes with its message, and isn't edited in between.
+fn letters_are_fixed(before: State, after: State) -> Bool {
+  after.letters.all_changes(
+    before.letters,
+    (id, _, _) => not (before.messages.has(id) and after.messages.has(id)),
+  )
+    and after.messages.all_changes(
+      before.messages,
+      (id, was, now) => was is not none or now is none or after.letters.has(id),
+    )
+}
+
+fn exits_are_recorded(before: State, after: State) -> Bool {
+  after.messages.all_changes(before.messages, (id, was, now) => {
+    if now is not none { return true }
+    custody = was?.custody else return true
+    match after.outcomes.get(id)?.ending {
+      some(:confirmed(_)) => custody is not :waiting
+      some(:discarded(discard)) => after.discards.has(discard) and custody is not :out(_, _)
+      none => false
+    }
+  })
+}
+
+fn records_are_fixed(before: State, after: State) -> Bool {
+  after.outcomes.all_old_rows(before.outcomes, _ => false)
+    and after.discards.all_old_rows(before.discards, _ => false)
+}
+
+fn handouts_are_allowed(before: State, after: State) -> Bool {
+  after.messages.all_changes(before.messages, (_, was, now) => {
+    some(:out(id, _)) = now?.custody else return true
+    if was?.custody == now?.custody { return true }
+    pace = before.replays.get(id)?.pace else return false
+    pace.status is :running and pace.failed < pace.plan.failure_limit
+  })
+}
+
+fn failures_are_kept(before: State, after: State) -> Bool {
+  after.replays.all_changes(before.replays, (_, was, now) => {
+    earlier = was?.pace else return true
+    later = now?.pace else return false
+    later.plan == earlier.plan and later.failed >= earlier.failed
+  })
+}
+
+// A message goes out only from its replay's part of the line, and comes back beyond every replay's.
+fn handouts_are_single(before: State, after: State) -> Bool {
+  after.messages.all_changes(before.messages, (_, was, now) => {
+    (some(earlier), some(later)) = (was, now) else return true
+    match (earlier.custody, later.custody) {
+      (:out(_, _), :out(_, _)) => later == earlier
+      (:out(_, _), _) => later.place > before.last_place
+      (_, :out(id, _)) => before.replays.get(id) is some(replay)
+        and earlier.group == replay.group
+        and earlier.place <= replay.last_place
+      else => later.place >= earlier.place or later.place > before.last_place
+    }
+  })
+}
+
+fn handouts_are_counted(before: State, after: State) -> Bool {
+  after.messages.totals_match(
+    before.messages,
+    key: message => if message.custody is :out(id, _) { id } else { ReplayId(0) },
+    amount: message => if message.custody is :out(_, _) { 1 } else { 0 },
+    totals: after.replays,
+    totals_before: before.replays,
+    total: replay => replay.pace.out,
+  )
+}
