@@ -1,8 +1,11 @@
 // These tests run the real main on a simulated network, disk and clock.
-import server/scenarios { close, power_loss, start, wait, write_bytes }
+import tasks
+import server/scenarios {
+  close, power_loss, send_sigterm, set_disk_fault, start, wait, write_bytes,
+}
 import ./client {
-  connect_engineer, connect_service, deposit_request, fields, receipts, rejection, send,
-  server_settings,
+  connect_engineer, connect_service, deposit_request, fail_request, fields, receipts, rejection,
+  send, server_settings,
 }
 
 with scenarios
@@ -148,5 +151,113 @@ test "a discard's record survives a power failure, and names the engineer" {
     cut_power_and_restart()
     expect fields(send("ann", "DISCARDS"), "messages by reason") == "2 ann duplicates"
     expect fields(send("ann", "SHOW 2"), "key state discard") == "b discarded 1"
+  })
+}
+
+// ## Clients that act at once
+
+// Sends each request from a service's connection of its own, all at the same time.
+fn send_together(requests: [Text]) -> List<Text> {
+  for i in 0..requests.size { connect_service("racer-{i}") }
+  tasks.map_index(requests.size, i => send("racer-{i}", requests[i]))
+}
+
+test "consumers that collect at once share the sample, and no message goes to two" {
+  with_server(() => {
+    start_replay(6, "sample=3")
+    replies = simulate(only: [], () => send_together(List.filled(3, Text("COLLECT orders 2"))))
+    expect replies.flat_map(reply => receipts(reply)).sorted() == ["1.1", "2.1", "3.1"]
+  })
+}
+
+test "services that deposit at once make one group, and store a repeat once" {
+  with_server(() => {
+    requests = ["a", "a", "b"].map(key => deposit_request("orders", key, "user {key} left", "body"))
+    replies = simulate(only: [], () => send_together(requests))
+    expect replies[0] == replies[1]
+    expect send("ann", "GROUPS orders")
+      == "OK 1\ngroup=1 messages=2 replay=none cause=user <*> left"
+  })
+}
+
+test "of two answers for one receipt, only one is taken" {
+  with_server(() => {
+    start_replay(1, "")
+    _ = send("shop", "COLLECT orders 1")
+    replies = simulate(only: [], () => send_together(["CONFIRM 1.1", fail_request("1.1", "oops")]))
+    outcome = (replies.map(reply => rejection(reply)), fields(send("ann", "SHOW 1"), "state"))
+    expect outcome == (["OK", "stale"], "confirmed")
+      or outcome == (["stale", "OK group=2"], "waiting")
+  })
+}
+
+// ## Failures
+// `simulate` runs each of these many times, with a crash, a power loss, a full disk or a failed
+// sync at each write in turn.
+
+test "whatever fails, an acknowledged deposit is kept, and trying again stores it once" {
+  with_server(() => {
+    request = deposit_request("orders", "a", "oops", "body")
+    reply = simulate(() => send("shop", request))
+
+    connect_engineer("after")
+    if reply.starts_with("OK") { expect send("after", "SHOW 1").ends_with("\noops\nbody") }
+    expect send("after", request) == "OK message=1 group=1"
+    expect send("after", "QUEUES") == "OK 1\nqueue=orders messages=1 groups=1"
+  })
+}
+
+test "whatever fails, a refiled message is whole, and the replay that it halted stays halted" {
+  with_server(() => {
+    start_replay(2, "failure_limit=1")
+    _ = send("shop", "COLLECT orders 1")
+    reply = simulate(() => send("shop", fail_request("1.1", "refused")))
+
+    connect_engineer("after")
+    shown = send("after", "SHOW 1")
+    outcome = "{fields(shown, "group state")} {fields(send("after", "STATUS 1"), "status")}"
+    expect outcome == "2 waiting halted" or (outcome == "1 out running" and reply != "OK group=2")
+    expect shown.ends_with("\nbody of 1")
+  })
+}
+
+test "whatever fails, each message of a discarded group is either still there or on record" {
+  with_server(() => {
+    for key in ["a", "b"] {
+      _ = send("shop", deposit_request("orders", key, "oops", "body"))
+    }
+
+    reply = simulate(() => send("ann", "DISCARD GROUP 1 why"))
+
+    connect_engineer("after")
+    if send("after", "QUEUES") == "OK 0" {
+      expect fields(send("after", "DISCARDS"), "messages reason") == "2 why"
+      expect not rejection(reply) is "full" | "down"
+    } else {
+      expect fields(send("after", "QUEUES"), "messages") == "2"
+      expect not reply.starts_with("OK")
+    }
+  })
+}
+
+test "a deposit that can't be saved is refused, and isn't seen" {
+  with_server(() => {
+    set_disk_fault(:full)
+    expect rejection(send("shop", deposit_request("orders", "a", "oops", "body"))) == "full"
+    expect send("ann", "QUEUES") == "OK 0"
+  })
+}
+
+test "a shutdown waits for a deposit that has begun" {
+  with_server(() => {
+    set_disk_fault(:slow(1s))
+    (reply, _) = tasks.all(
+      () => send("shop", deposit_request("orders", "a", "oops", "body")),
+      () => {
+        wait(100ms)
+        send_sigterm()
+      },
+    )
+    expect reply == "OK message=1 group=1"
   })
 }
