@@ -4,10 +4,25 @@ import ./filing
 import ./protocol { Command }
 import ./replays { Delivery }
 import ./state { State }
-import ./values { DiscardId }
+import ./values { DiscardId, MessageId }
 
 // Returns the reply, without its last newline. `by` is the name on the client's token.
 pub fn run(edit state: State, command: Command, by: Str, now: Moment) -> List<u8> {
+  claim if succeeds { state.is_intact_since(old state) }
+
+  // A message leaves only by a command that confirms or discards that very message.
+  claim if succeeds {
+    every gone: MessageId {
+      if state.has_removed(gone, old state) {
+        match command {
+          :confirm(receipt) => receipt.message == gone
+          :discard_message(named, _) => named == gone
+          else => false
+        }
+      }
+    }
+  }
+
   var reply = "OK"
   match command {
     :deposit(deposit) => {

@@ -18,6 +18,13 @@ pub fn discard_message(
   by: Str,
   now: Moment,
 ) -> DiscardId {
+  claim if succeeds { state.is_intact_since(old state) }
+  claim if succeeds {
+    every other: MessageId {
+      if state.has_removed(other, old state) { other == id }
+    }
+  }
+
   message = state.message(id)
   if message.custody is :out(_, _) { fail Rejection.out }
 
@@ -35,6 +42,8 @@ pub fn begin_sweep(
   by: Str,
   now: Moment,
 ) -> Sweep {
+  claim if succeeds { state.is_intact_since(old state) }
+
   if not state.groups.has(group) { fail Rejection.missing }
   if state.open_replay(group) is not none { fail Rejection.replaying }
   if state.line(group, state.last_place).count() == 0 { fail Rejection.out }
@@ -44,8 +53,15 @@ pub fn begin_sweep(
 
 // Discards some more of the messages, and returns how many.
 pub fn sweep(edit state: State, begun: Sweep, now: Moment) -> Size {
+  claim if succeeds { state.is_intact_since(old state) }
+
   var count: Size = 0, bytes = 0
   for id in state.line(begun.group, begun.last_place).limit(max_messages_per_step).keys() {
+    invariant state.is_intact_since(old state)
+    invariant every other: MessageId {
+      if state.messages.row(other) is not none { (old state).messages.row(other) is not none }
+    }
+
     if bytes >= max_bytes_per_step { break }
     letter = state.letter(id)
     bytes += letter.body.size + letter.error.size

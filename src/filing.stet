@@ -12,6 +12,11 @@ pub data Deposit { queue: Queue, key: MessageKey, error: ErrorText, body: Body }
 
 // A repeat of an unresolved message returns that message, so a service can safely try again.
 pub fn deposit(edit state: State, deposit: Deposit, now: Moment) -> (MessageId, GroupId) {
+  claim if succeeds { state.is_intact_since(old state) }
+  claim if succeeds {
+    every other: MessageId { not state.has_removed(other, old state) }
+  }
+
   Deposit { queue, key, error, body } = deposit
   if state.messages.find(it => it.key, (queue, key)) is some((id, earlier)) {
     if state.letter(id).body != body { fail Rejection.conflict }
@@ -27,6 +32,10 @@ pub fn deposit(edit state: State, deposit: Deposit, now: Moment) -> (MessageId, 
 
 // Returns the group for an error, after widening its template or making a new one if need be.
 pub fn group_for(edit state: State, queue: Queue, error: ErrorText) -> GroupId {
+  claim state.groups.row(result) is not none
+  claim state.groups.differs_only_at(old state.groups, result)
+  claim state.differs_only_in_groups(old state)
+
   error_words = words.of_error(error)
   if closest_template(state, queue, error_words) is some((id, template)) {
     if state.groups.get(id)?.template != some(template) {

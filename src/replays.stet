@@ -52,11 +52,26 @@ pub fn cancel(edit state: State, id: ReplayId) {
 
 // Hands out up to `count` messages from the queue's running replays, oldest replay first.
 pub fn collect(edit state: State, queue: Queue, count: BatchSize, now: Moment) -> List<Delivery> {
+  claim if succeeds { state.is_intact_since(old state) }
+  claim if succeeds {
+    every delivery in result { is_fair(delivery, state, old state) }
+  }
+
+  claim if succeeds {
+    every id: MessageId { not state.has_removed(id, old state) }
+  }
+
   var deliveries = List<Delivery>(), bytes = 0
   for replay_id in state.replays.all_with_key(it => it.running, queue).keys() {
-    var replay = state.replay(replay_id)
+    invariant has_only_handed_out(state, old state)
+    invariant every delivery in deliveries { is_fair(delivery, state, old state) }
+
+    replay = state.replay(replay_id)
     wanted = min(replay.pace.room(), count - deliveries.size)
     for id in state.left_to_replay(replay).limit(wanted).keys() {
+      invariant has_only_handed_out(state, old state)
+      invariant every earlier in deliveries { is_fair(earlier, state, old state) }
+
       if bytes >= max_collected_bytes { break }
       delivery = hand_out(edit state, id, replay_id, now)
       bytes += delivery.body.size
@@ -68,6 +83,13 @@ pub fn collect(edit state: State, queue: Queue, count: BatchSize, now: Moment) -
 }
 
 fn hand_out(edit state: State, id: MessageId, replay_id: ReplayId, now: Moment) -> Delivery {
+  claim if succeeds {
+    has_only_handed_out(state, old state)
+      and state.messages.differs_only_at(old state.messages, id)
+      and result.receipt.message == id
+      and is_fair(result, state, old state)
+  }
+
   var replay = state.replay(replay_id), message = state.message(id)
   replay.pace.hand_out(1)
   state.replays.put(replay_id, replay)
@@ -82,8 +104,33 @@ fn hand_out(edit state: State, id: MessageId, replay_id: ReplayId, now: Moment) 
   }
 }
 
+// The body is the stored one, and its replay was running and below its failure limit.
+spec fn is_fair(delivery: Delivery, after: State, before: State) -> Bool {
+  before.letters.row(delivery.receipt.message) is some(letter)
+    and delivery.body == letter.body
+    and after.messages.row(delivery.receipt.message) is some(message)
+    and message.custody is :out(replay_id, _)
+    and before.may_hand_out(replay_id)
+}
+
+spec fn has_only_handed_out(after: State, before: State) -> Bool {
+  identical(after.letters, before.letters)
+    and identical(after.groups, before.groups)
+    and every id: MessageId {
+      after.messages.row(id)?.group == before.messages.row(id)?.group
+    }
+    and every id: ReplayId { after.may_hand_out(id) == before.may_hand_out(id) }
+}
+
 // A repeat succeeds too, so a consumer that missed the reply can safely try again.
 pub fn confirm(edit state: State, receipt: Receipt, by: Str, now: Moment) {
+  claim if succeeds { state.is_intact_since(old state) }
+  claim if succeeds {
+    every id: MessageId {
+      if state.has_removed(id, old state) { id == receipt.message }
+    }
+  }
+
   if state.outcomes.get(receipt.message)?.ending is some(:confirmed(_)) { return }
 
   message = state.message_for(receipt)
@@ -100,6 +147,11 @@ pub fn confirm(edit state: State, receipt: Receipt, by: Str, now: Moment) {
 // Files the message under its new error, and returns the group. It goes to the back of the line,
 // where no replay that has already started will reach it.
 pub fn report_failure(edit state: State, receipt: Receipt, error: ErrorText) -> GroupId {
+  claim if succeeds { state.is_intact_since(old state) }
+  claim if succeeds {
+    every id: MessageId { not state.has_removed(id, old state) }
+  }
+
   message = state.message_for(receipt)
   group = filing.group_for(edit state, message.queue, error)
   place = state.new_place()
@@ -118,6 +170,11 @@ pub fn overdue(state: State, now: Moment) -> List<MessageId> {
 
 // Silence counts as a failure, since the message may be what crashed its consumer.
 pub fn take_back_overdue(edit state: State, now: Moment) {
+  claim if succeeds { state.is_intact_since(old state) }
+  claim if succeeds {
+    every id: MessageId { not state.has_removed(id, old state) }
+  }
+
   for id in overdue(state, now) {
     message = state.message(id)
     :out(replay_id, _) = message.custody else panic("only a message that's out has a deadline")

@@ -182,6 +182,13 @@ pub fn State.left_to_replay(self, replay: Replay) -> Line { @line(replay.group, 
 // ## Leaving
 
 pub fn State.resolve(edit self, id: MessageId, take ending: Ending, now: Moment) {
+  claim if succeeds {
+    @is_intact_since(old self)
+      and @has_removed(id, old self)
+      and @messages.differs_only_at(old @messages, id)
+      and @outcomes.differs_only_at(old @outcomes, id)
+  }
+
   message = @message(id)
   @outcomes.insert(id, Outcome { queue: message.queue, key: message.key, ending, at: now })
   @messages.remove(id)
@@ -192,4 +199,8 @@ pub fn State.resolve(edit self, id: MessageId, take ending: Ending, now: Moment)
 
 pub fn State.remove_group_if_empty(edit self, id: GroupId) {
   if @group_size(id) == 0 { @groups.remove(id) }
+}
+
+pub spec fn State.differs_only_in_groups(self, before: State) -> Bool {
+  identical(self, State { ..before, groups: @groups, groups_made: @groups_made })
 }

@@ -110,3 +110,40 @@ fn handouts_are_counted(before: State, after: State) -> Bool {
     total: replay => replay.pace.out,
   )
 }
+
+// ## The same rules, for claims
+// These speak of every message, where the tests above read only the rows that a change has edited.
+
+pub spec fn State.is_intact_since(self, before: State) -> Bool {
+  @has_lost_nothing_since(before)
+    and if before.has_every_message_in_a_group() { @has_every_message_in_a_group() }
+}
+
+spec fn State.has_every_message_in_a_group(self) -> Bool {
+  every id: MessageId {
+    if @messages.row(id) is some(message) { @groups.row(message.group) is not none }
+  }
+}
+
+pub proof fn new_state_is_grouped() { claim State {}.has_every_message_in_a_group() }
+
+// Each message that was there before still is, with the same letter, or has left an outcome.
+spec fn State.has_lost_nothing_since(self, before: State) -> Bool {
+  every id: MessageId {
+    if @has_removed(id, before) {
+      @outcomes.row(id) is not none
+    } else if before.messages.row(id) is not none {
+      identical(@letters.row(id), before.letters.row(id))
+    }
+  }
+}
+
+pub spec fn State.has_removed(self, id: MessageId, before: State) -> Bool {
+  before.messages.row(id) is not none and @messages.row(id) is none
+}
+
+pub spec fn State.may_hand_out(self, id: ReplayId) -> Bool {
+  @replays.row(id) is some(replay)
+    and replay.pace.status is :running
+    and replay.pace.failed < replay.pace.plan.failure_limit
+}
