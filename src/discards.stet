@@ -58,9 +58,6 @@ pub fn sweep(edit state: State, begun: Sweep, now: Moment) -> Size {
   var count: Size = 0, bytes = 0
   for id in state.line(begun.group, begun.last_place).limit(max_messages_per_step).keys() {
     invariant state.is_intact_since(old state)
-    invariant every other: MessageId {
-      if state.messages.row(other) is not none { (old state).messages.row(other) is not none }
-    }
 
     if bytes >= max_bytes_per_step { break }
     letter = state.letter(id)

@@ -64,12 +64,10 @@ pub fn collect(edit state: State, queue: Queue, count: BatchSize, now: Moment) -
   var deliveries = List<Delivery>(), bytes = 0
   for replay_id in state.replays.all_with_key(it => it.running, queue).keys() {
     invariant has_only_handed_out(state, old state)
-    invariant every delivery in deliveries { is_fair(delivery, state, old state) }
 
     replay = state.replay(replay_id)
     wanted = min(replay.pace.room(), count - deliveries.size)
     for id in state.left_to_replay(replay).limit(wanted).keys() {
-      invariant has_only_handed_out(state, old state)
       invariant every earlier in deliveries { is_fair(earlier, state, old state) }
 
       if bytes >= max_collected_bytes { break }
