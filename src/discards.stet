@@ -1,11 +1,10 @@
 // Throws messages away, and records who did so and why.
 import ./rejection { Rejection }
 import ./replays
-import ./state { Discard, Place, State }
+import ./state { Discard, Place, State, max_messages_per_change }
 import ./values { DiscardId, GroupId, MessageId, Reason }
 
-// Other writes wait for a change, so a group is discarded in steps of no more than this.
-const max_messages_per_step = 1_000
+// One step of a group's discard stops once its letters add up to this.
 const max_bytes_per_step = 8 << 20
 
 // A group's discard that has begun. It covers the messages that were in line when it did.
@@ -56,7 +55,7 @@ pub fn sweep(edit state: State, begun: Sweep, now: Moment) -> Size {
   claim if succeeds { state.is_intact_since(old state) }
 
   var count: Size = 0, bytes = 0
-  for id in state.line(begun.group, begun.last_place).limit(max_messages_per_step).keys() {
+  for id in state.line(begun.group, begun.last_place).limit(max_messages_per_change).keys() {
     invariant state.is_intact_since(old state)
 
     if bytes >= max_bytes_per_step { break }

@@ -67,8 +67,11 @@ test "a large group goes in steps, which spare a message that arrives meanwhile"
   var desk = Desk {}
   desk.deposit_many(1_001, "oops")
   begun = begin_sweep(edit desk.state, GroupId(1), "why", "ann", desk.now)
-  expect sweep(edit desk.state, begun, desk.now) == 1_000
+  expect sweep(edit desk.state, begun, desk.now) == 100
   desk.deposit_many(1, "oops")
-  for count in [1, 0] { expect sweep(edit desk.state, begun, desk.now) == count }
+  for count in List.filled(9, 100) + [1, 0] {
+    expect sweep(edit desk.state, begun, desk.now) == count
+  }
+
   expect desk.send("MESSAGES 1").starts_with("OK 1\nmessage=1002 ")
 }

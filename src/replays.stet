@@ -2,14 +2,11 @@
 import ./filing
 import ./pace { BatchSize, Failure, Pace, Plan }
 import ./rejection { Rejection }
-import ./state { Message, NewError, Replay, State }
+import ./state { Message, NewError, Replay, State, max_messages_per_change }
 import ./values { Body, ErrorText, GroupId, MessageId, MessageKey, Queue, Receipt, ReplayId }
 
 // One COLLECT stops taking messages once their bodies add up to this.
 const max_collected_bytes = 4 << 20
-
-// Other writes wait for a change, so one takes back no more than this.
-const max_overdue_per_change = 1_000
 
 pub data Delivery { receipt: Receipt, key: MessageKey, body: Body }
 
@@ -66,7 +63,7 @@ pub fn collect(edit state: State, queue: Queue, count: BatchSize, now: Moment) -
     invariant has_only_handed_out(state, old state)
 
     replay = state.replay(replay_id)
-    wanted = min(replay.pace.room(), count - deliveries.size)
+    wanted = min(replay.pace.room(), min(count, max_messages_per_change) - deliveries.size)
     for id in state.left_to_replay(replay).limit(wanted).keys() {
       invariant every earlier in deliveries { is_fair(earlier, state, old state) }
 
@@ -163,7 +160,7 @@ pub fn report_failure(edit state: State, receipt: Receipt, error: ErrorText) -> 
 
 // Returns the first few of the messages whose consumers have run out of time.
 pub fn overdue(state: State, now: Moment) -> List<MessageId> {
-  state.messages.all_by(it => it.deadline).through(now).limit(max_overdue_per_change).keys()
+  state.messages.all_by(it => it.deadline).through(now).limit(max_messages_per_change).keys()
 }
 
 // Silence counts as a failure, since the message may be what crashed its consumer.

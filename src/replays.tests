@@ -200,3 +200,8 @@ test "a replay finishes if late answers take the last of its messages" {
     .starts_with("OK")
   expect desk.send("STATUS 2").contains(" status=finished ")
 }
+
+test "a large batch is handed out 100 at a time" {
+  var desk = replaying(150, "sample=150")
+  for size in [100, 50, 0] { expect desk.collect().size == size }
+}

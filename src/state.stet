@@ -10,6 +10,10 @@ import ./values {
   Body, DiscardId, ErrorText, GroupId, MessageId, MessageKey, Queue, Reason, Receipt, ReplayId,
 }
 
+// Other writes wait for a change, and only a small one gets through when memory is full, which is
+// when the server most needs to hand out and discard.
+pub const max_messages_per_change = 100
+
 // The part of an unresolved message that's large and never changes.
 pub data Letter { error: ErrorText, body: Body, deposited_at: Moment }
 

@@ -1,5 +1,5 @@
 #!/usr/bin/env python3
-"""Takes the built server through SPEC.md's incident, and then through its largest requests."""
+"""Takes the built server through SPEC.md's incident, and then through its limits."""
 import os
 import random
 import socket
@@ -14,11 +14,12 @@ MESSAGES = 50_000
 CLIENTS = 50
 
 
-def start_server():
+def start_server(folder="data", **settings):
     server = subprocess.Popen(
-        [os.environ["PROGRAM"], "--listen", f"127.0.0.1:{PORT}"],
+        [os.environ["PROGRAM"], "--listen", f"127.0.0.1:{PORT}", "--data", folder],
         env={
             **os.environ,
+            **settings,
             "SERVICE_TOKENS": f"shop:{TOKENS['service']}",
             "ENGINEER_TOKENS": f"ann:{TOKENS['engineer']}",
         },
@@ -176,6 +177,31 @@ def most_causes():
     assert ann.listing("GROUPS noisy")[0].endswith(" messages=100 replay=none cause=(unsorted)")
 
 
+def drain_when_full():
+    """A server with no room for deposits can still replay, take back and discard."""
+
+    def fill(first, client):
+        try:
+            for n in range(first, 1_000_000, CLIENTS):
+                client.deposit("flood", f"{n:0200}", b"oops", b"body")
+        except AssertionError as rejection:
+            return ": ERR full " in str(rejection)
+
+    assert all(in_parallel(fill))
+    ann = Client("engineer")
+    ann.ask("REPLAY 1 sample=10000 max_batch=10000 lease=1")
+    receipt, _, _ = ann.collect("flood", 10_000)[0]
+    ann.ask(f"CONFIRM {receipt}")
+    deadline = time.monotonic() + 60
+    while fields(ann.ask("STATUS 1"))["out"] != "0":
+        assert time.monotonic() < deadline
+        time.sleep(0.2)
+
+    ann.ask("DISCARD GROUP 1 flood")
+    assert ann.listing("QUEUES") == []
+    ann.deposit("flood", "again", b"oops", b"body")
+
+
 def run(step):
     began = time.monotonic()
     step()
@@ -192,5 +218,8 @@ try:
         run(step)
     server.terminate()
     assert server.wait(30) == 0
+
+    server = start_server("small", STET_MEMORY="48M")
+    run(drain_when_full)
 finally:
     server.kill()
