@@ -12,3 +12,22 @@
 4. A message leaves only when a consumer confirms it or an engineer's discard is recorded. A crash, a lost connection or a silent consumer never loses one.
 5. A replay starts with a small sample, and only successes make a batch larger.
 6. A message is with one consumer at a time, and a replay hands it out only once.
+
+## Other rules that a user would notice
+- A DEPOSIT with the queue, key and body of an unresolved message returns that message, and its error is ignored. With another body it gets `ERR conflict`. Once the message has left, its key makes a new one.
+- Groups belong to one queue. A message moves to another group only when a consumer reports a failure.
+- A group lasts while it has messages. If its cause comes back after that, it gets a new id, which no replay has accepted.
+- If several templates could take an error, it goes to the one that would have the fewest masked words, then the fewest masked values, and then to the oldest.
+- A queue has at most 1,000 templates. An error that fits none of them then goes to the group `(unsorted)`, so no message is refused for its error.
+- A replay covers the messages that were waiting in its group when it started, oldest first. Later arrivals and its own failures wait for another replay.
+- A group has one running or paused replay at a time. After one has halted, an engineer may start another, with a new count of failures.
+- A replay is `finished` once every message has been tried, even if some failed, unless it halted or was canceled first.
+- If a queue has several running replays, COLLECT takes from the oldest first.
+- Leases are checked once a second, and keep running while the server is down. Closing a connection doesn't end one.
+- A late answer is taken until the message is handed out again or discarded. The replay still counts it as one failure.
+- CONFIRM of a message that has been confirmed gets `OK`, whichever attempt the receipt names.
+- A message that's out with a consumer can't be discarded. DISCARD GROUP skips those, and is refused while the group has a running or paused replay.
+- DISCARD GROUP covers the messages that were waiting when it began, and works in steps. If it's interrupted, the rest stay in the group.
+- A message's body and errors are removed when it leaves. Its outcome, and the records of discards and replays, are kept forever.
+- When memory is full, deposits get `ERR full`, and replays and discards keep working.
+- A connection is closed after ten idle minutes, or if one request takes over 30 seconds to arrive.
