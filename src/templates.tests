@@ -22,6 +22,8 @@ test "different causes don't share a template" {
     ("connection to the db was refused", "connection to the db was reset"),
     ("the upstream answered HTTP 404", "the upstream answered HTTP 503"),
     ("the handler threw a TypeError", "the handler threw a KeyError"),
+    ("the call ended with NotFound", "the call ended with PermissionDenied"),
+    ("the bank answered card_declined", "the bank answered rate_limited"),
     ("disk is full", "queue is full"),
     ("bad address", "bad price"),
     ("could not parse the price", "could not reach the bank"),

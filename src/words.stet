@@ -140,7 +140,19 @@ fn names_a_cause(text: Str) -> Bool {
   is_constant
     or text.ends_with("Error")
     or text.ends_with("Exception")
-    or cause_words.has(text.lower_ascii())
+    or parts_of(text).any(part => cause_words.has(part))
+}
+
+// Splits a name such as "card_declined" or "NotFound" into its words, in lower case.
+fn parts_of(name: Str) -> List<Text> {
+  var spelled = "", follows_lower_case = false
+  for c in name.chars {
+    if follows_lower_case and c is 'A'..='Z' { spelled.push('_') }
+    spelled.push_char(c.lower_ascii())
+    follows_lower_case = c is 'a'..='z'
+  }
+
+  spelled.split('_').map(part => Text(part))
 }
 
 // Words end up in listings, where a control character could end a line or drive a terminal.
