@@ -3,6 +3,7 @@
 ## Open questions
 - **How do a pause and the failure limit fit together?** SPEC.md says that fresh failures pause a replay, and also gives it a failure limit. Here any failure pauses it, and an engineer may resume it. When resuming, the engineer may accept a cause, and failures with that cause are then no longer fresh, so they don't pause it. Every failure counts toward the limit, and reaching that ends the replay for good.
 - **Is a consumer's silence a failure?** SPEC.md doesn't say. Here it is, since the message may be what crashed the consumer.
+- **What if a REPLAY arrives while its group is being discarded?** SPEC.md doesn't say. Here the replay starts and the discard stops, since a discard can't be undone. The other choice is to refuse the replay.
 - **Who may do what?** SPEC.md names services, consumers and an engineer, and no sign-in. Here there are two kinds of token. Services and consumers share one kind, which works on every queue.
 
 ## Rules that must always hold
@@ -12,6 +13,7 @@
 4. A message leaves only when a consumer confirms it or an engineer's discard is recorded. A crash, a lost connection or a silent consumer never loses one.
 5. A replay starts with a small sample, and only successes make a batch larger.
 6. A message is with one consumer at a time, and a replay hands it out only once.
+7. A discard takes only what it names, and never a message that a consumer holds. A group's discard takes nothing while that group has a running or paused replay.
 
 ## Other rules that a user would notice
 - A DEPOSIT with the queue, key and body of an unresolved message returns that message, and its error is ignored. With another body it gets `ERR conflict`. Once the message has left, its key makes a new one.
@@ -26,7 +28,7 @@
 - Leases are checked once a second, and keep running while the server is down. Closing a connection doesn't end one.
 - A late answer is taken until the message is handed out again or discarded. The replay still counts it as one failure.
 - CONFIRM of a message that has been confirmed gets `OK`, whichever attempt the receipt names.
-- A message that's out with a consumer can't be discarded. DISCARD GROUP skips those, and is refused while the group has a running or paused replay.
+- DISCARD GROUP skips the messages that are out with a consumer, and is refused while the group has a running or paused replay.
 - DISCARD GROUP covers the messages that were waiting when it began, and works in steps. If it's interrupted, the rest stay in the group.
 - A message's body and errors are removed when it leaves. Its outcome, and the records of discards and replays, are kept forever.
 - When memory is full, deposits get `ERR full`, and replays and discards keep working.

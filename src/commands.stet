@@ -4,7 +4,7 @@ import ./filing
 import ./protocol { Command }
 import ./replays { Delivery }
 import ./state { State }
-import ./values { DiscardId, MessageId }
+import ./values { DiscardId, MessageId, ReplayId }
 
 // Returns the reply, without its last newline. `by` is the name on the client's token.
 pub fn run(edit state: State, command: Command, by: Str, now: Moment) -> List<u8> {
@@ -45,8 +45,10 @@ pub fn run(edit state: State, command: Command, by: Str, now: Moment) -> List<u8
   reply.into_bytes()
 }
 
-pub fn discard_reply(id: DiscardId, count: Int) -> List<u8> {
-  "OK discard={id} messages={count}".into_bytes()
+pub fn discard_reply(id: DiscardId, count: Int, stopped_by: ReplayId? = none) -> List<u8> {
+  var reply = "OK discard={id} messages={count}"
+  if stopped_by is some(replay) { reply.add(" stopped_by_replay={replay}") }
+  reply.into_bytes()
 }
 
 fn deliver(deliveries: [Delivery]) -> List<u8> {

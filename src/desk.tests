@@ -30,7 +30,9 @@ fn respond(edit state: State, request: Str, now: Moment) -> List<u8> {
     :query(query) => queries.run(state, query)
     :discard_group(group, reason) => {
       begun = discards.begin_sweep(edit state, group, reason, "ann", now)
-      commands.discard_reply(begun.discard, discards.sweep(edit state, begun, now))
+      var total = 0
+      while discards.sweep(edit state, begun, now) is :removed(count) { total += count }
+      commands.discard_reply(begun.discard, total)
     }
   }
 }

@@ -2,13 +2,16 @@
 import ./rejection { Rejection }
 import ./replays
 import ./state { Discard, Place, State, max_messages_per_change }
-import ./values { DiscardId, GroupId, MessageId, Reason }
+import ./values { DiscardId, GroupId, MessageId, Reason, ReplayId }
 
 // One step of a group's discard stops once its letters add up to this.
 const max_bytes_per_step = 8 << 20
 
 // A group's discard that has begun. It covers the messages that were in line when it did.
 pub data Sweep { discard: DiscardId, group: GroupId, last_place: Place }
+
+// What one step of a group's discard did.
+pub type Step = removed(count: Size) | done | stopped(by: ReplayId)
 
 pub fn discard_message(
   edit state: State,
@@ -33,7 +36,7 @@ pub fn discard_message(
   discard
 }
 
-// Records the discard of a group. Call `sweep` next, until it returns 0.
+// Records the discard of a group. Call `sweep` next, until it's done or stopped.
 pub fn begin_sweep(
   edit state: State,
   group: GroupId,
@@ -50,12 +53,17 @@ pub fn begin_sweep(
   Sweep { discard: record(edit state, group, reason, by, now), group, last_place: state.last_place }
 }
 
-// Discards some more of the messages, and returns how many.
-pub fn sweep(edit state: State, begun: Sweep, now: Moment) -> Size {
+// Discards some more of the messages. A replay may have started since the last step, and then the
+// discard gives way, since it's the one that can't be undone.
+pub fn sweep(edit state: State, begun: Sweep, now: Moment) -> Step {
   claim if succeeds { state.is_intact_since(old state) }
 
+  ids = state.line(begun.group, begun.last_place).limit(max_messages_per_change).keys()
+  if ids.is_empty() { return :done }
+  if state.open_replay(begun.group) is some(replay) { return :stopped(replay) }
+
   var count: Size = 0, bytes = 0
-  for id in state.line(begun.group, begun.last_place).limit(max_messages_per_change).keys() {
+  for id in ids {
     invariant state.is_intact_since(old state)
 
     if bytes >= max_bytes_per_step { break }
@@ -65,8 +73,7 @@ pub fn sweep(edit state: State, begun: Sweep, now: Moment) -> Size {
     count += 1
   }
 
-  replays.finish_if_done(edit state, begun.group)
-  count
+  :removed(count)
 }
 
 fn record(edit state: State, group_id: GroupId, reason: Reason, by: Str, now: Moment) -> DiscardId {

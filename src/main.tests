@@ -116,13 +116,17 @@ test "a service can't use an engineer's commands" {
   })
 }
 
-// Deposits this many messages with one cause, and starts replay 1 for them.
-fn start_replay(count: Int, options: Str) {
+// Deposits this many messages with one cause.
+fn deposit_many(count: Int) {
   for n in 1..=count {
     expect send("shop", deposit_request("orders", "{n}", "timeout", "body of {n}"))
       == "OK message={n} group=1"
   }
+}
 
+// Deposits this many messages with one cause, and starts replay 1 for them.
+fn start_replay(count: Int, options: Str) {
+  deposit_many(count)
   expect send("ann", "REPLAY 1 {options}") == "OK replay=1"
 }
 
@@ -188,6 +192,26 @@ test "of two answers for one receipt, only one is taken" {
     outcome = (replies.map(reply => rejection(reply)), fields(send("ann", "SHOW 1"), "state"))
     expect outcome == (["OK", "stale"], "confirmed")
       or outcome == (["stale", "OK group=2"], "waiting")
+  })
+}
+
+test "a replay that starts during a group's discard keeps all that's left" {
+  with_server(() => {
+    deposit_many(250)
+    connect_engineer("bo")
+    set_disk_fault(:slow(1s))  // The discard is recorded in one second, and takes a step in each.
+    replies = tasks.all(
+      () => send("ann", "DISCARD GROUP 1 why"),
+      () => {
+        wait(1500ms)
+        send("bo", "REPLAY 1")
+      },
+    )
+
+    expect replies == ("OK discard=1 messages=100 stopped_by_replay=1", "OK replay=1")
+    expect fields(send("ann", "STATUS 1"), "status left") == "running 150"
+    expect fields(send("ann", "DISCARDS"), "messages") == "100"
+    expect receipts(send("shop", "COLLECT orders 1")) == ["101.1"]
   })
 }
 

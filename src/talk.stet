@@ -102,15 +102,18 @@ fn discard_group(group: GroupId, reason: Reason, caller: Caller) -> List<u8> {
 
   var total = 0
   loop {
-    count = database.change(rules.no_caller(), (state, tx) => {
+    step = database.change(rules.no_caller(), (state, tx) => {
       tx.allow_when_full()
       discards.sweep(edit state, begun, tx.now)
     }) catch error.Error(failure) {
       fail failure.as_partly_done()
     }
 
-    if count == 0 { return commands.discard_reply(begun.discard, total) }
-    total += count
+    match step {
+      :removed(count) => total += count
+      :done => return commands.discard_reply(begun.discard, total)
+      :stopped(replay) => return commands.discard_reply(begun.discard, total, stopped_by: replay)
+    }
   }
 }
 
