@@ -37,10 +37,30 @@ fn State.send_out(edit self, id: MessageId) {
   @edit_message(id, message => { message.custody = :out(first_replay, Moment.epoch() + 1s) })
 }
 
+fn State.discard_under_new_record(edit self, id: MessageId, group: GroupId) {
+  at = Moment.epoch()
+  record = Discard { queue: "orders", group, cause: "oops", reason: "why", by: "ann", at }
+  @discards.insert(DiscardId(2), record)
+  @resolve(id, :discarded(DiscardId(2)), at)
+}
+
 test "a message can't be left without a group" {
-  rule = "every message is in a group"
+  rule = "every message is in a group of its own queue"
   expect broken_by(state => state.groups.remove(GroupId(1))) == rule
   expect broken_by(state => state.edit_message(waiting, it => { it.group = GroupId(9) })) == rule
+}
+
+test "a message can't be in another queue's group, or change its queue" {
+  rule = "every message is in a group of its own queue"
+  mail = Group { queue: "mail", template: none }
+  expect broken_by(state => state.groups.put(GroupId(1), mail)) == rule
+  expect broken_by(state => state.edit_message(waiting, it => { it.queue = "mail" })) == rule
+  for (queue, expected) in [(Queue("mail"), rule), (Queue("orders"), "")] {
+    expect broken_by(state => {
+      state.groups.put(GroupId(2), Group { queue, template: none })
+      state.edit_message(waiting, it => { it.group = GroupId(2) })
+    }) == expected
+  }
 }
 
 test "a body can't be edited or lost" {
@@ -52,11 +72,22 @@ test "a body can't be edited or lost" {
 test "a message can't leave without a confirmation or a record" {
   rule = "a message leaves only by confirmation or a recorded discard"
   now = Moment.epoch()
-  expect broken_by(state => state.resolve(waiting, :discarded(DiscardId(1)), now)) == ""
+  expect broken_by(state => state.discard_under_new_record(waiting, GroupId(1))) == ""
   expect broken_by(state => state.messages.remove(waiting)) == rule
   expect broken_by(state => state.resolve(waiting, :confirmed("bo"), now)) == rule
   expect broken_by(state => state.resolve(waiting, :discarded(DiscardId(9)), now)) == rule
   expect broken_by(state => state.resolve(out, :discarded(DiscardId(1)), now)) == rule
+}
+
+test "a discard can't take from another group, or go on under a replay" {
+  rule = "a discard takes only from its group, and gives way to a replay"
+  expect broken_by(state => state.discard_under_new_record(waiting, GroupId(2))) == rule
+
+  earlier: Ending = :discarded(DiscardId(1))
+  expect broken_by(state => state.resolve(waiting, earlier, Moment.epoch())) == rule
+  var canceled = mid_replay()
+  canceled.edit_pace(pace => pace.cancel())
+  expect broken_by(state => state.resolve(waiting, earlier, Moment.epoch()), canceled) == ""
 }
 
 test "a record can't be removed" {
@@ -80,15 +111,46 @@ test "a paused or halted replay can't hand out" {
 test "a replay can't forget its failures" {
   var before = mid_replay()
   before.edit_pace(pace => pace.count_failure(:silence))
-  rule = "a replay's limit and its failures are never undone"
+  rule = "a replay's terms, its failures and its end are never undone"
   expect broken_by(state => state.edit_pace(pace => { pace = Pace(pace.plan) }), before) == rule
   expect broken_by(state => state.replays.remove(first_replay)) == rule
+}
+
+test "a replay that was canceled or has finished can't run again" {
+  var before = mid_replay()
+  before.edit_pace(pace => {
+    pace.confirm()
+    if each(true, false) { pace.cancel() } else { pace.finish_if_idle() }
+  })
+
+  expect broken_by(state => state.edit_pace(pace => { pace = Pace(pace.plan) }), before)
+    == "a replay's terms, its failures and its end are never undone"
+}
+
+test "a replay can't come to cover other messages" {
+  expect broken_by(state => _ = state.replays.update(first_replay, replay => match each(0..3) {
+    0 => replay.last_place = Place(9)
+    1 => replay.group = GroupId(9)
+    else => replay.queue = "mail"
+  })) == "a replay's terms, its failures and its end are never undone"
+}
+
+test "a message that comes back can't be counted as a success" {
+  is_failure = each(true, false)
+  expect broken_by(state => {
+    place = state.new_place()
+    state.edit_message(out, it => { it = Message { ..it, place, custody: :waiting } })
+    state.edit_pace(pace => if is_failure { pace.count_failure(:silence) } else { pace.confirm() })
+  }) == if is_failure { "" } else { "a message that comes back counts against its replay" }
 }
 
 test "a message can't go out twice, or return to where its replay will reach it" {
   rule = "a replay hands a message out once, and to one consumer"
   expect broken_by(state => state.send_out(out)) == rule
-  expect broken_by(state => state.edit_message(out, it => { it.custody = :waiting })) == rule
+  expect broken_by(state => {
+    state.edit_message(out, it => { it.custody = :waiting })
+    state.edit_pace(pace => pace.count_failure(:silence))
+  }) == rule
 }
 
 test "a message can't go out without being counted" {

@@ -4,11 +4,18 @@ part of state
 pub State is saved_state.Stored {
   // This runs after every change, and nothing is saved if a rule is broken.
   fn rules(before: State, after: State, edit tx: saved_state.Tx) {
-    tx.guard_rule("every message is in a group", messages_have_groups(before, after))
+    tx.guard_rule(
+      "every message is in a group of its own queue",
+      messages_have_groups(before, after),
+    )
     tx.guard_rule("a body is never altered", letters_are_fixed(before, after))
     tx.guard_rule(
       "a message leaves only by confirmation or a recorded discard",
       exits_are_recorded(before, after),
+    )
+    tx.guard_rule(
+      "a discard takes only from its group, and gives way to a replay",
+      discards_are_in_scope(before, after),
     )
     tx.guard_rule("a record is never changed or removed", records_are_fixed(before, after))
     tx.guard_rule(
@@ -16,8 +23,12 @@ pub State is saved_state.Stored {
       handouts_are_allowed(before, after),
     )
     tx.guard_rule(
-      "a replay's limit and its failures are never undone",
-      failures_are_kept(before, after),
+      "a replay's terms, its failures and its end are never undone",
+      replays_are_kept(before, after),
+    )
+    tx.guard_rule(
+      "a message that comes back counts against its replay",
+      returns_are_failures(before, after),
     )
     tx.guard_rule(
       "a replay hands a message out once, and to one consumer",
@@ -30,13 +41,22 @@ pub State is saved_state.Stored {
   }
 }
 
-// A message names just one group, so it's enough that the group exists.
+// A message names just one group, so it's enough that the group exists and has its queue.
 fn messages_have_groups(before: State, after: State) -> Bool {
-  after.messages.all_new_values(before.messages, it => it.group, id => after.groups.has(id))
-    and after.groups.all_changes(
-      before.groups,
-      (id, _, now) => now is not none or after.group_size(id) == 0,
-    )
+  after.messages.all_changes(before.messages, (_, was, now) => {
+    later = now else return true
+    if was is some(earlier) {
+      if earlier.queue != later.queue { return false }
+      if earlier.group == later.group { return true }
+    }
+
+    after.groups.read(later.group, group => group.queue == later.queue) else false
+  })
+    and after.groups.all_changes(before.groups, (id, was, now) => match (was, now) {
+      (some(earlier), some(later)) => later.queue == earlier.queue
+      (_, none) => after.group_size(id) == 0
+      (none, some(_)) => true
+    })
 }
 
 // A letter comes and goes with its message, and isn't edited in between.
@@ -63,6 +83,16 @@ fn exits_are_recorded(before: State, after: State) -> Bool {
   })
 }
 
+// A discard that was recorded by an earlier change is a group's, which works in steps.
+fn discards_are_in_scope(before: State, after: State) -> Bool {
+  after.messages.all_changes(before.messages, (id, was, now) => {
+    (some(message), none) = (was, now) else return true
+    some(:discarded(discard)) = after.outcomes.get(id)?.ending else return true
+    after.discards.get(discard)?.group == message.group
+      and (not before.discards.has(discard) or before.open_replay(message.group) is none)
+  })
+}
+
 fn records_are_fixed(before: State, after: State) -> Bool {
   after.outcomes.all_old_rows(before.outcomes, _ => false)
     and after.discards.all_old_rows(before.discards, _ => false)
@@ -77,11 +107,25 @@ fn handouts_are_allowed(before: State, after: State) -> Bool {
   })
 }
 
-fn failures_are_kept(before: State, after: State) -> Bool {
+fn replays_are_kept(before: State, after: State) -> Bool {
   after.replays.all_changes(before.replays, (_, was, now) => {
-    earlier = was?.pace else return true
-    later = now?.pace else return false
-    later.plan == earlier.plan and later.failed >= earlier.failed
+    earlier = was else return true
+    later = now else return false
+    later.queue == earlier.queue
+      and later.group == earlier.group
+      and later.last_place == earlier.last_place
+      and later.pace.plan == earlier.pace.plan
+      and later.pace.failed >= earlier.pace.failed
+      and (earlier.pace.status is :running | :paused or later.pace.status == earlier.pace.status)
+  })
+}
+
+fn returns_are_failures(before: State, after: State) -> Bool {
+  after.messages.all_changes(before.messages, (_, was, now) => {
+    (some(:out(id, _)), some(:waiting | :overdue)) = (was?.custody, now?.custody) else return true
+    before.replays.get(id) is some(earlier)
+      and after.replays.get(id) is some(later)
+      and later.pace.failed > earlier.pace.failed
   })
 }
 
