@@ -2,6 +2,8 @@
 import sim
 import ./client { fail_request, fields }
 import ./desk { Desk }
+import ./discards { Sweep }
+import ./values { GroupId }
 
 type Cause = timeout | refused | corrupt  // Each one's name is its error text.
 
@@ -25,12 +27,17 @@ type ModelReplay {
   accepted: List<Int> = [],
 }
 
+type ModelSweep { begun: Sweep, cause: Cause, covers: List<Int> }
+
 type Model {
   messages: Map<Int, ModelMessage> = Map(),
   line: List<Int> = [],
   groups: Map<Cause, Int> = Map(),
   replays: List<ModelReplay> = [],
+  sweep: ModelSweep? = none,  // A group's discard that has begun, and has yet to take its step.
+  endings: Map<Int, Text> = Map(),
   deposits: Int = 0,
+  discards: Int = 0,
   groups_made: Int = 0,
 }
 
@@ -60,6 +67,7 @@ fn Model.group_of(edit self, cause: Cause) -> Int {
 fn Model.leave_line(edit self, id: Int) {
   @line.retain(other => other != id)
   for edit replay in @replays { replay.left.retain(other => other != id) }
+  if edit @sweep is some(sweep) { sweep.covers.retain(other => other != id) }
 }
 
 // Each of these sends one kind of request to the desk, and expects the model's answer.
@@ -129,7 +137,17 @@ fn Model.answer(edit self, edit desk: Desk, id: Int, failure: Cause?) {
   } else {
     expect reply == "OK"
     @messages.swap_remove(id)
+    @endings[id] = "confirmed"
     if message.out_for is some(i) { @replays[i].answer(true, false) }
+  }
+}
+
+fn Model.answer_with_old_receipt(self, edit desk: Desk, id: Int, cause: Cause) {
+  message = @messages.get(id) else return
+  receipt = "{id}.{message.attempts - 1}"
+  if message.attempts == 0 { return }
+  for request in [Text("CONFIRM {receipt}"), fail_request(receipt, cause.name)] {
+    expect desk.send(request) == "ERR stale"
   }
 }
 
@@ -160,10 +178,46 @@ fn Model.discard(edit self, edit desk: Desk, id: Int) {
     none => expect reply == "ERR missing"
     some(message) if message.out_for is not none => expect reply == "ERR out"
     some(_) => {
-      expect reply.starts_with("OK discard=")
-      @leave_line(id)
-      @messages.swap_remove(id)
+      @discards += 1
+      expect reply == "OK discard={@discards} messages=1"
+      @throw_away(id)
     }
+  }
+}
+
+fn Model.throw_away(edit self, id: Int) {
+  @leave_line(id)
+  @messages.swap_remove(id)
+  @endings[id] = "discarded"
+}
+
+// Other requests come between the start of a group's discard and its step.
+fn Model.begin_sweep(edit self, edit desk: Desk, cause: Cause) {
+  group = @groups.get(cause) else return
+  covers = @line.filter(id => @messages.get(id)?.cause == some(cause))
+  is_replaying = @replays.any(replay => replay.cause == cause and replay.is_open())
+  begun = desk.change((state, now) => {
+    discards.begin_sweep(edit state, GroupId(group), "why", "ann", now)
+  }) catch e {
+    expect e.name == if is_replaying { "replaying" } else if covers.is_empty() { "out" } else { "" }
+    return
+  }
+
+  expect not is_replaying and not covers.is_empty()
+  @discards += 1
+  @sweep = ModelSweep { begun, cause, covers }
+}
+
+fn Model.finish_sweep(edit self, edit desk: Desk) {
+  ModelSweep { begun, cause, covers } = @sweep.take() else return
+  step = desk.sweep(begun)
+  if covers.is_empty() {
+    expect step == :done
+  } else if @replays.find_where(replay => replay.cause == cause and replay.is_open()) is some(i) {
+    expect step is :stopped(replay) and Int(replay) == i + 1
+  } else {
+    expect step == :removed(covers.size)
+    for id in covers { @throw_away(id) }
   }
 }
 
@@ -195,7 +249,7 @@ test "the commands agree with a plain model" {
       any_id = 1 + Sim.below(model.deposits + 1)
       held = model.messages.filter_map((id, it) => if it.may_answer { some(id) } else { none })
       held_id = if held.is_empty() { any_id } else { held[Sim.below(held.size)] }
-      match Sim.below(30) {
+      match Sim.below(33) {
         0..=3 => model.deposit(edit desk, cause)
         4..=6 => model.start(edit desk, cause, 1 + Sim.below(4))
         7..=12 => model.collect(edit desk, 1 + Sim.below(5))
@@ -207,10 +261,15 @@ test "the commands agree with a plain model" {
         25..=26 => model.steer(edit desk, "RESUME", "running")
         27 => model.steer(edit desk, "RESUME", "running", accept: cause)
         28 => model.steer(edit desk, "CANCEL", "canceled")
+        29 => model.begin_sweep(edit desk, cause)
+        30 => model.finish_sweep(edit desk)
+        31 => model.answer_with_old_receipt(edit desk, any_id, cause)
         else => model.discard(edit desk, any_id)
       }
 
       model.compare(edit desk)
     }
+
+    for id, ending in model.endings { expect fields(desk.send("SHOW {id}"), "state") == ending }
   })
 }

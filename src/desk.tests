@@ -1,23 +1,36 @@
 // Handles requests as talk.stet does, but with no network and no disk.
+import server/saved_state
 import ./client { deposit_request, fields, receipts }
 import ./commands
 import ./discards
 import ./protocol
 import ./queries
+import ./rejection { Rejection }
 import ./replays
 import ./state { State }
 
 pub type Desk { pub state: State = State.new(), pub now: Moment = Moment.epoch() }
 
-// Returns the reply, or "ERR" and the name of the rejection, whose draft is discarded.
-pub fn Desk.send(edit self, request: Str) -> Text {
-  var draft = copy @state
-  reply = respond(edit draft, request, @now) catch e { return "ERR {e.name}" }
+// Edits a draft, which is discarded if it's rejected, and has to keep the store's rules if not.
+pub fn Desk.change<R: Owned>(
+  edit self,
+  make_edit: fn(edit State, Moment) -> R fails Rejection,
+) -> R {
+  var draft = copy @state, tx = saved_state.fake_tx("", @now)
+  answer = make_edit(edit draft, @now)
+  saved_state.run_rules(@state, draft, edit tx)
+  expect tx.broken_rule.map(rule => "{rule.text()}") == none
   @state = draft
+  answer
+}
+
+// Returns the reply, or "ERR" and the name of the rejection.
+pub fn Desk.send(edit self, request: Str) -> Text {
+  reply = @respond(request) catch e { return "ERR {e.name}" }
   reply.utf8_lossy()
 }
 
-fn respond(edit state: State, request: Str, now: Moment) -> List<u8> {
+fn Desk.respond(edit self, request: Str) -> List<u8> {
   (line, _) = request.cut('\n')
   var at = line.size + 1
   parsed = protocol.parse(line, size => {
@@ -26,15 +39,20 @@ fn respond(edit state: State, request: Str, now: Moment) -> List<u8> {
   })
 
   match parsed {
-    :command(command) => commands.run(edit state, command, "ann", now)
-    :query(query) => queries.run(state, query)
+    :command(command) => @change((state, now) => commands.run(edit state, command, "ann", now))
+    :query(query) => queries.run(@state, query)
     :discard_group(group, reason) => {
-      begun = discards.begin_sweep(edit state, group, reason, "ann", now)
+      begun = @change((state, now) => discards.begin_sweep(edit state, group, reason, "ann", now))
       var total = 0
-      while discards.sweep(edit state, begun, now) is :removed(count) { total += count }
+      while @sweep(begun) is :removed(count) { total += count }
       commands.discard_reply(begun.discard, total)
     }
   }
+}
+
+// Takes one step of a group's discard.
+pub fn Desk.sweep(edit self, begun: discards.Sweep) -> discards.Step {
+  @change((state, now) => discards.sweep(edit state, begun, now))
 }
 
 // Deposits a message in the queue "orders", with a body that's made from its key.
@@ -68,5 +86,7 @@ pub fn Desk.status(edit self, names: Str) -> Text { fields(@send("STATUS 1"), na
 // Lets time pass, and does what leases.stet would.
 pub fn Desk.wait(edit self, time: Duration) {
   @now += time
-  replays.take_back_overdue(edit @state, @now) catch e { panic("rejected: {e.name}") }
+  @change((state, now) => replays.take_back_overdue(edit state, now)) catch e {
+    panic("rejected: {e.name}")
+  }
 }
