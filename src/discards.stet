@@ -8,7 +8,7 @@ import ./values { DiscardId, GroupId, MessageId, Reason, ReplayId }
 const max_bytes_per_step = 8 << 20
 
 // A group's discard that has begun. It covers the messages that were in line when it did.
-pub data Sweep { discard: DiscardId, group: GroupId, last_place: Place }
+pub type Sweep { pub readonly discard: DiscardId, last_place: Place }
 
 // What one step of a group's discard did.
 pub type Step = removed(count: Size) | done | stopped(by: ReplayId)
@@ -22,9 +22,9 @@ pub fn discard_message(
 ) -> DiscardId {
   claim if succeeds { state.is_intact_since(old state) }
   claim if succeeds {
-    every other: MessageId {
-      if state.has_removed(other, old state) { other == id }
-    }
+    state.has_discarded(id, result, old state)
+      and has_recorded(state, result, reason, by, now, old state)
+      and every other: MessageId { other == id or state.has_left_alone(other, old state) }
   }
 
   message = state.message(id)
@@ -45,26 +45,40 @@ pub fn begin_sweep(
   now: Moment,
 ) -> Sweep {
   claim if succeeds { state.is_intact_since(old state) }
+  claim if succeeds {
+    has_recorded(state, result.discard, reason, by, now, old state)
+      and state.discards.row(result.discard)?.group == group
+      and result.last_place == state.last_place
+      and state.has_no_open_replay(group)
+      and every id: MessageId { state.has_left_alone(id, old state) }
+  }
 
   if not state.groups.has(group) { fail Rejection.missing }
   if state.open_replay(group) is not none { fail Rejection.replaying }
   if state.line(group, state.last_place).count() == 0 { fail Rejection.out }
 
-  Sweep { discard: record(edit state, group, reason, by, now), group, last_place: state.last_place }
+  Sweep { discard: record(edit state, group, reason, by, now), last_place: state.last_place }
 }
 
 // Discards some more of the messages. A replay may have started since the last step, and then the
 // discard gives way, since it's the one that can't be undone.
 pub fn sweep(edit state: State, begun: Sweep, now: Moment) -> Step {
   claim if succeeds { state.is_intact_since(old state) }
+  claim if succeeds { has_only_swept(state, begun, old state) }
+  claim if succeeds and result is :removed(count) {
+    count > 0 and state.messages.size() == old state.messages.size() - count
+  }
 
-  ids = state.line(begun.group, begun.last_place).limit(max_messages_per_change).keys()
+  group = state.discards.get(begun.discard)?.group else panic("a discard's record is kept")
+  ids = state.front_of_line(group, begun.last_place, max_messages_per_change)
   if ids.is_empty() { return :done }
-  if state.open_replay(begun.group) is some(replay) { return :stopped(replay) }
+  if state.open_replay(group) is some(replay) { return :stopped(replay) }
 
   var count: Size = 0, bytes = 0
   for id in ids {
     invariant state.is_intact_since(old state)
+    invariant has_only_swept(state, begun, old state)
+    invariant state.messages.size() == old state.messages.size() - count
 
     if bytes >= max_bytes_per_step { break }
     letter = state.letter(id)
@@ -74,6 +88,39 @@ pub fn sweep(edit state: State, begun: Sweep, now: Moment) -> Step {
   }
 
   :removed(count)
+}
+
+// The message is in the discard's group, isn't with a consumer, and was in line when that began.
+spec fn Sweep.covers(self, id: MessageId, state: State) -> Bool {
+  state.discards.row(@discard) is some(discard) and state.is_in_line(id, discard.group, @last_place)
+}
+
+spec fn has_only_swept(after: State, begun: Sweep, before: State) -> Bool {
+  identical(after.replays, before.replays)
+    and identical(after.discards, before.discards)
+    and every id: MessageId {
+      after.has_left_alone(id, before)
+        or (begun.covers(id, before)
+          and after.has_discarded(id, begun.discard, before)
+          and before.messages.row(id) is some(message)
+          and before.has_no_open_replay(message.group))
+    }
+}
+
+// The record is a new one, and says who, when and why.
+spec fn has_recorded(
+  after: State,
+  id: DiscardId,
+  reason: Reason,
+  by: Str,
+  now: Moment,
+  before: State,
+) -> Bool {
+  before.discards.row(id) is none
+    and after.discards.row(id) is some(discard)
+    and discard.reason == reason
+    and discard.by == by
+    and discard.at == now
 }
 
 fn record(edit state: State, group_id: GroupId, reason: Reason, by: Str, now: Moment) -> DiscardId {

@@ -171,6 +171,12 @@ pub fn State.replay(self, id: ReplayId) -> Replay { @replays.get(id) else fail R
 
 // Returns the group's replay that's running or paused.
 pub fn State.open_replay(self, group: GroupId) -> ReplayId? {
+  claim every id: ReplayId {
+    if @is_open_replay_of(id, group) { result is not none }
+  }
+
+  claim if result is some(id) { @is_open_replay_of(id, group) }
+
   @replays.find(it => it.open, group).map(((id, _)) => id)
 }
 
@@ -179,6 +185,14 @@ pub type Line = store.Iter<MessageId, Message, store.InMemory, store.ByIndex<(Gr
 // The group's messages that aren't out with a consumer, in order, as far as `last_place`.
 pub fn State.line(self, group: GroupId, last_place: Place) -> Line {
   @messages.all_by(it => it.line).under(group).through((group, last_place))
+}
+
+// The first `count` of those, or all of them if there are fewer.
+pub fn State.front_of_line(self, group: GroupId, last_place: Place, count: Int) -> List<MessageId> {
+  claim result.size <= max(count, 0)
+  claim every id in result { @is_in_line(id, group, last_place) }
+
+  @line(group, last_place).limit(count).keys()
 }
 
 pub fn State.left_to_replay(self, replay: Replay) -> Line { @line(replay.group, replay.last_place) }
@@ -191,6 +205,10 @@ pub fn State.resolve(edit self, id: MessageId, take ending: Ending, now: Moment)
       and @has_removed(id, old self)
       and @messages.differs_only_at(old @messages, id)
       and @outcomes.differs_only_at(old @outcomes, id)
+      and @letters.differs_only_at(old @letters, id)
+      and @outcomes.row(id)?.ending == old ending
+      and identical(@replays, old @replays)
+      and identical(@discards, old @discards)
   }
 
   message = @message(id)

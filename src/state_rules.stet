@@ -186,6 +186,39 @@ pub spec fn State.has_removed(self, id: MessageId, before: State) -> Bool {
   before.messages.row(id) is not none and @messages.row(id) is none
 }
 
+// The message wasn't with a consumer, and has left under this discard, whose record has its group.
+pub spec fn State.has_discarded(self, id: MessageId, discard: DiscardId, before: State) -> Bool {
+  @has_removed(id, before)
+    and before.messages.row(id) is some(message)
+    and message.custody is not :out(_, _)
+    and @outcomes.row(id)?.ending == some(:discarded(discard))
+    and @discards.row(discard)?.group == message.group
+}
+
+// The message is just as it was, or still isn't there.
+pub spec fn State.has_left_alone(self, id: MessageId, before: State) -> Bool {
+  identical(@messages.row(id), before.messages.row(id))
+    and identical(@letters.row(id), before.letters.row(id))
+    and identical(@outcomes.row(id), before.outcomes.row(id))
+}
+
+pub spec fn State.is_in_line(self, id: MessageId, group: GroupId, last_place: Place) -> Bool {
+  @messages.row(id) is some(message)
+    and message.group == group
+    and message.custody is not :out(_, _)
+    and message.place <= last_place
+}
+
+spec fn State.is_open_replay_of(self, id: ReplayId, group: GroupId) -> Bool {
+  @replays.row(id) is some(replay)
+    and replay.group == group
+    and replay.pace.status is :running | :paused
+}
+
+pub spec fn State.has_no_open_replay(self, group: GroupId) -> Bool {
+  every id: ReplayId { not @is_open_replay_of(id, group) }
+}
+
 pub spec fn State.may_hand_out(self, id: ReplayId) -> Bool {
   @replays.row(id) is some(replay)
     and replay.pace.status is :running
