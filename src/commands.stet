@@ -23,6 +23,15 @@ pub fn run(edit state: State, command: Command, by: Str, now: Moment) -> List<u8
     }
   }
 
+  // A deposit that's answered OK is stored, under the ids in that answer.
+  claim if succeeds and command is :deposit(deposit) {
+    any id: MessageId {
+      state.messages.row(id) is some(message)
+        and filing.has_stored(state, deposit, id, message.group, old state)
+        and result == "OK message={id} group={message.group}".bytes
+    }
+  }
+
   var reply = "OK"
   match command {
     :deposit(deposit) => {

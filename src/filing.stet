@@ -13,9 +13,8 @@ pub data Deposit { queue: Queue, key: MessageKey, error: ErrorText, body: Body }
 // A repeat of an unresolved message returns that message, so a service can safely try again.
 pub fn deposit(edit state: State, deposit: Deposit, now: Moment) -> (MessageId, GroupId) {
   claim if succeeds { state.is_intact_since(old state) }
-  claim if succeeds {
-    every other: MessageId { not state.has_removed(other, old state) }
-  }
+  claim if succeeds { has_stored(state, deposit, result.0, result.1, old state) }
+  claim fails == any id: MessageId { conflicts_with(old state, id, deposit) }
 
   Deposit { queue, key, error, body } = deposit
   if state.messages.find(it => it.key, (queue, key)) is some((id, earlier)) {
@@ -30,9 +29,46 @@ pub fn deposit(edit state: State, deposit: Deposit, now: Moment) -> (MessageId, 
   (id, group)
 }
 
+// The message has the deposit's body. Unless it was there already, it's waiting under its error.
+pub spec fn has_stored(
+  after: State,
+  deposit: Deposit,
+  id: MessageId,
+  group: GroupId,
+  before: State,
+) -> Bool {
+  after.messages.row(id) is some(message)
+    and message.queue == deposit.queue
+    and message.key == deposit.key
+    and message.group == group
+    and after.letters.row(id) is some(letter)
+    and letter.body == deposit.body
+    and (after.has_left_alone(id, before)
+      or (before.messages.row(id) is none
+        and message.custody is :waiting
+        and letter.error == deposit.error
+        and is_group_for(after, group, deposit.queue, deposit.error)))
+    and every other: MessageId { other == id or after.has_left_alone(other, before) }
+}
+
+spec fn conflicts_with(state: State, id: MessageId, deposit: Deposit) -> Bool {
+  state.messages.row(id) is some(message)
+    and message.queue == deposit.queue
+    and message.key == deposit.key
+    and state.letters.row(id)?.body != deposit.body
+}
+
+// The group is one of the queue's, and either its template fits the error or it's the unsorted one.
+pub spec fn is_group_for(state: State, id: GroupId, queue: Queue, error: ErrorText) -> Bool {
+  state.groups.row(id) is some(group)
+    and group.queue == queue
+    and if group.template is some(template) { template.fits(words.of_error(error)) }
+}
+
 // Returns the group for an error, after widening its template or making a new one if need be.
 pub fn group_for(edit state: State, queue: Queue, error: ErrorText) -> GroupId {
-  claim state.groups.row(result) is not none
+  claim is_group_for(state, result, queue, error)
+  claim if (old state).groups.row(result) is some(group) { group.queue == queue }
   claim state.groups.differs_only_at(old state.groups, result)
   claim state.differs_only_in_groups(old state)
 
@@ -58,6 +94,10 @@ pub fn group_for(edit state: State, queue: Queue, error: ErrorText) -> GroupId {
 // Returns the group whose template is least vague once it fits the error, and that template. The
 // older group wins a tie.
 fn closest_template(state: State, queue: Queue, error: [Word]) -> (GroupId, Template)? {
+  claim if result is some((id, template)) {
+    state.groups.row(id)?.queue == queue and template.fits(error)
+  }
+
   var closest: (GroupId, Template)? = none
   for id in state.groups.all_with_key(it => it.queue, queue).keys() {
     some(some(widened)) =
