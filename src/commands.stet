@@ -10,27 +10,7 @@ import ./values { DiscardId, MessageId, ReplayId }
 pub fn run(edit state: State, command: Command, by: Str, now: Moment) -> List<u8> {
   claim if succeeds { state.is_intact_since(old state) }
 
-  // A message leaves only by a command that confirms or discards that very message.
-  claim if succeeds {
-    every gone: MessageId {
-      if state.has_removed(gone, old state) {
-        match command {
-          :confirm(receipt) => receipt.message == gone
-          :discard_message(named, _) => named == gone
-          else => false
-        }
-      }
-    }
-  }
-
-  // A deposit that's answered OK is stored, under the ids in that answer.
-  claim if succeeds and command is :deposit(deposit) {
-    any id: MessageId {
-      state.messages.row(id) is some(message)
-        and filing.has_stored(state, deposit, id, message.group, old state)
-        and result == "OK message={id} group={message.group}".bytes
-    }
-  }
+  claim if succeeds { has_carried_out(state, command, by, result, old state) }
 
   var reply = "OK"
   match command {
@@ -52,6 +32,42 @@ pub fn run(edit state: State, command: Command, by: Str, now: Moment) -> List<u8
   }
 
   reply.into_bytes()
+}
+
+// The command has done what its reply says. Only one that names a message removes it, and only a
+// consumer's answer changes what a replay has counted.
+spec fn has_carried_out(
+  after: State,
+  command: Command,
+  by: Str,
+  reply: [u8],
+  before: State,
+) -> Bool {
+  match command {
+    :deposit(deposit) => has_counted_nothing(after, before) and any id: MessageId {
+      after.messages.row(id) is some(message)
+        and filing.has_stored(after, deposit, id, message.group, before)
+        and reply == "OK message={id} group={message.group}".bytes
+    }
+    :collect(_, _) => has_counted_nothing(after, before)
+      and every id: MessageId { not after.has_removed(id, before) }
+    :confirm(receipt) => replays.has_confirmed(after, receipt, by, before)
+    :report_failure(receipt, error) => after.messages.row(receipt.message) is some(message)
+      and replays.has_refiled(after, receipt, error, message.group, before)
+      and reply == "OK group={message.group}".bytes
+    :replay(group, plan, _) => every id: MessageId { after.has_left_alone(id, before) }
+      and any id: ReplayId { replays.has_started(after, id, group, plan, before) }
+    :pause(_) | :resume(_, _) | :cancel(_) => has_counted_nothing(after, before)
+      and every id: MessageId { after.has_left_alone(id, before) }
+    :discard_message(id, _) => has_counted_nothing(after, before)
+      and after.outcomes.row(id)?.ending is some(:discarded(discard))
+      and after.has_discarded(id, discard, before)
+      and every other: MessageId { other == id or after.has_left_alone(other, before) }
+  }
+}
+
+spec fn has_counted_nothing(after: State, before: State) -> Bool {
+  every id: ReplayId { replays.has_counted(after, id, 0, 0, before) }
 }
 
 pub fn discard_reply(id: DiscardId, count: Int, stopped_by: ReplayId? = none) -> List<u8> {

@@ -11,6 +11,8 @@ const max_collected_bytes = 4 << 20
 pub data Delivery { receipt: Receipt, key: MessageKey, body: Body }
 
 pub fn start(edit state: State, group: GroupId, plan: Plan, lease: Duration) -> ReplayId {
+  claim if succeeds { has_started(state, result, group, plan, old state) }
+
   queue = state.group(group).queue
   if state.open_replay(group) is not none { fail Rejection.replaying }
 
@@ -25,6 +27,28 @@ pub fn start(edit state: State, group: GroupId, plan: Plan, lease: Duration) -> 
 
   finish_if_done(edit state, group)
   id
+}
+
+// The new replay is the group's only open one, and begins with its sample. No other has changed.
+pub spec fn has_started(
+  after: State,
+  id: ReplayId,
+  group: GroupId,
+  plan: Plan,
+  before: State,
+) -> Bool {
+  before.has_no_open_replay(group)
+    and before.replays.row(id) is none
+    and after.replays.row(id) is some(replay)
+    and replay.group == group
+    and before.groups.row(group)?.queue == replay.queue
+    and replay.last_place == before.last_place
+    and replay.pace.plan == plan
+    and replay.pace.batch == plan.sample
+    and replay.pace.confirmed == 0
+    and every other: ReplayId {
+      other == id or identical(after.replays.row(other), before.replays.row(other))
+    }
 }
 
 pub fn pause(edit state: State, id: ReplayId) {
@@ -120,11 +144,7 @@ spec fn has_only_handed_out(after: State, before: State) -> Bool {
 // A repeat succeeds too, so a consumer that missed the reply can safely try again.
 pub fn confirm(edit state: State, receipt: Receipt, by: Str, now: Moment) {
   claim if succeeds { state.is_intact_since(old state) }
-  claim if succeeds {
-    every id: MessageId {
-      if state.has_removed(id, old state) { id == receipt.message }
-    }
-  }
+  claim if succeeds { has_confirmed(state, receipt, by, old state) }
 
   if state.outcomes.get(receipt.message)?.ending is some(:confirmed(_)) { return }
 
@@ -139,13 +159,58 @@ pub fn confirm(edit state: State, receipt: Receipt, by: Str, now: Moment) {
   finish_if_done(edit state, message.group)
 }
 
+// Either the message had been confirmed already, or the receipt was good and it has now left.
+pub spec fn has_confirmed(after: State, receipt: Receipt, by: Str, before: State) -> Bool {
+  id = receipt.message
+  after.outcomes.row(id)?.ending is some(:confirmed(name))
+    and every other: MessageId { other == id or after.has_left_alone(other, before) }
+    and if before.outcomes.row(id) is not none {
+      identical(after, before)
+    } else {
+      is_good(receipt, before)
+        and after.has_removed(id, before)
+        and name == by
+        and every replay: ReplayId {
+          confirmed = if is_out_for(before, id, replay) { 1 } else { 0 }
+          has_counted(after, replay, confirmed, 0, before)
+        }
+    }
+}
+
+// The receipt is from the last time that its message was handed out, and hasn't been used.
+spec fn is_good(receipt: Receipt, state: State) -> Bool {
+  state.messages.row(receipt.message) is some(message)
+    and message.attempts == receipt.attempt
+    and message.custody is :out(_, _) | :overdue
+}
+
+spec fn is_out_for(state: State, id: MessageId, replay: ReplayId) -> Bool {
+  state.messages.row(id)?.custody is some(:out(holder, _)) and holder == replay
+}
+
+// The replay has counted this many more successes and failures. Only a success enlarges its batch.
+pub spec fn has_counted(
+  after: State,
+  id: ReplayId,
+  confirmed: Int,
+  failed: Int,
+  before: State,
+) -> Bool {
+  if before.replays.row(id) is some(earlier) {
+    after.replays.row(id) is some(later)
+      and later.pace.confirmed == earlier.pace.confirmed + confirmed
+      and later.pace.failed == earlier.pace.failed + failed
+      and (confirmed > 0 or later.pace.batch <= earlier.pace.batch)
+  } else {
+    after.replays.row(id) is none
+  }
+}
+
 // Files the message under its new error, and returns the group. It goes to the back of the line,
 // where no replay that has already started will reach it.
 pub fn report_failure(edit state: State, receipt: Receipt, error: ErrorText) -> GroupId {
   claim if succeeds { state.is_intact_since(old state) }
-  claim if succeeds {
-    every id: MessageId { not state.has_removed(id, old state) }
-  }
+  claim if succeeds { has_refiled(state, receipt, error, result, old state) }
 
   message = state.message_for(receipt)
   group = filing.group_for(edit state, message.queue, error)
@@ -158,26 +223,107 @@ pub fn report_failure(edit state: State, receipt: Receipt, error: ErrorText) -> 
   group
 }
 
+// The message is waiting in the group for its error, and the replay that had it out has counted one
+// failure. That replay isn't running, unless its engineer had accepted this cause.
+pub spec fn has_refiled(
+  after: State,
+  receipt: Receipt,
+  error: ErrorText,
+  group: GroupId,
+  before: State,
+) -> Bool {
+  id = receipt.message
+  is_good(receipt, before)
+    and after.messages.row(id) is some(message)
+    and message.group == group
+    and message.custody is :waiting
+    and filing.is_group_for(after, group, message.queue, error)
+    and every other: MessageId { other == id or after.has_left_alone(other, before) }
+    and every replay: ReplayId {
+      if is_out_for(before, id, replay) {
+        before.replays.row(replay) is some(earlier)
+          and has_counted(after, replay, 0, 1, before)
+          and (earlier.pace.accepted_causes.has(group) or not is_running(after, replay))
+      } else {
+        has_counted(after, replay, 0, 0, before)
+      }
+    }
+}
+
+spec fn is_running(state: State, id: ReplayId) -> Bool {
+  state.replays.row(id)?.pace.status is some(:running)
+}
+
 // Returns the first few of the messages whose consumers have run out of time.
 pub fn overdue(state: State, now: Moment) -> List<MessageId> {
+  claim every id in result { is_past_deadline(state, id, now) }
+  claim if result.size < max_messages_per_change {
+    every id: MessageId {
+      if is_past_deadline(state, id, now) { result.has(id) }
+    }
+  }
+
   state.messages.all_by(it => it.deadline).through(now).limit(max_messages_per_change).keys()
+}
+
+spec fn is_past_deadline(state: State, id: MessageId, now: Moment) -> Bool {
+  state.messages.row(id)?.custody is some(:out(_, deadline)) and deadline <= now
 }
 
 // Silence counts as a failure, since the message may be what crashed its consumer.
 pub fn take_back_overdue(edit state: State, now: Moment) {
   claim if succeeds { state.is_intact_since(old state) }
+  claim if succeeds { has_taken_back(state, overdue(old state, now), old state) }
+
+  ids = overdue(state, now)
+  for done, id in ids {
+    invariant has_taken_back(state, ids[..done], old state)
+
+    take_back(edit state, id)
+  }
+}
+
+fn take_back(edit state: State, id: MessageId) {
   claim if succeeds {
-    every id: MessageId { not state.has_removed(id, old state) }
+    (old state).messages.row(id) is some(earlier)
+      and earlier.custody is :out(holder, _)
+      and state.messages.row(id)
+        == Message { ..earlier, place: state.last_place, custody: :overdue }
+      and state.messages.differs_only_at(old state.messages, id)
+      and state.last_place > old state.last_place
+      and (old state).replays.row(holder) is not none
+      and not is_running(state, holder)
+      and every replay: ReplayId {
+        has_counted(state, replay, 0, if replay == holder { 1 } else { 0 }, old state)
+          and if is_running(state, replay) { is_running(old state, replay) }
+      }
   }
 
-  for id in overdue(state, now) {
-    message = state.message(id)
-    :out(replay_id, _) = message.custody else panic("only a message that's out has a deadline")
-    place = state.new_place()
-    state.messages.put(id, Message { ..message, place, custody: :overdue })
-    count_failure(edit state, replay_id, :silence)
-    finish_if_done(edit state, message.group)
-  }
+  message = state.message(id)
+  :out(replay_id, _) = message.custody else panic("only a message that's out has a deadline")
+  place = state.new_place()
+  state.messages.put(id, Message { ..message, place, custody: :overdue })
+  count_failure(edit state, replay_id, :silence)
+  finish_if_done(edit state, message.group)
+}
+
+// Just these messages are back in their groups' lines. Each counts as one failure of the replay
+// that had it out, which isn't running.
+spec fn has_taken_back(after: State, ids: [MessageId], before: State) -> Bool {
+  identical(after.letters, before.letters)
+    and identical(after.groups, before.groups)
+    and every id: MessageId { ids.has(id) or after.has_left_alone(id, before) }
+    and every id in ids {
+      before.messages.row(id) is some(earlier)
+        and earlier.custody is :out(replay, _)
+        and after.messages.row(id) is some(later)
+        and later == Message { ..earlier, place: later.place, custody: :overdue }
+        and before.replays.row(replay) is not none
+        and not is_running(after, replay)
+    }
+    and every replay: ReplayId {
+      has_counted(after, replay, 0, ids.count(id => is_out_for(before, id, replay)), before)
+    }
 }
 
 fn count_failure(edit state: State, id: ReplayId, failure: Failure) {

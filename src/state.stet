@@ -206,6 +206,7 @@ pub fn State.resolve(edit self, id: MessageId, take ending: Ending, now: Moment)
       and @messages.differs_only_at(old @messages, id)
       and @outcomes.differs_only_at(old @outcomes, id)
       and @letters.differs_only_at(old @letters, id)
+      and (old @outcomes).row(id) is none
       and @outcomes.row(id)?.ending == old ending
       and identical(@replays, old @replays)
       and identical(@discards, old @discards)
