@@ -9,7 +9,6 @@ import ./values { DiscardId, MessageId, ReplayId }
 // Returns the reply, without its last newline. `by` is the name on the client's token.
 pub fn run(edit state: State, command: Command, by: Str, now: Moment) -> List<u8> {
   claim if succeeds { state.is_intact_since(old state) }
-
   claim if succeeds { has_carried_out(state, command, by, result, old state) }
 
   var reply = "OK"
@@ -49,8 +48,9 @@ spec fn has_carried_out(
         and filing.has_stored(after, deposit, id, message.group, before)
         and reply == "OK message={id} group={message.group}".bytes
     }
-    :collect(_, _) => has_counted_nothing(after, before)
-      and every id: MessageId { not after.has_removed(id, before) }
+    :collect(queue, _) => has_counted_nothing(after, before) and any deliveries: List<Delivery> {
+      replays.has_collected(after, queue, deliveries, before) and reply == on_the_wire(deliveries)
+    }
     :confirm(receipt) => replays.has_confirmed(after, receipt, by, before)
     :report_failure(receipt, error) => after.messages.row(receipt.message) is some(message)
       and replays.has_refiled(after, receipt, error, message.group, before)
@@ -76,7 +76,17 @@ pub fn discard_reply(id: DiscardId, count: Int, stopped_by: ReplayId? = none) ->
   reply.into_bytes()
 }
 
+// A count, and then for each message a line that gives its body's size, and that body.
+spec fn on_the_wire(deliveries: [Delivery]) -> [u8] {
+  "OK {deliveries.size}".bytes + deliveries.flat_map(it => {
+    "\nreceipt={it.receipt.message}.{it.receipt.attempt} key={it.key} body_size={it.body.size}\n".bytes
+      + it.body
+  })
+}
+
 fn deliver(deliveries: [Delivery]) -> List<u8> {
+  claim result == on_the_wire(deliveries)
+
   var reply = "OK {deliveries.size}".into_bytes()
   for Delivery { receipt, key, body } in deliveries {
     reply.extend("\nreceipt={receipt.message}.{receipt.attempt} key={key} body_size={body.size}\n")

@@ -74,22 +74,16 @@ pub fn cancel(edit state: State, id: ReplayId) {
 // Hands out up to `count` messages from the queue's running replays, oldest replay first.
 pub fn collect(edit state: State, queue: Queue, count: BatchSize, now: Moment) -> List<Delivery> {
   claim if succeeds { state.is_intact_since(old state) }
-  claim if succeeds {
-    every delivery in result { is_fair(delivery, state, old state) }
-  }
-
-  claim if succeeds {
-    every id: MessageId { not state.has_removed(id, old state) }
-  }
+  claim if succeeds { has_collected(state, queue, result, old state) }
 
   var deliveries = List<Delivery>(), bytes = 0
   for replay_id in state.replays.all_with_key(it => it.running, queue).keys() {
-    invariant has_only_handed_out(state, old state)
+    invariant has_collected(state, queue, deliveries, old state)
 
     replay = state.replay(replay_id)
     wanted = min(replay.pace.room(), min(count, max_messages_per_change) - deliveries.size)
-    for id in state.left_to_replay(replay).limit(wanted).keys() {
-      invariant every earlier in deliveries { is_fair(earlier, state, old state) }
+    for id in state.front_of_line(replay.group, replay.last_place, wanted) {
+      invariant has_collected(state, queue, deliveries, old state)
 
       if bytes >= max_collected_bytes { break }
       delivery = hand_out(edit state, id, replay_id, now)
@@ -103,13 +97,16 @@ pub fn collect(edit state: State, queue: Queue, count: BatchSize, now: Moment) -
 
 fn hand_out(edit state: State, id: MessageId, replay_id: ReplayId, now: Moment) -> Delivery {
   claim if succeeds {
-    has_only_handed_out(state, old state)
+    (old state).may_hand_out(replay_id)
+      and has_same_replays(state, old state)
+      and has_gone_out(state, id, replay_id, old state)
       and state.messages.differs_only_at(old state.messages, id)
       and result.receipt.message == id
-      and is_fair(result, state, old state)
+      and is_as_stored(result, state)
   }
 
   var replay = state.replay(replay_id), message = state.message(id)
+  if message.custody is :out(_, _) { panic("a message is in line only once") }
   replay.pace.hand_out(1)
   state.replays.put(replay_id, replay)
 
@@ -123,22 +120,63 @@ fn hand_out(edit state: State, id: MessageId, replay_id: ReplayId, now: Moment) 
   }
 }
 
-// The body is the stored one, and its replay was running and below its failure limit.
-spec fn is_fair(delivery: Delivery, after: State, before: State) -> Bool {
-  before.letters.row(delivery.receipt.message) is some(letter)
-    and delivery.body == letter.body
-    and after.messages.row(delivery.receipt.message) is some(message)
-    and message.custody is :out(replay_id, _)
-    and before.may_hand_out(replay_id)
+// Each delivery is of a stored message that has just gone out. A message goes out only from the
+// line of one of this queue's replays, which is running and below its failure limit.
+pub spec fn has_collected(
+  after: State,
+  queue: Queue,
+  deliveries: [Delivery],
+  before: State,
+) -> Bool {
+  identical(after.letters, before.letters)
+    and has_same_replays(after, before)
+    and every delivery in deliveries {
+      is_as_stored(delivery, after) and not after.has_left_alone(delivery.receipt.message, before)
+    }
+    and every id: MessageId {
+      after.has_left_alone(id, before)
+        or (after.messages.row(id)?.custody is some(:out(holder, _))
+          and has_gone_out(after, id, holder, before)
+          and before.may_hand_out(holder)
+          and before.replays.row(holder) is some(replay)
+          and replay.queue == queue
+          and before.is_in_line(id, replay.group, replay.last_place))
+    }
 }
 
-spec fn has_only_handed_out(after: State, before: State) -> Bool {
-  identical(after.letters, before.letters)
-    and identical(after.groups, before.groups)
-    and every id: MessageId {
-      after.messages.row(id)?.group == before.messages.row(id)?.group
+spec fn is_as_stored(delivery: Delivery, state: State) -> Bool {
+  state.letters.row(delivery.receipt.message)?.body == delivery.body
+    and state.messages.row(delivery.receipt.message) is some(message)
+    and delivery.key == message.key
+    and delivery.receipt.attempt == message.attempts
+}
+
+// No consumer had the message, and now one does, on a new attempt.
+spec fn has_gone_out(after: State, id: MessageId, replay: ReplayId, before: State) -> Bool {
+  before.messages.row(id) is some(earlier)
+    and earlier.custody is not :out(_, _)
+    and is_out_for(after, id, replay)
+    and after.messages.row(id) is some(later)
+    and later.attempts == earlier.attempts + 1
+    and later == Message { ..earlier, custody: later.custody, attempts: later.attempts }
+}
+
+// No replay has changed, apart from how many messages it has out.
+spec fn has_same_replays(after: State, before: State) -> Bool {
+  every id: ReplayId {
+    match (before.replays.row(id), after.replays.row(id)) {
+      (some(earlier), some(later)) => later.queue == earlier.queue
+        and later.group == earlier.group
+        and later.last_place == earlier.last_place
+        and later.pace.plan == earlier.pace.plan
+        and later.pace.status == earlier.pace.status
+        and later.pace.batch == earlier.pace.batch
+        and later.pace.confirmed == earlier.pace.confirmed
+        and later.pace.failed == earlier.pace.failed
+      (none, none) => true
+      else => false
     }
-    and every id: ReplayId { after.may_hand_out(id) == before.may_hand_out(id) }
+  }
 }
 
 // A repeat succeeds too, so a consumer that missed the reply can safely try again.
