@@ -10,6 +10,7 @@ import ./values { DiscardId, MessageId, ReplayId }
 pub fn run(edit state: State, command: Command, by: Str, now: Moment) -> List<u8> {
   claim if succeeds { state.is_intact_since(old state) }
   claim if succeeds { has_carried_out(state, command, by, result, old state) }
+  claim if succeeds { state.has_counted_handouts_since(old state) }
 
   var reply = "OK"
   match command {
@@ -57,8 +58,9 @@ spec fn has_carried_out(
       and reply == "OK group={message.group}".bytes
     :replay(group, plan, _) => every id: MessageId { after.has_left_alone(id, before) }
       and any id: ReplayId { replays.has_started(after, id, group, plan, before) }
-    :pause(_) | :resume(_, _) | :cancel(_) => has_counted_nothing(after, before)
-      and every id: MessageId { after.has_left_alone(id, before) }
+    :pause(id) => replays.has_steered(after, id, :paused, before)
+    :resume(id, _) => replays.has_steered(after, id, :running, before)
+    :cancel(id) => replays.has_steered(after, id, :canceled, before)
     :discard_message(id, _) => has_counted_nothing(after, before)
       and after.outcomes.row(id)?.ending is some(:discarded(discard))
       and after.has_discarded(id, discard, before)

@@ -21,6 +21,7 @@ pub fn discard_message(
   now: Moment,
 ) -> DiscardId {
   claim if succeeds { state.is_intact_since(old state) }
+  claim if succeeds { state.has_counted_handouts_since(old state) }
   claim if succeeds {
     state.has_discarded(id, result, old state)
       and has_recorded(state, result, reason, by, now, old state)
@@ -65,6 +66,7 @@ pub fn begin_sweep(
 pub fn sweep(edit state: State, begun: Sweep, now: Moment) -> Step {
   claim if succeeds { state.is_intact_since(old state) }
   claim if succeeds { has_only_swept(state, begun, old state) }
+  claim if succeeds { state.has_counted_handouts_since(old state) }
   claim if succeeds and result is :removed(count) {
     count > 0 and state.messages.size() == old state.messages.size() - count
   }
@@ -78,6 +80,7 @@ pub fn sweep(edit state: State, begun: Sweep, now: Moment) -> Step {
   for id in ids {
     invariant state.is_intact_since(old state)
     invariant has_only_swept(state, begun, old state)
+    invariant state.has_counted_handouts_since(old state)
     invariant state.messages.size() == old state.messages.size() - count
 
     if bytes >= max_bytes_per_step { break }
@@ -98,6 +101,7 @@ spec fn Sweep.covers(self, id: MessageId, state: State) -> Bool {
 spec fn has_only_swept(after: State, begun: Sweep, before: State) -> Bool {
   identical(after.replays, before.replays)
     and identical(after.discards, before.discards)
+    and after.has_only_removed_empty_groups(before)
     and every id: MessageId {
       after.has_left_alone(id, before)
         or (begun.covers(id, before)

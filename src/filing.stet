@@ -14,6 +14,7 @@ pub data Deposit { queue: Queue, key: MessageKey, error: ErrorText, body: Body }
 pub fn deposit(edit state: State, deposit: Deposit, now: Moment) -> (MessageId, GroupId) {
   claim if succeeds { state.is_intact_since(old state) }
   claim if succeeds { has_stored(state, deposit, result.0, result.1, old state) }
+  claim if succeeds { state.has_counted_handouts_since(old state) }
   claim fails == any id: MessageId { conflicts_with(old state, id, deposit) }
 
   Deposit { queue, key, error, body } = deposit

@@ -124,6 +124,11 @@ pub fn Pace.pause(edit self) {
 }
 
 pub fn Pace.resume(edit self, accept: [GroupId]) {
+  claim self == Pace { ..old self, status: @status, accepted_causes: @accepted_causes }
+
+  // It accepts no cause that the engineer didn't name.
+  claim every group in @accepted_causes { (old @accepted_causes).has(group) or accept.has(group) }
+
   if @status.has_ended() { fail Rejection.ended }
   for group in accept { @accepted_causes.push_unique(group) }
   @status = :running

@@ -1,6 +1,6 @@
 // Starts replays, hands their messages out, and takes the consumers' answers.
 import ./filing
-import ./pace { BatchSize, Failure, Pace, Plan }
+import ./pace { BatchSize, Failure, Pace, Plan, Status }
 import ./rejection { Rejection }
 import ./state { Message, NewError, Replay, State, max_messages_per_change }
 import ./values { Body, ErrorText, GroupId, MessageId, MessageKey, Queue, Receipt, ReplayId }
@@ -12,6 +12,7 @@ pub data Delivery { receipt: Receipt, key: MessageKey, body: Body }
 
 pub fn start(edit state: State, group: GroupId, plan: Plan, lease: Duration) -> ReplayId {
   claim if succeeds { has_started(state, result, group, plan, old state) }
+  claim if succeeds { state.has_counted_handouts_since(old state) }
 
   queue = state.group(group).queue
   if state.open_replay(group) is not none { fail Rejection.replaying }
@@ -52,11 +53,15 @@ pub spec fn has_started(
 }
 
 pub fn pause(edit state: State, id: ReplayId) {
+  claim if succeeds { has_steered(state, id, :paused, old state) }
+
   if not state.replays.update(id, replay => replay.pace.pause()) { fail Rejection.missing }
 }
 
 // From now on, a failure that's filed under one of the accepted groups doesn't pause the replay.
 pub fn resume(edit state: State, id: ReplayId, accept: [GroupId]) {
+  claim if succeeds { has_steered(state, id, :running, old state) }
+
   var replay = state.replay(id)
   replay.pace.resume(accept)
   for group in accept {
@@ -68,22 +73,41 @@ pub fn resume(edit state: State, id: ReplayId, accept: [GroupId]) {
 
 // Consumers can still answer for the messages that they hold.
 pub fn cancel(edit state: State, id: ReplayId) {
+  claim if succeeds { has_steered(state, id, :canceled, old state) }
+
   if not state.replays.update(id, replay => replay.pace.cancel()) { fail Rejection.missing }
+}
+
+// The replay hadn't ended, and now has this status, with the same counts. No other has changed.
+pub spec fn has_steered(after: State, id: ReplayId, status: Status, before: State) -> Bool {
+  before.replays.row(id) is some(earlier)
+    and earlier.pace.status is :running | :paused
+    and after.replays.row(id) is some(later)
+    and identical(later, Replay { ..earlier, pace: later.pace })
+    and later.pace.status == status
+    and later.pace.plan == earlier.pace.plan
+    and later.pace.out == earlier.pace.out
+    and has_counted(after, id, 0, 0, before)
+    and after.replays.differs_only_at(before.replays, id)
+    and identical(after.messages, before.messages)
 }
 
 // Hands out up to `count` messages from the queue's running replays, oldest replay first.
 pub fn collect(edit state: State, queue: Queue, count: BatchSize, now: Moment) -> List<Delivery> {
   claim if succeeds { state.is_intact_since(old state) }
   claim if succeeds { has_collected(state, queue, result, old state) }
+  claim if succeeds { state.has_counted_handouts_since(old state) }
 
   var deliveries = List<Delivery>(), bytes = 0
   for replay_id in state.replays.all_with_key(it => it.running, queue).keys() {
     invariant has_collected(state, queue, deliveries, old state)
+    invariant state.has_counted_handouts_since(old state)
 
     replay = state.replay(replay_id)
     wanted = min(replay.pace.room(), min(count, max_messages_per_change) - deliveries.size)
     for id in state.front_of_line(replay.group, replay.last_place, wanted) {
       invariant has_collected(state, queue, deliveries, old state)
+      invariant state.has_counted_handouts_since(old state)
 
       if bytes >= max_collected_bytes { break }
       delivery = hand_out(edit state, id, replay_id, now)
@@ -103,6 +127,7 @@ fn hand_out(edit state: State, id: MessageId, replay_id: ReplayId, now: Moment) 
       and state.messages.differs_only_at(old state.messages, id)
       and result.receipt.message == id
       and is_as_stored(result, state)
+      and state.has_counted_handouts_since(old state)
   }
 
   var replay = state.replay(replay_id), message = state.message(id)
@@ -183,6 +208,7 @@ spec fn has_same_replays(after: State, before: State) -> Bool {
 pub fn confirm(edit state: State, receipt: Receipt, by: Str, now: Moment) {
   claim if succeeds { state.is_intact_since(old state) }
   claim if succeeds { has_confirmed(state, receipt, by, old state) }
+  claim if succeeds { state.has_counted_handouts_since(old state) }
 
   if state.outcomes.get(receipt.message)?.ending is some(:confirmed(_)) { return }
 
@@ -249,6 +275,7 @@ pub spec fn has_counted(
 pub fn report_failure(edit state: State, receipt: Receipt, error: ErrorText) -> GroupId {
   claim if succeeds { state.is_intact_since(old state) }
   claim if succeeds { has_refiled(state, receipt, error, result, old state) }
+  claim if succeeds { state.has_counted_handouts_since(old state) }
 
   message = state.message_for(receipt)
   group = filing.group_for(edit state, message.queue, error)
@@ -312,10 +339,12 @@ spec fn is_past_deadline(state: State, id: MessageId, now: Moment) -> Bool {
 pub fn take_back_overdue(edit state: State, now: Moment) {
   claim if succeeds { state.is_intact_since(old state) }
   claim if succeeds { has_taken_back(state, overdue(old state, now), old state) }
+  claim if succeeds { state.has_counted_handouts_since(old state) }
 
   ids = overdue(state, now)
   for done, id in ids {
     invariant has_taken_back(state, ids[..done], old state)
+    invariant state.has_counted_handouts_since(old state)
 
     take_back(edit state, id)
   }

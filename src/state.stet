@@ -208,6 +208,7 @@ pub fn State.resolve(edit self, id: MessageId, take ending: Ending, now: Moment)
       and @letters.differs_only_at(old @letters, id)
       and (old @outcomes).row(id) is none
       and @outcomes.row(id)?.ending == old ending
+      and @has_only_removed_empty_groups(old self)
       and identical(@replays, old @replays)
       and identical(@discards, old @discards)
   }

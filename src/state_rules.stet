@@ -4,40 +4,60 @@ part of state
 pub State is saved_state.Stored {
   // This runs after every change, and nothing is saved if a rule is broken.
   fn rules(before: State, after: State, edit tx: saved_state.Tx) {
-    tx.guard_rule(
+    has_groups = tx.keeps_rule(
       "every message is in a group of its own queue",
       messages_have_groups(before, after),
     )
-    tx.guard_rule("a body is never altered", letters_are_fixed(before, after))
-    tx.guard_rule(
+    proved require has_groups
+
+    keeps_bodies = tx.keeps_rule("a body is never altered", letters_are_fixed(before, after))
+    proved require keeps_bodies
+
+    records_exits = tx.keeps_rule(
       "a message leaves only by confirmation or a recorded discard",
       exits_are_recorded(before, after),
     )
-    tx.guard_rule(
+    proved require records_exits
+
+    stays_in_scope = tx.keeps_rule(
       "a discard takes only from its group, and gives way to a replay",
       discards_are_in_scope(before, after),
     )
-    tx.guard_rule("a record is never changed or removed", records_are_fixed(before, after))
-    tx.guard_rule(
+    proved require stays_in_scope
+
+    keeps_records =
+      tx.keeps_rule("a record is never changed or removed", records_are_fixed(before, after))
+    proved require keeps_records
+
+    may_hand_out = tx.keeps_rule(
       "only a running replay that's below its failure limit hands out",
       handouts_are_allowed(before, after),
     )
-    tx.guard_rule(
+    proved require may_hand_out
+
+    keeps_replays = tx.keeps_rule(
       "a replay's terms, its failures and its end are never undone",
       replays_are_kept(before, after),
     )
-    tx.guard_rule(
+    proved require keeps_replays
+
+    counts_returns = tx.keeps_rule(
       "a message that comes back counts against its replay",
       returns_are_failures(before, after),
     )
-    tx.guard_rule(
+    proved require counts_returns
+
+    hands_out_once = tx.keeps_rule(
       "a replay hands a message out once, and to one consumer",
       handouts_are_single(before, after),
     )
-    tx.guard_rule(
+    proved require hands_out_once
+
+    counts_handouts = tx.keeps_rule(
       "a replay counts each message that it has out",
       handouts_are_counted(before, after),
     )
+    proved require counts_handouts
   }
 }
 
@@ -191,6 +211,7 @@ pub spec fn State.has_discarded(self, id: MessageId, discard: DiscardId, before:
   @has_removed(id, before)
     and before.messages.row(id) is some(message)
     and message.custody is not :out(_, _)
+    and before.outcomes.row(id) is none
     and @outcomes.row(id)?.ending == some(:discarded(discard))
     and @discards.row(discard)?.group == message.group
 }
@@ -200,6 +221,24 @@ pub spec fn State.has_left_alone(self, id: MessageId, before: State) -> Bool {
   identical(@messages.row(id), before.messages.row(id))
     and identical(@letters.row(id), before.letters.row(id))
     and identical(@outcomes.row(id), before.outcomes.row(id))
+}
+
+// Each replay's count of messages out has moved by as much as the number that are.
+pub spec fn State.has_counted_handouts_since(self, before: State) -> Bool {
+  every id: ReplayId {
+    @messages.sum_change(before.messages, it => if it.custody is :out(holder, _) and holder == id {
+      1
+    } else {
+      0
+    }) == (@replays.row(id)?.pace.out else 0) - (before.replays.row(id)?.pace.out else 0)
+  }
+}
+
+pub spec fn State.has_only_removed_empty_groups(self, before: State) -> Bool {
+  every id: GroupId {
+    identical(@groups.row(id), before.groups.row(id))
+      or (@groups.row(id) is none and @messages.rows_with(it => it.group, id).size() == 0)
+  }
 }
 
 pub spec fn State.is_in_line(self, id: MessageId, group: GroupId, last_place: Place) -> Bool {
