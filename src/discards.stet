@@ -28,6 +28,11 @@ pub fn discard_message(
       and every other: MessageId { other == id or state.has_left_alone(other, old state) }
   }
 
+  claim if (old state).is_valid()
+      and (old state).messages.row(id)?.custody is some(:waiting | :overdue) {
+    succeeds
+  }
+
   message = state.message(id)
   if message.custody is :out(_, _) { fail Rejection.out }
 

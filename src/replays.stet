@@ -12,6 +12,10 @@ pub data Delivery { receipt: Receipt, key: MessageKey, body: Body }
 
 pub fn start(edit state: State, group: GroupId, plan: Plan, lease: Duration) -> ReplayId {
   claim if succeeds { has_started(state, result, group, plan, old state) }
+  claim if (old state).groups.row(group) is not none and (old state).has_no_open_replay(group) {
+    succeeds
+  }
+
   claim if succeeds { state.has_counted_handouts_since(old state) }
 
   queue = state.group(group).queue
@@ -208,6 +212,7 @@ spec fn has_same_replays(after: State, before: State) -> Bool {
 pub fn confirm(edit state: State, receipt: Receipt, by: Str, now: Moment) {
   claim if succeeds { state.is_intact_since(old state) }
   claim if succeeds { has_confirmed(state, receipt, by, old state) }
+  claim if (old state).is_valid() and is_good(receipt, old state) { succeeds }
   claim if succeeds { state.has_counted_handouts_since(old state) }
 
   if state.outcomes.get(receipt.message)?.ending is some(:confirmed(_)) { return }
@@ -275,6 +280,7 @@ pub spec fn has_counted(
 pub fn report_failure(edit state: State, receipt: Receipt, error: ErrorText) -> GroupId {
   claim if succeeds { state.is_intact_since(old state) }
   claim if succeeds { has_refiled(state, receipt, error, result, old state) }
+  claim if (old state).is_valid() and is_good(receipt, old state) { succeeds }
   claim if succeeds { state.has_counted_handouts_since(old state) }
 
   message = state.message_for(receipt)

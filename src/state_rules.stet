@@ -58,6 +58,11 @@ pub State is saved_state.Stored {
       handouts_are_counted(before, after),
     )
     proved require counts_handouts
+
+    // Only the tests that break a rule on purpose skip this.
+    if not tx.skips_proof {
+      proved require if before.is_valid() { after.is_valid() }
+    }
   }
 }
 
@@ -189,7 +194,18 @@ spec fn State.has_every_message_in_a_group(self) -> Bool {
   }
 }
 
-pub proof fn new_state_is_grouped() { claim State {}.has_every_message_in_a_group() }
+// What holds of every State that the server can save.
+pub spec fn State.is_valid(self) -> Bool {
+  every id: MessageId {
+    if @messages.row(id) is some(message) {
+      @groups.row(message.group)?.queue == message.queue
+        and @letters.row(id) is not none
+        and if message.custody is :out(replay, _) { @replays.row(replay) is not none }
+    }
+  }
+}
+
+pub proof fn new_state_is_valid() { claim State {}.is_valid() }
 
 // Each message that was there before still is, with the same letter, or has left an outcome.
 spec fn State.has_lost_nothing_since(self, before: State) -> Bool {

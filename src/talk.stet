@@ -79,6 +79,10 @@ pub fn send_goodbye(socket: net.Conn, reason: listener.EndReason) {
 
 // Reads the rest of the request that begins with `line`, and returns the reply to it.
 fn respond(edit connection: Connection, caller: Caller, line: [u8]) -> List<u8> {
+  claim before discard_group(_, _, by) { by.role is :engineer }
+  claim before queries.run(_, _) { caller.role is :engineer }
+  claim before commands.run(_, command, _, _) { access.may_send(caller.role, :command(command)) }
+
   request = protocol.parse(line, size => read_payload(edit connection, size))
   if not access.may_send(caller.role, request) { fail Rejection.forbidden }
 
