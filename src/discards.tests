@@ -1,4 +1,4 @@
-import ./client { fail_request, fields }
+import ./client { deposit_request, fail_request, fields }
 import ./desk { Desk }
 
 test "a discard is recorded with who, when and why" {
@@ -113,4 +113,14 @@ test "a group's discard that has nothing left isn't stopped by a replay of later
   expect desk.sweep(begun) == :removed(1)
   expect desk.send("REPLAY 1") == "OK replay=1"
   expect desk.sweep(begun) == :done
+}
+
+test "a step of a group's discard takes only a few large bodies" {
+  var desk = Desk {}
+  for n in 0..9 {
+    _ = desk.send(deposit_request("orders", "{n}", "oops", "x".repeat(1 << 20)))
+  }
+
+  begun = begin_sweep(edit desk.state, GroupId(1), "why", "ann", desk.now)
+  for step in [Step.removed(8), Step.removed(1), Step.done] { expect desk.sweep(begun) == step }
 }

@@ -158,6 +158,32 @@ test "a discard's record survives a power failure, and names the engineer" {
   })
 }
 
+test "a consumer gets the very bytes of any body, whatever they look like" (drawn: List<u8>) {
+  with_server(() => {
+    awkward = ["", "\n", "\r", " a \r\n", "\nCONFIRM 1.1\n"].map(text => copy text.bytes)
+    var expected = List<u8>()
+    for i, body in awkward + [drawn, List.filled_by(256, n => u8(n))] {
+      request = concat(["DEPOSIT orders {i} 4 {body.size}\noops\n", body, "\n"])
+      expect write_bytes("shop", request, 1s).bytes() == "OK message={i + 1} group=1\n"
+      expected.extend(concat(["receipt={i + 1}.1 key={i} body_size={body.size}\n", body, "\n"]))
+    }
+
+    expect send("ann", "REPLAY 1 sample=7") == "OK replay=1"
+    expect write_bytes("shop", "COLLECT orders 9\n", 1s).bytes() == concat(["OK 7\n", expected])
+  })
+}
+
+test "every lease that has ended is counted, even if one change can't hold them all" {
+  with_server(() => {
+    start_replay(101, "sample=101 failure_limit=101 lease=30")
+    _ = send("shop", "COLLECT orders 100\nCOLLECT orders 1")
+    wait(28s)
+    expect fields(send("ann", "STATUS 1"), "status out failed") == "running 101 0"
+    wait(3s)
+    expect fields(send("ann", "STATUS 1"), "status out failed") == "halted 0 101"
+  })
+}
+
 // ## Clients that act at once
 
 // Sends each request from a service's connection of its own, all at the same time.
@@ -192,6 +218,36 @@ test "of two answers for one receipt, only one is taken" {
     outcome = (replies.map(reply => rejection(reply)), fields(send("ann", "SHOW 1"), "state"))
     expect outcome == (["OK", "stale"], "confirmed")
       or outcome == (["stale", "OK group=2"], "waiting")
+  })
+}
+
+test "a message is either handed out or discarded, if both are asked for at once" {
+  with_server(() => {
+    start_replay(1, "")
+    (collected, discarded) = simulate(
+      only: [],
+      () => tasks.all(
+        () => receipts(send("shop", "COLLECT orders 1")),
+        () => rejection(send("ann", "DISCARD MESSAGE 1 why")),
+      ),
+    )
+
+    outcome = "{collected.size} {discarded} {fields(send("ann", "SHOW 1"), "state")}"
+    expect outcome == "1 out out" or outcome == "0 OK discard=1 messages=1 discarded"
+  })
+}
+
+test "engineers who discard one group at once each report just what they removed" {
+  with_server(() => {
+    deposit_many(250)
+    connect_engineer("bo")
+    set_disk_fault(:slow(1s))
+    replies = tasks.map(["ann", "bo"], name => send(name, "DISCARD GROUP 1 why"))
+
+    expect replies.sorted() == ["OK discard=1 messages=150", "OK discard=2 messages=100"]
+    expect send("ann", "DISCARDS").lines()[1..].map(line => fields(line, "discard messages"))
+      == ["2 100", "1 150"]
+    expect send("ann", "QUEUES") == "OK 0"
   })
 }
 
@@ -261,6 +317,26 @@ test "whatever fails, each message of a discarded group is either still there or
       expect fields(send("after", "QUEUES"), "messages") == "2"
       expect not reply.starts_with("OK")
     }
+  })
+}
+
+test "a group's discard that fails partway doesn't say that nothing was saved" {
+  with_server(() => {
+    deposit_many(250)
+    set_disk_fault(:slow(1s))
+    (reply, _) = tasks.all(
+      () => send("ann", "DISCARD GROUP 1 why"),
+      () => {
+        wait(1500ms)
+        set_disk_fault(:full)
+      },
+    )
+
+    expect rejection(reply) == "unsure"
+    set_disk_fault(:ok)
+    cut_power_and_restart()
+    expect fields(send("ann", "DISCARDS"), "messages") == "100"
+    expect send("ann", "DISCARD GROUP 1 why") == "OK discard=2 messages=150"
   })
 }
 

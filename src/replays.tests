@@ -205,3 +205,22 @@ test "a large batch is handed out 100 at a time" {
   var desk = replaying(150, "sample=150")
   for size in [100, 50, 0] { expect desk.collect().size == size }
 }
+
+test "a message keeps to its own queue, even if another has a group for its new error" {
+  var desk = replaying(1, "")
+  expect desk.send(deposit_request("mail", "1", "refused", "")) == "OK message=2 group=2"
+  expect desk.send("REPLAY 2") == "OK replay=2"
+  expect desk.collect() == ["1.1"]
+  expect desk.send(fail_request("1.1", "refused")) == "OK group=3"
+  expect desk.send("COLLECT mail 9") == "OK 1\nreceipt=2.1 key=1 body_size=0\n"
+}
+
+test "a canceled replay stays canceled, whatever its consumers answer" {
+  var desk = replaying(2, "failure_limit=1")
+  _ = desk.collect()
+  expect desk.send("CANCEL 1") == "OK"
+  expect desk.send(each("CONFIRM 1.1", "FAIL 1.1 7\nrefused")).starts_with("OK")
+  desk.wait(5m)
+  expect desk.send("RESUME 1") == "ERR ended"
+  expect desk.status("status out") == "canceled 0"
+}
