@@ -72,6 +72,7 @@ pub fn group_for(edit state: State, queue: Queue, error: ErrorText) -> GroupId {
   claim if (old state).groups.row(result) is some(group) { group.queue == queue }
   claim state.groups.differs_only_at(old state.groups, result)
   claim state.differs_only_in_groups(old state)
+  claim state.has_reused_nothing_since(old state)
 
   error_words = words.of_error(error)
   if closest_template(state, queue, error_words) is some((id, template)) {

@@ -100,6 +100,12 @@ pub spec fn has_steered(after: State, id: ReplayId, status: Status, before: Stat
 pub fn collect(edit state: State, queue: Queue, count: BatchSize, now: Moment) -> List<Delivery> {
   claim if succeeds { state.is_intact_since(old state) }
   claim if succeeds { has_collected(state, queue, result, old state) }
+
+  // A consumer never gets another queue's message.
+  claim if succeeds and (old state).is_valid() {
+    every delivery in result { state.messages.row(delivery.receipt.message)?.queue == queue }
+  }
+
   claim if succeeds { state.has_counted_handouts_since(old state) }
 
   var deliveries = List<Delivery>(), bytes = 0
@@ -350,6 +356,7 @@ pub fn take_back_overdue(edit state: State, now: Moment) {
   ids = overdue(state, now)
   for done, id in ids {
     invariant has_taken_back(state, ids[..done], old state)
+    invariant state.last_place >= old state.last_place
     invariant state.has_counted_handouts_since(old state)
 
     take_back(edit state, id)

@@ -185,6 +185,7 @@ fn handouts_are_counted(before: State, after: State) -> Bool {
 
 pub spec fn State.is_intact_since(self, before: State) -> Bool {
   @has_lost_nothing_since(before)
+    and @has_reused_nothing_since(before)
     and if before.has_every_message_in_a_group() { @has_every_message_in_a_group() }
 }
 
@@ -203,6 +204,14 @@ pub spec fn State.is_valid(self) -> Bool {
         and if message.custody is :out(replay, _) { @replays.row(replay) is not none }
     }
   }
+    and every id: GroupId { @groups.row(id) is none or Int(id) <= @groups_made }
+    and every id: ReplayId {
+      if @replays.row(id) is some(replay) {
+        replay.last_place <= @last_place
+          and Int(replay.group) <= @groups_made
+          and if @groups.row(replay.group) is some(group) { group.queue == replay.queue }
+      }
+    }
 }
 
 pub proof fn new_state_is_valid() { claim State {}.is_valid() }
@@ -247,6 +256,15 @@ pub spec fn State.has_counted_handouts_since(self, before: State) -> Bool {
     } else {
       0
     }) == (@replays.row(id)?.pace.out else 0) - (before.replays.row(id)?.pace.out else 0)
+  }
+}
+
+// No place or group id is given out twice, and no group has changed its queue.
+pub spec fn State.has_reused_nothing_since(self, before: State) -> Bool {
+  @last_place >= before.last_place and @groups_made >= before.groups_made and every id: GroupId {
+    if @groups.row(id) is some(group) {
+      before.groups.row(id)?.queue == group.queue or before.groups_made < Int(id) <= @groups_made
+    }
   }
 }
 
