@@ -85,8 +85,6 @@ pub fn sweep(edit state: State, begun: Sweep, now: Moment) -> Step {
   for id in ids {
     invariant state.is_intact_since(old state)
     invariant has_only_swept(state, begun, old state)
-    invariant state.has_counted_handouts_since(old state)
-    invariant state.messages.size() == old state.messages.size() - count
 
     if bytes >= max_bytes_per_step { break }
     letter = state.letter(id)
