@@ -26,6 +26,7 @@ pub fn discard_message(
     state.has_discarded(id, result, old state)
       and has_recorded(state, result, reason, by, now, old state)
       and every other: MessageId { other == id or state.has_left_alone(other, old state) }
+      and every replay: ReplayId { replays.has_counted(state, replay, 0, 0, old state) }
   }
 
   claim if (old state).is_valid()

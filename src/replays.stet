@@ -91,7 +91,10 @@ pub spec fn has_steered(after: State, id: ReplayId, status: Status, before: Stat
     and later.pace.status == status
     and later.pace.plan == earlier.pace.plan
     and later.pace.out == earlier.pace.out
-    and has_counted(after, id, 0, 0, before)
+    and later.pace.batch == earlier.pace.batch
+    and later.pace.confirmed == earlier.pace.confirmed
+    and later.pace.failed == earlier.pace.failed
+    and (status is :running or later.pace.accepted_causes == earlier.pace.accepted_causes)
     and after.replays.differs_only_at(before.replays, id)
     and identical(after.messages, before.messages)
 }
@@ -208,6 +211,7 @@ spec fn has_same_replays(after: State, before: State) -> Bool {
         and later.pace.batch == earlier.pace.batch
         and later.pace.confirmed == earlier.pace.confirmed
         and later.pace.failed == earlier.pace.failed
+        and later.pace.accepted_causes == earlier.pace.accepted_causes
       (none, none) => true
       else => false
     }
@@ -264,6 +268,7 @@ spec fn is_out_for(state: State, id: MessageId, replay: ReplayId) -> Bool {
 }
 
 // The replay has counted this many more successes and failures. Only a success enlarges its batch.
+// It hasn't been resumed, and has accepted no cause.
 pub spec fn has_counted(
   after: State,
   id: ReplayId,
@@ -276,6 +281,8 @@ pub spec fn has_counted(
       and later.pace.confirmed == earlier.pace.confirmed + confirmed
       and later.pace.failed == earlier.pace.failed + failed
       and (confirmed > 0 or later.pace.batch <= earlier.pace.batch)
+      and later.pace.accepted_causes == earlier.pace.accepted_causes
+      and (later.pace.status is not :running or earlier.pace.status is :running)
   } else {
     after.replays.row(id) is none
   }
