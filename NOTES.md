@@ -7,17 +7,18 @@
 - **Who may do what?** SPEC.md names services, consumers and an engineer, and no sign-in. Here there are two kinds of token. Services and consumers share one kind, which works on every queue.
 
 ## Rules that must always hold
-1. Every unresolved message is in exactly one group.
+1. Every unresolved message is in exactly one group, which is of its own queue.
 2. A consumer gets the very bytes that were deposited. A body is never altered.
 3. A replay hands out nothing while it's paused, and nothing more once its failure limit is reached.
 4. A message leaves only when a consumer confirms it or an engineer's discard is recorded. A crash, a lost connection or a silent consumer never loses one.
 5. A replay starts with a small sample, and only successes make a batch larger.
 6. A message is with one consumer at a time, and a replay hands it out only once.
 7. A discard takes only what it names, and never a message that a consumer holds. A group's discard takes nothing while that group has a running or paused replay.
+8. A replay that's halted, canceled or finished never runs again.
 
 ## Other rules that a user would notice
 - A DEPOSIT with the queue, key and body of an unresolved message returns that message, and its error is ignored. With another body it gets `ERR conflict`. Once the message has left, its key makes a new one.
-- Groups belong to one queue. A message moves to another group only when a consumer reports a failure.
+- A message moves to another group only when a consumer reports a failure.
 - A group lasts while it has messages. If its cause comes back after that, it gets a new id, which no replay has accepted.
 - If several templates could take an error, it goes to the one that would have the fewest masked words, then the fewest masked values, and then to the oldest.
 - A queue has at most 1,000 templates. An error that fits none of them then goes to the group `(unsorted)`, so no message is refused for its error.
@@ -29,7 +30,7 @@
 - A late answer is taken until the message is handed out again or discarded. The replay still counts it as one failure.
 - CONFIRM of a message that has been confirmed gets `OK`, whichever attempt the receipt names.
 - DISCARD GROUP skips the messages that are out with a consumer, and is refused while the group has a running or paused replay.
-- DISCARD GROUP covers the messages that were waiting when it began, and works in steps. If it's interrupted, the rest stay in the group.
+- DISCARD GROUP covers the messages that were waiting when it began, and works in steps. If it's interrupted, the rest stay in the group. A replay that both starts and ends between two steps doesn't stop it. A discard that's stopped before its first step leaves a record with no messages.
 - A message's body and errors are removed when it leaves. Its outcome, and the records of discards and replays, are kept forever.
 - When memory is full, deposits get `ERR full`, and replays and discards keep working.
 - A connection is closed after ten idle minutes, or if one request takes over 30 seconds to arrive.
