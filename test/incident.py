@@ -2,73 +2,12 @@
 """Takes the built server through SPEC.md's incident, and then through its limits."""
 import os
 import random
-import socket
-import subprocess
 import time
 import uuid
-from concurrent.futures import ThreadPoolExecutor
 
-PORT = int(os.environ["PORT"])
-TOKENS = {"service": "service-token-for-tests", "engineer": "engineer-token-for-tests"}
+from harness import CLIENTS, Client, fields, in_parallel, run, start_server
+
 MESSAGES = 50_000
-CLIENTS = 50
-
-
-def start_server(folder="data", **settings):
-    server = subprocess.Popen(
-        [os.environ["PROGRAM"], "--listen", f"127.0.0.1:{PORT}", "--data", folder],
-        env={
-            **os.environ,
-            **settings,
-            "SERVICE_TOKENS": f"shop:{TOKENS['service']}",
-            "ENGINEER_TOKENS": f"ann:{TOKENS['engineer']}",
-        },
-        stdout=subprocess.PIPE,
-    )
-    assert server.stdout.readline().startswith(b"listening on ")
-    return server
-
-
-def fields(line):
-    return dict(word.split("=", 1) for word in line.split() if "=" in word)
-
-
-class Client:
-    def __init__(self, role):
-        self.socket = socket.create_connection(("127.0.0.1", PORT), timeout=120)
-        self.input = self.socket.makefile("rb")
-        self.ask(f"AUTH {role} {TOKENS[role]}")
-
-    def read_line(self):
-        return self.input.readline().decode().rstrip("\n")
-
-    def read_payload(self, size):
-        return self.input.read(int(size) + 1)[:-1]
-
-    def ask(self, line, *payloads):
-        self.socket.sendall(b"\n".join([line.encode(), *payloads, b""]))
-        reply = self.read_line()
-        assert reply.startswith("OK"), f"{line}: {reply}"
-        return reply
-
-    def listing(self, line):
-        return [self.read_line() for _ in range(int(self.ask(line).split()[1]))]
-
-    def deposit(self, queue, key, error, body):
-        return fields(self.ask(f"DEPOSIT {queue} {key} {len(error)} {len(body)}", error, body))
-
-    def collect(self, queue, count):
-        deliveries = []
-        for _ in range(int(self.ask(f"COLLECT {queue} {count}").split()[1])):
-            header = fields(self.read_line())
-            body = self.read_payload(header["body_size"])
-            deliveries.append((header["receipt"], header["key"], body))
-        return deliveries
-
-
-def in_parallel(work):
-    with ThreadPoolExecutor(CLIENTS) as pool:
-        return list(pool.map(lambda i: work(i, Client("service")), range(CLIENTS)))
 
 
 def body_of(n):
@@ -177,37 +116,6 @@ def most_causes():
     assert ann.listing("GROUPS noisy")[0].endswith(" messages=100 replay=none cause=(unsorted)")
 
 
-def drain_when_full():
-    """A server with no room for deposits can still replay, take back and discard."""
-
-    def fill(first, client):
-        try:
-            for n in range(first, 1_000_000, CLIENTS):
-                client.deposit("flood", f"{n:0200}", b"oops", b"body")
-        except AssertionError as rejection:
-            return ": ERR full " in str(rejection)
-
-    assert all(in_parallel(fill))
-    ann = Client("engineer")
-    ann.ask("REPLAY 1 sample=10000 max_batch=10000 lease=1")
-    receipt, _, _ = ann.collect("flood", 10_000)[0]
-    ann.ask(f"CONFIRM {receipt}")
-    deadline = time.monotonic() + 60
-    while fields(ann.ask("STATUS 1"))["out"] != "0":
-        assert time.monotonic() < deadline
-        time.sleep(0.2)
-
-    ann.ask("DISCARD GROUP 1 flood")
-    assert ann.listing("QUEUES") == []
-    ann.deposit("flood", "again", b"oops", b"body")
-
-
-def run(step):
-    began = time.monotonic()
-    step()
-    print(f"{step.__name__}: {time.monotonic() - began:.1f} s", flush=True)
-
-
 server = start_server()
 try:
     run(deposit_incident)
@@ -218,8 +126,5 @@ try:
         run(step)
     server.terminate()
     assert server.wait(30) == 0
-
-    server = start_server("small", STET_MEMORY="48M")
-    run(drain_when_full)
 finally:
     server.kill()

@@ -1,0 +1,73 @@
+"""Starts the built server and talks to it, for the scripts beside this file."""
+import os
+import socket
+import subprocess
+import time
+from concurrent.futures import ThreadPoolExecutor
+
+PORT = int(os.environ["PORT"])
+TOKENS = {"service": "service-token-for-tests", "engineer": "engineer-token-for-tests"}
+CLIENTS = 50
+
+
+def start_server(folder="data", **settings):
+    server = subprocess.Popen(
+        [os.environ["PROGRAM"], "--listen", f"127.0.0.1:{PORT}", "--data", folder],
+        env={
+            **os.environ,
+            **settings,
+            "SERVICE_TOKENS": f"shop:{TOKENS['service']}",
+            "ENGINEER_TOKENS": f"ann:{TOKENS['engineer']}",
+        },
+        stdout=subprocess.PIPE,
+    )
+    assert server.stdout.readline().startswith(b"listening on ")
+    return server
+
+
+def fields(line):
+    return dict(word.split("=", 1) for word in line.split() if "=" in word)
+
+
+class Client:
+    def __init__(self, role):
+        self.socket = socket.create_connection(("127.0.0.1", PORT), timeout=120)
+        self.input = self.socket.makefile("rb")
+        self.ask(f"AUTH {role} {TOKENS[role]}")
+
+    def read_line(self):
+        return self.input.readline().decode().rstrip("\n")
+
+    def read_payload(self, size):
+        return self.input.read(int(size) + 1)[:-1]
+
+    def ask(self, line, *payloads):
+        self.socket.sendall(b"\n".join([line.encode(), *payloads, b""]))
+        reply = self.read_line()
+        assert reply.startswith("OK"), f"{line}: {reply}"
+        return reply
+
+    def listing(self, line):
+        return [self.read_line() for _ in range(int(self.ask(line).split()[1]))]
+
+    def deposit(self, queue, key, error, body):
+        return fields(self.ask(f"DEPOSIT {queue} {key} {len(error)} {len(body)}", error, body))
+
+    def collect(self, queue, count):
+        deliveries = []
+        for _ in range(int(self.ask(f"COLLECT {queue} {count}").split()[1])):
+            header = fields(self.read_line())
+            body = self.read_payload(header["body_size"])
+            deliveries.append((header["receipt"], header["key"], body))
+        return deliveries
+
+
+def in_parallel(work):
+    with ThreadPoolExecutor(CLIENTS) as pool:
+        return list(pool.map(lambda i: work(i, Client("service")), range(CLIENTS)))
+
+
+def run(step):
+    began = time.monotonic()
+    step()
+    print(f"{step.__name__}: {time.monotonic() - began:.1f} s", flush=True)
