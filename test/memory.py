@@ -1,9 +1,14 @@
 #!/usr/bin/env python3
 """Runs the built server short of memory."""
+import itertools
+import os
 import time
+import uuid
 from contextlib import contextmanager
 
 from harness import CLIENTS, Client, fields, in_parallel, run, start_server
+
+LONGEST_CAUSE = (b"w" * 100 + b" ") * 100
 
 
 @contextmanager
@@ -40,6 +45,37 @@ def drain_when_full():
     assert ann.listing("QUEUES") == []
     ann.deposit("flood", "again", b"oops", b"body")
 
+
+def fill_for_good():
+    """Each deposit makes a template of the largest size, in a queue of its own. The store frees
+    its buffers now and then, so this goes on until the server has stayed full through a pause."""
+
+    def fill(_, client):
+        for stored in itertools.count():
+            try:
+                client.deposit(uuid.uuid4(), "key", LONGEST_CAUSE, b"")
+            except AssertionError as rejection:
+                assert ": ERR full " in str(rejection)
+                return stored
+
+    while sum(in_parallel(fill)) > 0:
+        time.sleep(0.5)
+
+
+def collect_ordinary_bodies_when_full():
+    ann, body = Client("engineer"), os.urandom(30_000)
+    for n in range(500):
+        ann.deposit("orders", n, b"oops", body)
+
+    fill_for_good()
+    ann.ask("REPLAY 1 sample=500")
+    for _ in range(5):
+        deliveries = Client("service").collect("orders", 100)
+        assert [delivery[2] for delivery in deliveries] == [body] * 100
+
+
+with server_with("128M", "ordinary"):
+    run(collect_ordinary_bodies_when_full)
 
 with server_with("48M", "small"):
     run(drain_when_full)
