@@ -74,6 +74,64 @@ def collect_ordinary_bodies_when_full():
         assert [delivery[2] for delivery in deliveries] == [body] * 100
 
 
+def messages_of_every_size():
+    """Each queue has more than one COLLECT, or one step of a discard, can take."""
+    for body_size, error_size, count in [
+        (0, 4, 210),
+        (3_000, 800, 210),
+        (40_000, 8_000, 210),
+        (300_000, 64 << 10, 45),
+        ((1 << 20) - 1, 4, 20),  # Five of these are the most that a COLLECT holds.
+        (1 << 20, 64 << 10, 20),
+    ]:
+        yield f"q{body_size}", (LONGEST_CAUSE * 7)[:error_size], b"b" * body_size, count
+
+
+def deposit_every_size():
+    shop = Client("service")
+    for queue, error, body, count in messages_of_every_size():
+        for n in range(count):
+            shop.deposit(queue, n, error, body)
+
+
+def recover_every_size_when_full():
+    """Every command but a new deposit works on a full server, whatever the size of the messages.
+    Each comes on a new connection, since the runtime is strictest with those."""
+
+    def ask(line, *payloads):
+        return fields(Client("engineer").ask(line, *payloads))
+
+    fill_for_good()
+    for queue, error, body, count in messages_of_every_size():
+        group = fields(Client("engineer").listing(f"GROUPS {queue}")[0])["group"]
+        ann = Client("engineer")
+        first = fields(ann.listing(f"MESSAGES {group}")[0])["message"]
+        ann.ask(f"SHOW {first}")
+        assert (ann.read_payload(len(error)), ann.read_payload(len(body))) == (error, body)
+        assert Client("service").deposit(queue, 0, error, body)["message"] == first
+        ask(f"DISCARD MESSAGE {first} why")
+
+        replay = ask(f"REPLAY {group} sample=100")["replay"]
+        deliveries = Client("service").collect(queue, 100)
+        assert len(deliveries) >= 4 and all(delivery[2] == body for delivery in deliveries)
+        ask(f"PAUSE {replay}")
+        ask(f"RESUME {replay}")
+        new_error = (b"again " + LONGEST_CAUSE * 7)[: 64 << 10]
+        ask(f"FAIL {deliveries[0][0]} {len(new_error)}", new_error)
+        for receipt, _, _ in deliveries[1:]:
+            ask(f"CONFIRM {receipt}")
+
+        ask(f"CANCEL {replay}")
+        assert int(ask(f"DISCARD GROUP {group} why")["messages"]) == count - 1 - len(deliveries)
+
+
+with server_with("128M", "sizes"):
+    run(deposit_every_size)
+
+# The restart empties the store's cache, which then grows while the server is full.
+with server_with("128M", "sizes"):
+    run(recover_every_size_when_full)
+
 with server_with("128M", "ordinary"):
     run(collect_ordinary_bodies_when_full)
 
