@@ -8,7 +8,8 @@ import server/store
 import ./access { Caller }
 import ./commands
 import ./discards
-import ./protocol
+import ./memory
+import ./protocol { Command }
 import ./queries
 import ./rejection { Rejection }
 import ./state { database }
@@ -87,14 +88,25 @@ fn respond(edit connection: Connection, caller: Caller, line: [u8]) -> List<u8> 
   if not access.may_send(caller.role, request) { fail Rejection.forbidden }
 
   match request {
-    :command(command) => database.change(rules.no_caller(), (state, tx) => {
-      // When the server is full, everything that helps to empty it has to keep working.
-      if command is not :deposit(_) { tx.allow_when_full() }
-      commands.run(edit state, command, caller.name, tx.now)
-    })
+    :command(command) => run_command(command, caller)
     :query(query) => store.read_state(database.state(), state => queries.run(state, query))
     :discard_group(group, reason) => discard_group(group, reason, caller)
   }
+}
+
+// When the server is full, it takes no new message, and everything that helps to empty it works.
+fn run_command(command: Command, caller: Caller) -> List<u8> {
+  has_room = memory.has_room_for_messages()
+  database.change(rules.no_caller(), (state, tx) => {
+    if command is not :deposit(_) { tx.allow_when_full() }
+    earlier_count = state.messages.size()
+    reply = commands.run(edit state, command, caller.name, tx.now)
+    if state.messages.size() > earlier_count and not has_room {
+      fail error.new(507, "the memory that's left is kept for replays and discards")
+    }
+
+    reply
+  })
 }
 
 // Each step is a change of its own. If one fails, the rest of the messages stay in their group.
