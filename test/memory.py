@@ -125,6 +125,38 @@ def recover_every_size_when_full():
         assert int(ask(f"DISCARD GROUP {group} why")["messages"]) == count - 1 - len(deliveries)
 
 
+def many_large_replies_at_once():
+    """Together these replies are larger than the server's memory, and they're read slowly."""
+    ann, body = Client("engineer"), os.urandom(1 << 20)
+    for n in range(8 * CLIENTS):
+        ann.deposit("orders", n, b"oops", body)
+
+    def slow_client(role):
+        client = Client(role)
+        read_payload = client.read_payload
+        client.read_payload = lambda size: time.sleep(0.05) or read_payload(size)
+        return client
+
+    def consume(*_):
+        deliveries = slow_client("service").collect("orders", 100)
+        assert [delivery[2] for delivery in deliveries] == [body] * 4
+
+    def inspect(index, _):
+        engineer = slow_client("engineer")
+        engineer.ask(f"SHOW {index + 1}")
+        assert (engineer.read_payload(4), engineer.read_payload(len(body))) == (b"oops", body)
+
+    ann.ask("REPLAY 1 sample=1000")
+    in_parallel(consume)
+    fill_for_good()
+    in_parallel(consume)
+    in_parallel(inspect)
+    assert fields(ann.ask("STATUS 1"))["out"] == str(8 * CLIENTS)
+
+
+with server_with("128M", "crowd"):
+    run(many_large_replies_at_once)
+
 with server_with("128M", "sizes"):
     run(deposit_every_size)
 
