@@ -5,7 +5,7 @@ import ./state { Discard, Place, State, max_messages_per_change }
 import ./values { DiscardId, GroupId, MessageId, Reason, ReplayId }
 
 // One step of a group's discard stops once its letters add up to this.
-const max_bytes_per_step = 8 << 20
+pub const max_bytes_per_step = 8 << 20
 
 // A group's discard that has begun. It covers the messages that were in line when it did.
 pub type Sweep { pub readonly discard: DiscardId, last_place: Place }

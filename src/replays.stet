@@ -6,7 +6,7 @@ import ./state { Message, NewError, Replay, State, max_messages_per_change }
 import ./values { Body, ErrorText, GroupId, MessageId, MessageKey, Queue, Receipt, ReplayId }
 
 // One COLLECT stops taking messages once their bodies add up to this.
-const max_collected_bytes = 4 << 20
+pub const max_collected_bytes = 4 << 20
 
 pub data Delivery { receipt: Receipt, key: MessageKey, body: Body }
 

@@ -87,6 +87,7 @@ fn respond(edit connection: Connection, caller: Caller, line: [u8]) -> List<u8> 
   request = protocol.parse(line, size => read_payload(edit connection, size))
   if not access.may_send(caller.role, request) { fail Rejection.forbidden }
 
+  connection.reserve_memory(memory.to_reserve_for(request))
   match request {
     :command(command) => run_command(command, caller)
     :query(query) => store.read_state(database.state(), state => queries.run(state, query))
