@@ -151,6 +151,14 @@ test "an engineer can accept a cause, so that it doesn't pause the replay again"
   expect desk.status("status causes") == "paused 2:2,4:1"
 }
 
+test "accepting one exception doesn't accept another from the same library" {
+  var desk = replaying(3, "sample=1")
+  _ = desk.send(fail_request(desk.collect()[0], "psycopg2.IntegrityError: query failed"))
+  expect desk.send("RESUME 1 accept=2") == "OK"
+  _ = desk.send(fail_request(desk.collect()[0], "psycopg2.OperationalError: query failed"))
+  expect desk.status("status causes") == "paused 2:1,3:1"
+}
+
 test "an engineer can pause and cancel, and a new replay skips what's still out" {
   var desk = replaying(3, "")
   expect desk.collect(1) == ["1.1"]

@@ -24,6 +24,13 @@ test "different causes don't share a template" {
     ("the handler threw a TypeError", "the handler threw a KeyError"),
     ("the call ended with NotFound", "the call ended with PermissionDenied"),
     ("the bank answered card_declined", "the bank answered rate_limited"),
+    ("psycopg2.OperationalError: query failed", "psycopg2.IntegrityError: query failed"),
+    ("aws.s3.model.NoSuchKeyException: null", "aws.s3.model.NoSuchBucketException: null"),
+    ("psycopg2.errors.UniqueViolation", "psycopg2.errors.DiskFull"),
+    ("the call ended with permission-denied", "the call ended with deadline-exceeded"),
+    ("the bank answered payment.declined", "the bank answered payment.timeout"),
+    ("the call ended with SSLTimeout", "the call ended with DBLocked"),
+    ("the upstream answered StatusCode:404", "the upstream answered StatusCode:503"),
     ("disk is full", "queue is full"),
     ("bad address", "bad price"),
     ("could not parse the price", "could not reach the bank"),
