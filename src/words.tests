@@ -28,6 +28,46 @@ test "a status code is an anchor, and other numbers aren't" {
   expect marked("insert (SQLSTATE 23505)") == "[insert] [(] SQLSTATE [23505] [)]"
 }
 
+// Whether the name keeps its error apart from others, both bare and in quotes.
+fn is_anchor(name: Str) -> Bool {
+  ["", "`"].all(quote => {
+    of_error("it ended with {quote}{name}{quote} again")
+      .any(word => word.text == name and word.kind is :anchor)
+  })
+}
+
+test "a cause word is an anchor inside a name of any style" {
+  for word in cause_words {
+    capitalized = word[..1].upper_ascii() + word[1..]
+    for joint in ["_", "-", "."] {
+      expect is_anchor("{word}{joint}card") and is_anchor("CARD{joint}{word.upper_ascii()}{joint}X")
+    }
+
+    expect is_anchor("card{capitalized}Here") and is_anchor("SSL{capitalized}")
+  }
+}
+
+const name_pieces: List<Str> = ["shop.", "s3.", "psycopg2.", "Base64", "Key", "Outer$", "x_"]
+
+test "an exception's name is an anchor, whatever else is in it" (choices: List<u8>) {
+  start = choices.first_items(6).map(it => name_pieces[Int(it) % name_pieces.size]).join("")
+  for name in ["{start}Error", "{start}Exception", "{start}db.errors.Gone"] {
+    expect is_anchor(name)
+  }
+}
+
+test "a status code is an anchor, however it's labeled" {
+  label = each("HTTP", "HTTP/1.0", "HTTP/3", "status", "Code", "statusCode", "status_code", "errno")
+  separator = each(" ", ":", ": ", "=", "\":")
+  expect marked("got {label}{separator}503 again").ends_with(" [503] again")
+}
+
+test "data is a value, even if it has a cause word in it" {
+  data = each("cart-17-expired", "no-reply@shop.test", "/var/locked/KeyError", "x7NoQz9")
+  expect marked("saw {data} and '{data}'") == "[saw] <{data}> and <'{data}'>"
+  expect marked("saw shop.no") == "[saw] shop.no"
+}
+
 test "a quotation is one value, unless it's an error or part of JSON" {
   expect marked("customer 'Ann van Dyke' isn't 'open")
     == "[customer] <'Ann van Dyke'> isn't ['] open"
