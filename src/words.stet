@@ -18,6 +18,7 @@ pub fn Word.is_wording(self) -> Bool {
 const spaces = ascii_set_where(c => c <= ' ' or c == 0x7f)
 const punctuation = ascii_set(".,:;=!?()[]\{}<>'\"`")
 const quotes = ascii_set("'\"`")
+const name_joints = ascii_set("_-.")
 const url_endings = ascii_set("'\"`()<>")
 
 // Two errors that differ in one of these have different causes, however alike they are otherwise.
@@ -104,55 +105,88 @@ fn separates_words(text: Str, at: Int) -> Bool {
   next = text.get(at + 1) else return true
   match text[at] {
     '.' | '\'' => not (next.is_letter() or next.is_digit())
-    ':' | ',' => not next.is_digit()
+    ':' => not next.is_digit() or status_code_sizes(text[..at]) is not none
+    ',' => not next.is_digit()
     else => true
   }
 }
 
 fn kind_of(text: Str, earlier: [Word]) -> Kind {
-  if punctuation.has(text[0]) or is_status_code(text, earlier) { return :anchor }
+  if punctuation.has(text[0]) or is_status_code(text, earlier) or names_a_cause(text) {
+    return :anchor
+  }
+
   if looks_like_data(text) { return :value }
 
   // The first word usually says what failed.
-  if earlier.is_empty() or names_a_cause(text) { :anchor } else { :plain }
+  if earlier.is_empty() { :anchor } else { :plain }
 }
 
 fn looks_like_data(text: Str) -> Bool {
-  text.bytes.any(c => c.is_digit() or c is '@' | '/' | '\\')
+  is_address(text)
+    or text.bytes.any(c => c.is_digit())
     or (text.size >= 8 and text.bytes.all(c => c.to_digit(16) is not none))
 }
+
+fn is_address(text: Str) -> Bool { text.bytes.any(c => c is '@' | '/' | '\\') }
 
 // "HTTP 404" and "HTTP 503" are different causes, although both end in a number.
 fn is_status_code(text: Str, earlier: [Word]) -> Bool {
   if not text.bytes.any(c => c.is_digit()) { return false }
   label =
     earlier.last_where(word => not word.text.bytes.all(c => punctuation.has(c))) else return false
-  match label.text.lower_ascii()[..] {
-    "http" | "http/1.1" | "http/2" | "status" | "code" | "status_code" | "errno" => text.size <= 3
-    "sqlstate" => text.size == 5
-    else => false
+  status_code_sizes(label.text) is some(sizes) and sizes.0 <= text.size <= sizes.1
+}
+
+// If the word is a label for a status code, returns the sizes of the shortest and longest code.
+fn status_code_sizes(label: Str) -> (Int, Int)? {
+  if label.size > max_word_size { return none }  // It's asked at each colon of a word.
+  match label.lower_ascii()[..] {
+    "http" | "http/1.0" | "http/1.1" | "http/2" | "http/2.0" | "http/3" => (1, 3)
+    "status" | "code" | "status_code" | "statuscode" | "errno" => (1, 3)
+    "sqlstate" => (5, 5)
+    else => none
   }
 }
 
 fn names_a_cause(text: Str) -> Bool {
+  if is_exception_name(text) { return true }
+  if looks_like_data(text) { return false }
+
   is_capitals = text.bytes.all(c => c is 'A'..='Z' | '_')
   is_constant = is_capitals and text.size >= 5 and (text.starts_with("E") or text.has('_'))
-  is_constant
-    or text.ends_with("Error")
-    or text.ends_with("Exception")
-    or parts_of(text).any(part => cause_words.has(part))
+
+  // A Norwegian host's name doesn't say no.
+  is_constant or parts_of(text.trim_suffix(".no")).any(part => cause_words.has(part))
 }
 
-// Splits a name such as "card_declined" or "NotFound" into its words, in lower case.
+// Such a name isn't data even if it has a digit, as "psycopg2.errors.DiskFull" does.
+fn is_exception_name(text: Str) -> Bool {
+  (module, class) = text.cut_last('.')
+  is_in_module_of_errors = (module.ends_with(".errors") or module.ends_with(".exceptions"))
+    and class?.get(0) is some('A'..='Z')
+  not is_address(text)
+    and (text.ends_with("Error") or text.ends_with("Exception") or is_in_module_of_errors)
+}
+
+// Splits a name such as "card_declined", "not-found" or "SSLTimeout" into its words, in lower case.
 fn parts_of(name: Str) -> List<Text> {
-  var spelled = "", follows_lower_case = false
-  for c in name.chars {
-    if follows_lower_case and c is 'A'..='Z' { spelled.push('_') }
-    spelled.push_char(c.lower_ascii())
-    follows_lower_case = c is 'a'..='z'
+  var parts = List<Text>()
+  for piece in name.split_in(name_joints) {
+    var start = 0
+    for at in 1..=piece.size {
+      if at == piece.size or begins_part(piece, at) {
+        parts.push(piece[start..at].lower_ascii())
+        start = at
+      }
+    }
   }
 
-  spelled.split('_').map(part => Text(part))
+  parts
+}
+
+fn begins_part(name: Str, at: Int) -> Bool {
+  name[at] is 'A'..='Z' and (name[at - 1] is 'a'..='z' or name.get(at + 1) is some('a'..='z'))
 }
 
 // Words end up in listings, where a control character could end a line or drive a terminal.
