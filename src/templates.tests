@@ -31,6 +31,7 @@ test "different causes don't share a template" {
     ("the bank answered payment.declined", "the bank answered payment.timeout"),
     ("the call ended with SSLTimeout", "the call ended with DBLocked"),
     ("the upstream answered StatusCode:404", "the upstream answered StatusCode:503"),
+    ("Invalid:\n  at least one item is required", "Invalid:\n  from address is blocked"),
     ("disk is full", "queue is full"),
     ("bad address", "bad price"),
     ("could not parse the price", "could not reach the bank"),
