@@ -83,6 +83,51 @@ test "stack frames are left out" {
   expect marked("bad input\n  wrong size") == "[bad] input wrong size"
 }
 
+// As Java, .NET, JavaScript, Ruby and Python print them.
+const frames: List<Str> = [
+  "\tat shop.Cart.total(Cart.java:88)",
+  "\tat java.base/jdk.Accessor.invoke0(Native Method) ~[na:na]",
+  "\tat shop.CartTest.adds an item(CartTest.kt:7)",
+  "\t... 12 common frames omitted",
+  "   at Shop.Cart.Total(String id, Int32 count) in C:\\My Shop\\Cart.cs:line 12",
+  "   at lambda_method(Closure , Object )",
+  "    at async Cart.total [as sum] (/shop/cart.js:12:5)",
+  "    at async Promise.all (index 0)",
+  "    at new Promise (<anonymous>)",
+  "    at node:internal/main/run:23:47 \{",
+  "    at <anonymous>",
+  "\tfrom /my shop/cart.rb:12:in 'block in Cart#total'",
+  "\tfrom (irb):1",
+  "  File \"cart.py\", line 12, in total\n    return price(item)\n           ^^^^^^^^^^^",
+  "  File \"<stdin>\", line 1",
+]
+
+const sentences: List<Str> = [
+  "at least one item is required",
+  "at most 10 coupon(s) may be used (got 11)",
+  "at capacity (100)",
+  "at items[0]: the price is wrong",
+  "at noon the shop shuts until 12:30",
+  "from address is blocked",
+  "from address was refused by mail.test:25",
+  "at db.internal (10.0.0.1): no reply",
+  "File \"prices.csv\" is empty",
+  "... and the card was declined",
+]
+
+fn drawn_frames(choices: [u8]) -> Text {
+  choices.map(choice => "\n{frames[Int(choice) % frames.size]}").join("")
+}
+
+test "every frame is left out, and no sentence is" (before: List<u8>, after: List<u8>) {
+  for sentence in sentences {
+    for indent in ["", " ", "\t"] {
+      error = "Oops{drawn_frames(before)}\n{indent}{sentence}{drawn_frames(after)}"
+      expect marked(error) == marked("Oops\n{sentence}")
+    }
+  }
+}
+
 test "an error may be empty, huge or not UTF-8" {
   expect marked("") == "" and marked(" \r\n\t") == ""
   expect of_error("word ".repeat(13_000)).size == 100
