@@ -1,4 +1,5 @@
 // Splits an error's text into words, and judges how likely each is to vary within one cause.
+import ./stack_frames
 
 // Only this much of an error is used to sort it. The message keeps all of it.
 const max_words = 100
@@ -38,24 +39,8 @@ pub fn of_error(error: [u8]) -> List<Word> {
   // Elsewhere quotes surround data, but in JSON they surround the wording too.
   quotes_hold_values = not text.contains("\":")
   var words = List<Word>()
-  for line in without_stack_frames(text) { add_words(edit words, line, quotes_hold_values) }
+  for line in stack_frames.other_lines(text) { add_words(edit words, line, quotes_hold_values) }
   words
-}
-
-// One cause can be reached by many paths, so the frames of a stack trace are left out. So are the
-// lines of source code that Python indents below a frame.
-fn without_stack_frames(text: Str) -> List<Str> {
-  var kept = List<Str>(), frame_indent: Int? = none
-  for line in text.lines() {
-    indent = line.skip(0, spaces)
-    if frame_indent is some(outer) and indent > outer { continue }
-    is_frame = indent > 0
-      and ["at ", "from ", "File \"", "... "].any(start => line.trim_start().starts_with(start))
-    frame_indent = if is_frame { indent } else { none }
-    if not is_frame { kept.push(line) }
-  }
-
-  kept
 }
 
 fn add_words(edit words: List<Word>, line: Str, quotes_hold_values: Bool) {

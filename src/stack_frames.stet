@@ -1,0 +1,57 @@
+// Recognizes the stack frames of Java, .NET, JavaScript, Ruby and Python. One cause can be reached
+// by many paths, so frames play no part in sorting. A line that's in doubt is kept, since splitting
+// a cause does less harm than mixing two.
+
+// Returns the lines that are neither frames nor the source code that Python indents below one.
+pub fn other_lines(error: Str) -> List<Str> {
+  var kept = List<Str>(), python_indent: Int? = none
+  for line in error.lines() {
+    indent = line.size - line.trim_start().size
+    if python_indent is some(outer) and indent > outer { continue }
+    python_indent = none
+    if indent > 0 and is_python_frame(line.trim()) {
+      python_indent = indent
+    } else if indent == 0 or not is_other_frame(line.trim()) {
+      kept.push(line)
+    }
+  }
+
+  kept
+}
+
+fn is_python_frame(line: Str) -> Bool { line.starts_with("File \"") and line.contains("\", line ") }
+
+// A sentence can begin as a frame does, as in "at least one item is required".
+fn is_other_frame(line: Str) -> Bool {
+  match line.trim_suffix(" \{").cut(' ') {
+    ("at", some(place)) => is_call(place.trim_prefix("async "))
+      or place.contains("<anonymous>")
+      or (place.words().last() is some(word) and has_line_number(word))
+    ("from", some(place)) =>
+      has_line_number(place) and (place.contains(":in ") or not place.has(' '))
+    ("...", some(count)) => count.get(0) is some('0'..='9')
+    else => false
+  }
+}
+
+// As in "Cart.total(Native Method) ~[na:na]", "total(Object)" or "Promise.all (index 0)".
+fn is_call(place: Str) -> Bool {
+  (callee, some(_)) = place.cut('(') else return false
+  if callee.trim().has(' ') { return false }
+  if callee.ends_with(" ") {
+    callee.has('.') and place.ends_with(")")
+  } else {
+    callee.has('.') or place.ends_with(")")
+  }
+}
+
+// As in "cart.js:12", but not "12:30".
+fn has_line_number(place: Str) -> Bool {
+  for at in 1..place.size - 1 {
+    if place[at] == ':' and not place[at - 1].is_digit() and place[at + 1].is_digit() {
+      return true
+    }
+  }
+
+  false
+}
