@@ -17,6 +17,17 @@ test "a word is masked only once it has varied" {
   expect learned(["", " \n"]) == "(no error text)"
 }
 
+test "a quotation is masked, though a colon follows one in Go's wording or in a frame" {
+  expect learned([`parsing "ten": invalid syntax`, `parsing "two and a half": invalid syntax`])
+    == "parsing <*>: invalid syntax"
+
+  traceback = ["pay(cart)", `pay({"id": 5})`].map(source => {
+    "Traceback\n  File \"a.py\", line 1\n    {source}\nKeyError: 'sku'"
+  })
+
+  expect learned([traceback[0], traceback[1]]) == "Traceback KeyError: 'sku'"
+}
+
 test "different causes don't share a template" {
   for (one, other) in [
     ("connection to the db was refused", "connection to the db was reset"),
