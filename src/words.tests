@@ -75,6 +75,30 @@ test "a quotation is one value, unless it's an error or part of JSON" {
   expect marked(`{"why":"on fire"}`) == `[{] ["] why ["] [:] ["] on fire ["] [}]`
 }
 
+test "a quotation is one value, whatever it holds and whatever follows it" (choices: List<u8>) {
+  pieces = ["two", " and ", "5", ":", ",", "é", "\{"]
+  inside = choices.first_items(12).map(it => pieces[Int(it) % pieces.size]).join("")
+  for quote in ["'", "\"", "`"] {
+    for rest in ["", ".", ": bad syntax", ": 3 tries", " as \"Jan 2\": too long"] {
+      quotation = "{quote}a {inside}{quote}"
+      expect marked("parsing {quotation}{rest}").starts_with("[parsing] <{quotation}>")
+    }
+  }
+}
+
+test "in JSON of any layout, quotes hold wording" {
+  error = each(
+    `{"why":"on fire"}`,
+    `got { "why": ["on fire"] }`,
+    "\{\n  \"n\": 1,\n  \"why\": \"on fire\"\n}",
+    `"why": "on fire"`,
+    `"why":"on fire"`,
+    `{\"why\":\"on fire\"}`,
+  )
+  expect marked(error).contains(" on ")
+  expect not marked(error).contains("on fire\">")
+}
+
 test "stack frames are left out" {
   expect marked("Oops\n\tat a.B(B.java:1)\n\t... 3 more\nCaused by it\n\tat c.D(D.java:2)")
     == "[Oops] Caused by it"
@@ -100,6 +124,10 @@ const frames: List<Str> = [
   "\tfrom (irb):1",
   "  File \"cart.py\", line 12, in total\n    return price(item)\n           ^^^^^^^^^^^",
   "  File \"<stdin>\", line 1",
+  "  File \"pay.py\", line 3, in pay\n    post(\{\"id\": \"5\"})",
+  "  [Previous line repeated 996 more times]",
+  "--- End of stack trace from previous location ---",
+  "   --- End of inner exception stack trace ---",
 ]
 
 const sentences: List<Str> = [
@@ -113,6 +141,7 @@ const sentences: List<Str> = [
   "at db.internal (10.0.0.1): no reply",
   "File \"prices.csv\" is empty",
   "... and the card was declined",
+  "no customer 'Ann van Dyke'",
 ]
 
 fn drawn_frames(choices: [u8]) -> Text {
