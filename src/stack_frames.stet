@@ -8,18 +8,22 @@ pub fn other_lines(error: Str) -> List<Str> {
   for line in error.lines() {
     indent = line.size - line.trim_start().size
     if python_indent is some(outer) and indent > outer { continue }
-    python_indent = none
-    if indent > 0 and is_python_frame(line.trim()) {
-      python_indent = indent
-    } else if indent == 0 or not is_other_frame(line.trim()) {
-      kept.push(line)
-    }
+    text = line.trim()
+    python_indent = if indent > 0 and is_python_frame(text) { indent } else { none }
+    is_frame = python_indent is not none or (indent > 0 and is_other_frame(text))
+    if not is_frame and not is_marker(text) { kept.push(line) }
   }
 
   kept
 }
 
 fn is_python_frame(line: Str) -> Bool { line.starts_with("File \"") and line.contains("\", line ") }
+
+// Python and .NET put these between frames.
+fn is_marker(line: Str) -> Bool {
+  line.starts_with("[Previous line repeated ")
+    or (line.starts_with("--- End of ") and line.contains("stack trace"))
+}
 
 // A sentence can begin as a frame does, as in "at least one item is required".
 fn is_other_frame(line: Str) -> Bool {

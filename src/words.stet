@@ -20,6 +20,7 @@ const spaces = ascii_set_where(c => c <= ' ' or c == 0x7f)
 const punctuation = ascii_set(".,:;=!?()[]\{}<>'\"`")
 const quotes = ascii_set("'\"`")
 const name_joints = ascii_set("_-.")
+const json_padding = ascii_set(" \t\n\\")  // JSON inside a string has its quotes escaped.
 const url_endings = ascii_set("'\"`()<>")
 
 // Two errors that differ in one of these have different causes, however alike they are otherwise.
@@ -35,12 +36,25 @@ const cause_words: Set<Text> = Set.of(
 
 pub fn of_error(error: [u8]) -> List<Word> {
   text = error.utf8_lossy()
+  lines = stack_frames.other_lines(text)
 
   // Elsewhere quotes surround data, but in JSON they surround the wording too.
-  quotes_hold_values = not text.contains("\":")
+  quotes_hold_values = not has_json(lines.join("\n"))
   var words = List<Word>()
-  for line in stack_frames.other_lines(text) { add_words(edit words, line, quotes_hold_values) }
+  for line in lines { add_words(edit words, line, quotes_hold_values) }
   words
+}
+
+// Looks for `{"key":` or `"key": "`. Go's `parsing "x": bad syntax` has neither.
+fn has_json(text: Str) -> Bool {
+  var last = "", second_last = ""
+  for between_quotes in text.split('"') {
+    piece = between_quotes.trim_chars(json_padding)
+    if piece == ":" or (piece.starts_with(":") and second_last.ends_with("\{")) { return true }
+    second_last = replace(edit last, piece)
+  }
+
+  false
 }
 
 fn add_words(edit words: List<Word>, line: Str, quotes_hold_values: Bool) {
