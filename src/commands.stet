@@ -9,7 +9,7 @@ import ./values { DiscardId, MessageId, ReplayId }
 // Returns the reply, without its last newline. `by` is the name on the client's token.
 pub fn run(edit state: State, command: Command, by: Str, now: Moment) -> List<u8> {
   claim if succeeds { state.is_intact_since(old state) }
-  claim if succeeds { has_carried_out(state, command, by, result, old state) }
+  claim if succeeds { has_carried_out(state, command, by, now, result, old state) }
   claim if succeeds { state.has_counted_handouts_since(old state) }
 
   var reply = "OK"
@@ -40,6 +40,7 @@ spec fn has_carried_out(
   after: State,
   command: Command,
   by: Str,
+  now: Moment,
   reply: [u8],
   before: State,
 ) -> Bool {
@@ -57,13 +58,17 @@ spec fn has_carried_out(
       and replays.has_refiled(after, receipt, error, message.group, before)
       and reply == "OK group={message.group}".bytes
     :replay(group, plan, _) => every id: MessageId { after.has_left_alone(id, before) }
-      and any id: ReplayId { replays.has_started(after, id, group, plan, before) }
+      and any id: ReplayId {
+        replays.has_started(after, id, group, plan, before) and reply == "OK replay={id}".bytes
+      }
     :pause(id) => replays.has_steered(after, id, :paused, before)
     :resume(id, _) => replays.has_steered(after, id, :running, before)
     :cancel(id) => replays.has_steered(after, id, :canceled, before)
-    :discard_message(id, _) => has_counted_nothing(after, before)
+    :discard_message(id, reason) => has_counted_nothing(after, before)
       and after.outcomes.row(id)?.ending is some(:discarded(discard))
       and after.has_discarded(id, discard, before)
+      and discards.has_recorded(after, discard, reason, by, now, before)
+      and reply == "OK discard={discard} messages=1".bytes
       and every other: MessageId { other == id or after.has_left_alone(other, before) }
   }
 }
@@ -73,6 +78,8 @@ spec fn has_counted_nothing(after: State, before: State) -> Bool {
 }
 
 pub fn discard_reply(id: DiscardId, count: Int, stopped_by: ReplayId? = none) -> List<u8> {
+  claim if stopped_by is none { result == "OK discard={id} messages={count}".bytes }
+
   var reply = "OK discard={id} messages={count}"
   if stopped_by is some(replay) { reply.add(" stopped_by_replay={replay}") }
   reply.into_bytes()

@@ -116,7 +116,7 @@ spec fn has_only_swept(after: State, begun: Sweep, before: State) -> Bool {
 }
 
 // The record is a new one, and says who, when and why.
-spec fn has_recorded(
+pub spec fn has_recorded(
   after: State,
   id: DiscardId,
   reason: Reason,
