@@ -2,14 +2,7 @@
 
 ## Open questions
 - **What does a DEPOSIT mean while that message is out?** Here it's a repeat, and gets `OK`. If a consumer passes a message back to its service, which fails and deposits it again, and only then confirms, the message leaves and its second failure is lost. The other choice is to count that DEPOSIT as a FAIL, but a late retry of the first one looks just the same.
-- **How much does accepting a cause accept?** Here it's the whole group, even as its template widens. After `the account is frozen` is accepted, `the database is frozen` doesn't pause the replay, and accepting `(unsorted)` lets any new cause through. The failure limit still applies. The other choice is to pause for any failure that widens a template or is unsorted.
-- **Should the same error always go to the same group?** Here it goes to the least vague template, even if that has to widen and a vaguer one already fits. So `charge for ann lee failed at bank` can go first to `charge for <*> <*> failed at bank`, and later to `charge for ann lee failed at <*>`. The other choice is to prefer a template that already fits.
-- **Which other kinds of error have to be sorted well?** A word with a digit or a slash is a value, so causes are mixed if they differ only in a code such as `ORA-00942` or `auth/invalid-email`, in a word that has terminal colors, or in a sentence with a number and no spaces, as in Chinese. The frames of Go, PHP and Rust are kept, so one cause gets a group for each path. Each could have a rule, at the risk of taking some ids for causes.
 - **Should an error over 64 KiB be cut short?** Here the DEPOSIT or FAIL is refused, and a Java stack overflow can be that long.
-- **How do a pause and the failure limit fit together?** SPEC.md says that fresh failures pause a replay, and also gives it a failure limit. Here any failure pauses it, and an engineer may resume it. When resuming, the engineer may accept a cause, and failures with that cause are then no longer fresh, so they don't pause it. Every failure counts toward the limit, and reaching that ends the replay for good.
-- **Is a consumer's silence a failure?** SPEC.md doesn't say. Here it is, since the message may be what crashed the consumer. That holds even if the server was down, so an outage that outlasts the lease halts a replay that had ten messages out. The other choice is to renew leases at a restart.
-- **What if a REPLAY arrives while its group is being discarded?** SPEC.md doesn't say. Here the replay starts and the discard stops, since a discard can't be undone. The other choice is to refuse the replay.
-- **Who may do what?** SPEC.md names services, consumers and an engineer, and no sign-in. Here there are two kinds of token. Services and consumers share one kind, which works on every queue. A receipt such as `17.1` is easy to guess, so any service can confirm, and so remove, a message that another is working on. The other choice is to tie tokens to queues, or receipts to tokens.
 
 ## Rules that must always hold
 1. Every unresolved message is in exactly one group, which is of its own queue.
@@ -29,9 +22,10 @@
 - A queue has at most 1,000 templates. An error that fits none of them then goes to the group `(unsorted)`, so no message is refused for its error.
 - A replay covers the messages that were waiting in its group when it started, oldest first. Later arrivals and its own failures wait for another replay.
 - A group has one running or paused replay at a time. After one has halted, an engineer may start another, with a new count of failures.
+- A failure whose cause has been accepted still counts toward the failure limit.
 - A replay is `finished` once every message has been tried, even if some failed, unless it halted or was canceled first.
 - If a queue has several running replays, COLLECT takes from the oldest first.
-- Leases are checked once a second, and keep running while the server is down. Closing a connection doesn't end one.
+- Leases are checked once a second, and keep running while the server is down, so an outage that outlasts one counts as a failure. Closing a connection doesn't end one.
 - A late answer is taken until the message is handed out again or discarded. The replay still counts it as one failure.
 - CONFIRM of a message that has been confirmed gets `OK`, whichever attempt the receipt names.
 - DISCARD GROUP skips the messages that are out with a consumer, and is refused while the group has a running or paused replay.
