@@ -35,7 +35,7 @@ pub fn run(edit state: State, command: Command, by: Str, now: Moment) -> List<u8
 }
 
 // The command has done what its reply says. Only one that names a message removes it, and only a
-// consumer's answer changes what a replay has counted.
+// success or a failure that's reported changes what a replay has counted.
 spec fn has_carried_out(
   after: State,
   command: Command,
@@ -45,7 +45,7 @@ spec fn has_carried_out(
   before: State,
 ) -> Bool {
   match command {
-    :deposit(deposit) => has_counted_nothing(after, before) and any id: MessageId {
+    :deposit(deposit) => any id: MessageId {
       after.messages.row(id) is some(message)
         and filing.has_stored(after, deposit, id, message.group, before)
         and reply == "OK message={id} group={message.group}".bytes

@@ -1,6 +1,6 @@
 // Compares the commands with a slow, plain model, which calls none of their code.
 import sim
-import ./client { fail_request, fields }
+import ./client { deposit_request, fail_request, fields }
 import ./desk { Desk }
 import ./discards { Sweep }
 import ./values { GroupId }
@@ -70,6 +70,15 @@ fn Model.leave_line(edit self, id: Int) {
   if edit @sweep is some(sweep) { sweep.covers.retain(other => other != id) }
 }
 
+fn Model.refile(edit self, id: Int, cause: Cause) {
+  message = @messages.get(id) else panic("it has a good receipt")
+  group = @group_of(cause)
+  @leave_line(id)
+  @messages[id] = ModelMessage { cause, attempts: message.attempts }
+  @line.push(id)
+  if message.out_for is some(i) { @replays[i].answer(false, @replays[i].accepted.has(group)) }
+}
+
 // Each of these sends one kind of request to the desk, and expects the model's answer.
 
 fn Model.deposit(edit self, edit desk: Desk, cause: Cause) {
@@ -127,19 +136,24 @@ fn Model.answer(edit self, edit desk: Desk, id: Int, failure: Cause?) {
     return
   }
 
-  @leave_line(id)
   if failure is some(cause) {
-    group = @group_of(cause)
-    expect reply == "OK group={group}"
-    @messages[id] = ModelMessage { cause, attempts: message.attempts }
-    @line.push(id)
-    if message.out_for is some(i) { @replays[i].answer(false, @replays[i].accepted.has(group)) }
+    @refile(id, cause)
+    expect reply == "OK group={@group_of(cause)}"
   } else {
     expect reply == "OK"
+    @leave_line(id)
     @messages.swap_remove(id)
     @endings[id] = "confirmed"
     if message.out_for is some(i) { @replays[i].answer(true, false) }
   }
+}
+
+fn Model.deposit_again(edit self, edit desk: Desk, id: Int, cause: Cause) {
+  message = @messages.get(id) else return
+  expect desk.send(deposit_request("orders", "{id}", cause.name, "another body")) == "ERR conflict"
+  group = @group_of(if message.may_answer { cause } else { message.cause })
+  if message.may_answer { @refile(id, cause) }
+  expect desk.deposit("{id}", cause.name) == "OK message={id} group={group}"
 }
 
 fn Model.answer_with_old_receipt(self, edit desk: Desk, id: Int, cause: Cause) {
@@ -249,7 +263,7 @@ test "the commands agree with a plain model" {
       any_id = 1 + Sim.below(model.deposits + 1)
       held = model.messages.filter_map((id, it) => if it.may_answer { some(id) } else { none })
       held_id = if held.is_empty() { any_id } else { held[Sim.below(held.size)] }
-      match Sim.below(33) {
+      match Sim.below(36) {
         0..=3 => model.deposit(edit desk, cause)
         4..=6 => model.start(edit desk, cause, 1 + Sim.below(4))
         7..=12 => model.collect(edit desk, 1 + Sim.below(5))
@@ -264,6 +278,8 @@ test "the commands agree with a plain model" {
         29 => model.begin_sweep(edit desk, cause)
         30 => model.finish_sweep(edit desk)
         31 => model.answer_with_old_receipt(edit desk, any_id, cause)
+        32..=33 => model.deposit_again(edit desk, held_id, cause)
+        34 => model.deposit_again(edit desk, any_id, cause)
         else => model.discard(edit desk, any_id)
       }
 

@@ -1,8 +1,9 @@
 // Takes messages in, and files each under the group for its error.
 import ./rejection { Rejection }
+import ./replays
 import ./state { Group, Letter, Message, State }
 import ./templates { Template }
-import ./values { Body, ErrorText, GroupId, MessageId, MessageKey, Queue }
+import ./values { Body, ErrorText, GroupId, MessageId, MessageKey, Queue, Receipt }
 import ./words { Word }
 
 // Filing compares an error with each of its queue's templates, so this limits that work.
@@ -30,7 +31,8 @@ pub fn deposit(edit state: State, deposit: Deposit, now: Moment) -> (MessageId, 
   (id, group)
 }
 
-// The message has the deposit's body. Unless it was there already, it's waiting under its error.
+// The message has the deposit's body, and is waiting, so no receipt for it is good. If it's new,
+// it's filed under its error. If it had a good receipt, all that a FAIL does has been done.
 pub spec fn has_stored(
   after: State,
   deposit: Deposit,
@@ -42,14 +44,23 @@ pub spec fn has_stored(
     and message.queue == deposit.queue
     and message.key == deposit.key
     and message.group == group
+    and message.custody is :waiting
     and after.letters.row(id) is some(letter)
     and letter.body == deposit.body
-    and (after.has_left_alone(id, before)
-      or (before.messages.row(id) is none
-        and message.custody is :waiting
-        and letter.error == deposit.error
-        and is_group_for(after, group, deposit.queue, deposit.error)))
     and every other: MessageId { other == id or after.has_left_alone(other, before) }
+    and match before.messages.row(id) {
+      none => letter.error == deposit.error
+        and is_group_for(after, group, deposit.queue, deposit.error)
+        and identical(after.replays, before.replays)
+      some(earlier) if earlier.custody is :waiting => identical(after, before)
+      some(earlier) => replays.has_refiled(
+        after,
+        Receipt { message: id, attempt: earlier.attempts },
+        deposit.error,
+        group,
+        before,
+      )
+    }
 }
 
 spec fn conflicts_with(state: State, id: MessageId, deposit: Deposit) -> Bool {

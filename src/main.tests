@@ -279,6 +279,27 @@ test "of two answers for one receipt, only one is taken" {
   })
 }
 
+test "a failure that's reported several ways at once counts once" {
+  with_server(() => {
+    collect_first_of(2, "")
+    again = numbered_deposit(1, "oops")
+    replies = simulate(only: [], () => send_together([again, again, fail_request("1.1", "oops")]))
+    expect replies[..2].all(reply => reply == "OK message=1 group=2")
+    expect rejection(replies[2]) is "OK group=2" | "stale"
+    expect fields(send("ann", "STATUS 1"), "status out failed causes") == "paused 0 1 2:1"
+  })
+}
+
+test "a deposit that races a confirmation is kept, whichever comes first" {
+  with_server(() => {
+    collect_first_of(1, "")
+    replies = simulate(only: [], () => send_together(["CONFIRM 1.1", numbered_deposit(1, "oops")]))
+    outcome = "{rejection(replies[0])}, {replies[1]}"
+    expect outcome == "stale, OK message=1 group=2" or outcome == "OK, OK message=2 group=2"
+    expect send("ann", "GROUPS q") == "OK 1\ngroup=2 messages=1 replay=none cause=oops"
+  })
+}
+
 test "a message is either handed out or discarded, if both are asked for at once" {
   with_server(() => {
     start_replay(1, "")
@@ -356,6 +377,20 @@ test "whatever fails, a refiled message is whole, and the replay that it halted 
     outcome = "{fields(shown, "group state")} {fields(send("after", "STATUS 1"), "status")}"
     expect outcome == "2 waiting halted" or (outcome == "1 out running" and reply != "OK group=2")
     expect shown.ends_with("\nbody of 1")
+  })
+}
+
+test "whatever fails, a second deposit counts once, and if it's acknowledged its receipt is stale" {
+  with_server(() => {
+    collect_first_of(2, "")
+    request = numbered_deposit(1, "refused")
+    reply = simulate(() => send("shop", request))
+
+    connect_engineer("after")
+    if reply.starts_with("OK") { expect rejection(send("after", "CONFIRM 1.1")) == "stale" }
+    expect send("after", request) == "OK message=1 group=2"
+    expect fields(send("after", "STATUS 1"), "status out failed causes") == "paused 0 1 2:1"
+    expect send("after", "SHOW 1").ends_with("\nrefused\nb1")
   })
 }
 

@@ -34,7 +34,10 @@ fn State.edit_pace(edit self, make_edit: fn(edit Pace) fails Rejection) {
 }
 
 fn State.send_out(edit self, id: MessageId) {
-  @edit_message(id, message => { message.custody = :out(first_replay, Moment.epoch() + 1s) })
+  @edit_message(id, message => {
+    message.attempts += 1
+    message.custody = :out(first_replay, Moment.epoch() + 1s)
+  })
 }
 
 fn State.discard_under_new_record(edit self, id: MessageId, group: GroupId) {
@@ -151,6 +154,12 @@ test "a message can't go out twice, or return to where its replay will reach it"
     state.edit_message(out, it => { it.custody = :waiting })
     state.edit_pace(pace => pace.count_failure(:silence))
   }) == rule
+}
+
+test "a stale receipt can't become good again" {
+  rule = "a receipt that was used or replaced is never good again"
+  expect broken_by(state => state.edit_message(waiting, it => { it.custody = :overdue })) == rule
+  expect broken_by(state => state.edit_message(waiting, it => { it.attempts -= 1 })) == rule
 }
 
 test "a message can't go out without being counted" {

@@ -53,6 +53,12 @@ pub State is saved_state.Stored {
     )
     proved require hands_out_once
 
+    retires_receipts = tx.keeps_rule(
+      "a receipt that was used or replaced is never good again",
+      receipts_stay_stale(before, after),
+    )
+    proved require retires_receipts
+
     counts_handouts = tx.keeps_rule(
       "a replay counts each message that it has out",
       handouts_are_counted(before, after),
@@ -165,6 +171,18 @@ fn handouts_are_single(before: State, after: State) -> Bool {
         and earlier.group == replay.group
         and earlier.place <= replay.last_place
       else => later.place >= earlier.place or later.place > before.last_place
+    }
+  })
+}
+
+// Only the latest attempt's receipt can be good, and it isn't once its message is waiting.
+fn receipts_stay_stale(before: State, after: State) -> Bool {
+  after.messages.all_changes(before.messages, (_, was, now) => {
+    (some(earlier), some(later)) = (was, now) else return true
+    if earlier.custody is :waiting and later.custody is not :waiting {
+      later.attempts > earlier.attempts
+    } else {
+      later.attempts >= earlier.attempts
     }
   })
 }

@@ -118,7 +118,11 @@ def recover_every_size_when_full():
         ask(f"RESUME {replay}")
         new_error = (b"again " + LONGEST_CAUSE * 7)[: 64 << 10]
         ask(f"FAIL {deliveries[0][0]} {len(new_error)}", new_error)
-        for receipt, _, _ in deliveries[1:]:
+        receipt, key, _ = deliveries[1]
+        refiled = Client("service").deposit(queue, key, new_error, body)
+        assert refiled["message"] == receipt.split(".")[0]
+        assert ask(f"STATUS {replay}")["failed"] == "2"
+        for receipt, _, _ in deliveries[2:]:
             ask(f"CONFIRM {receipt}")
 
         ask(f"CANCEL {replay}")
