@@ -1,7 +1,6 @@
 # Notes
 
 ## Open questions
-- **What does a DEPOSIT mean while that message is out?** Here it's a repeat, and gets `OK`. If a consumer passes a message back to its service, which fails and deposits it again, and only then confirms, the message leaves and its second failure is lost. The other choice is to count that DEPOSIT as a FAIL, but a late retry of the first one looks just the same.
 - **Should an error over 64 KiB be cut short?** Here the DEPOSIT or FAIL is refused, and a Java stack overflow can be that long.
 
 ## Rules that must always hold
@@ -13,10 +12,12 @@
 6. A message is with one consumer at a time, and a replay hands it out only once.
 7. A discard takes only what it names, and never a message that a consumer holds. A group's discard takes nothing while that group has a running or paused replay.
 8. A replay that's halted, canceled or finished never runs again.
+9. Once a DEPOSIT gets `OK`, no receipt that was given out before it can remove that message.
+10. One handing out counts at most once in its replay, however often and in whichever way its failure is reported.
 
 ## Other rules that a user would notice
-- A DEPOSIT with the queue, key and body of an unresolved message returns that message, and its error is ignored. With another body it gets `ERR conflict`. Once the message has left, its key makes a new one.
-- A message moves to another group only when a consumer reports a failure.
+- A DEPOSIT with the queue, key and body of a waiting message returns that message, and its error is ignored. With an unresolved message's queue and key and another body, it gets `ERR conflict`. Once the message has left, its key makes a new one.
+- A message moves to another group only when a FAIL or a second DEPOSIT reports a failure.
 - A group lasts while it has messages. If its cause comes back after that, it gets a new id, which no replay has accepted.
 - If several templates could take an error, it goes to the one that would have the fewest masked words, then the fewest masked values, and then to the oldest.
 - A queue has at most 1,000 templates. An error that fits none of them then goes to the group `(unsorted)`, so no message is refused for its error.
@@ -31,6 +32,6 @@
 - DISCARD GROUP skips the messages that are out with a consumer, and is refused while the group has a running or paused replay.
 - DISCARD GROUP covers the messages that were waiting when it began, and works in steps. If it's interrupted, the rest stay in the group. A replay that both starts and ends between two steps doesn't stop it. A discard that's stopped before its first step leaves a record with no messages.
 - A message's body and errors are removed when it leaves. Its outcome, and the records of discards and replays, are kept forever.
-- A new message gets `ERR full` once stored data and caches take 45% of the memory limit, or, with a limit over 256 MB, come within 64 MB of 70%. The rest is kept so that every other command works then, as does a repeated DEPOSIT. For the largest messages, that takes a limit of 128 MB.
+- A new message gets `ERR full` once stored data and caches take 45% of the memory limit, or, with a limit over 256 MB, come within 64 MB of 70%. The rest is kept so that every other command works then, as does a DEPOSIT of a message that's already there. For the largest messages, that takes a limit of 128 MB.
 - When memory is short, COLLECT, SHOW and DISCARD GROUP wait their turn for it. One that waits too long gets `ERR crowded`, and has done nothing. A client that stops reading a large reply for a few seconds is then cut off.
 - A connection is closed after ten idle minutes, or if one request takes over 30 seconds to arrive.

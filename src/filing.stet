@@ -11,17 +11,24 @@ const max_templates_per_queue = 1_000
 
 pub data Deposit { queue: Queue, key: MessageKey, error: ErrorText, body: Body }
 
-// A repeat of an unresolved message returns that message, so a service can safely try again.
+// A repeat of an unresolved message returns that message, so a service can safely try again. If a
+// consumer may still answer for it, the repeat is that attempt's failure.
 pub fn deposit(edit state: State, deposit: Deposit, now: Moment) -> (MessageId, GroupId) {
   claim if succeeds { state.is_intact_since(old state) }
   claim if succeeds { has_stored(state, deposit, result.0, result.1, old state) }
   claim if succeeds { state.has_counted_handouts_since(old state) }
-  claim fails == any id: MessageId { conflicts_with(old state, id, deposit) }
+  claim if any id: MessageId { conflicts_with(old state, id, deposit) } {
+    fails
+  } else if (old state).is_valid() {
+    succeeds
+  }
 
   Deposit { queue, key, error, body } = deposit
   if state.messages.find(it => it.key, (queue, key)) is some((id, earlier)) {
     if state.letter(id).body != body { fail Rejection.conflict }
-    return (id, earlier.group)
+    if earlier.custody is :waiting { return (id, earlier.group) }
+    receipt = Receipt { message: id, attempt: earlier.attempts }
+    return (id, replays.report_failure(edit state, receipt, error))
   }
 
   group = group_for(edit state, queue, error)

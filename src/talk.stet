@@ -99,10 +99,11 @@ fn respond(edit connection: Connection, caller: Caller, line: [u8]) -> List<u8> 
 fn run_command(command: Command, caller: Caller) -> List<u8> {
   has_room = memory.has_room_for_messages()
   database.change(rules.no_caller(), (state, tx) => {
-    if command is not :deposit(_) { tx.allow_when_full() }
     earlier_count = state.messages.size()
     reply = commands.run(edit state, command, caller.name, tx.now)
-    if state.messages.size() > earlier_count and not has_room {
+    if state.messages.size() <= earlier_count {
+      tx.allow_when_full()
+    } else if not has_room {
       fail error.new(507, "the memory that's left is kept for replays and discards")
     }
 
