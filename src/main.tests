@@ -51,9 +51,9 @@ test "after a malformed request, the lines that follow aren't run as commands" {
       ("DEPOSIT orders a 4", "framing"),
       ("DEPOSIT orders é 4 4", "framing"),
       ("DEPOSIT orders a 4 1048577", "framing"),
-      ("DEPOSIT orders a 65537 4", "framing"),
+      ("DEPOSIT orders a 1048577 4", "framing"),
       ("FAIL 1 4", "framing"),
-      ("FAIL 1.1 65537", "framing"),
+      ("FAIL 1.1 1048577", "framing"),
       ("DEPOSIT orders a 4 3\noops\nbody", "framing"),
     ] {
       reply = write_bytes("shop", "{request}\n{smuggled}\n", 1s)
@@ -239,6 +239,53 @@ test "depositing an overdue message refiles it, and doesn't count twice" {
     expect send("shop", numbered_deposit(1, "card expired")) == "OK message=1 group=2"
     expect rejection(send("shop", "CONFIRM 1.1")) == "stale"
     expect fields(send("ann", "STATUS 1"), "status failed causes") == "paused 1 none"
+  })
+}
+
+// ## Long errors
+
+fn stack_overflow(frames: Size) -> Text {
+  frame = "\tat com.example.shop.pricing.DiscountResolver.resolve(DiscountResolver.java:42)\n"
+  "java.lang.StackOverflowError\n{frame.repeat(frames)}"
+}
+
+test "a long stack trace is filed under its cause, and its two ends are kept" {
+  with_server(() => {
+    error = stack_overflow(1_024)
+    expect send("shop", deposit_request("q", "a", error, "body")) == "OK message=1 group=1"
+    expect send("shop", deposit_request("q", "b", stack_overflow(3), "")) == "OK message=2 group=1"
+    expect send("ann", "SHOW 1").ends_with(
+      " error_size=60024 body_size=4\n{error.first_bytes(30_000)}\n[21949 bytes left out]\n"
+        + "{error.last_bytes(30_000)}\nbody"
+    )
+
+    expect send("ann", "REPLAY 1") == "OK replay=1"
+    expect receipts(send("shop", "COLLECT q 1")) == ["1.1"]
+    frames = "  File \"cart.py\", line 12, in total\n".repeat(2_000)
+    traceback = "Traceback (most recent call last):\n{frames}RecursionError: too deep"
+    expect send("shop", fail_request("1.1", traceback)) == "OK group=2"
+    expect send("ann", "GROUPS q").ends_with(
+      "\ngroup=2 messages=1 replay=none cause=Traceback (most recent call last): RecursionError: too deep"
+    )
+  })
+}
+
+test "an error is kept whole up to 64 KiB, and taken up to 1 MiB" {
+  with_server(() => {
+    end = "x".repeat(30_000)
+    for i, (size, kept_size, kept) in [
+      (65_536, 65_536, "x".repeat(65_536)),
+      (65_537, 60_023, "{end}\n[5537 bytes left out]\n{end}"),
+      (1_048_576, 60_025, "{end}\n[988576 bytes left out]\n{end}"),
+    ] {
+      expect send("shop", deposit_request("q", "{i}", "x".repeat(size), "body"))
+        == "OK message={i + 1} group=1"
+      expect send("ann", "SHOW {i + 1}")
+        .ends_with(" error_size={kept_size} body_size=4\n{kept}\nbody")
+    }
+
+    expect rejection(send("shop", deposit_request("q", "a", "x".repeat(1_048_577), "")))
+      == "framing"
   })
 }
 
