@@ -289,6 +289,56 @@ test "an error is kept whole up to 64 KiB, and taken up to 1 MiB" {
   })
 }
 
+type TraceSize = Int where 20 <= it <= 1 << 20
+
+// Returns numbered frames that aren't UTF-8, and then enough spaces to make up the size.
+fn frames_of_size(size: Size) -> List<u8> {
+  var frames = List<u8>()
+  while frames.size + 50 < size {
+    frames.extend(concat(["\tat shop.Caf", [0xe9], ".pay€(Cafe.java:{frames.size})\n"]))
+  }
+
+  frames.grow_to(size, ' ')
+  frames
+}
+
+// Only the middle of this error has its cause, and that's the part that may be left out.
+fn expect_filed_by_every_request(size: TraceSize) {
+  cause = "\ncard expired\n"
+  start = frames_of_size((size - cause.size) / 2)
+  error = concat([start, cause, frames_of_size(size - cause.size - start.size)])
+  kept = if size <= 65_536 {
+    copy error
+  } else {
+    concat([error[..30_000], "\n[{size - 60_000} bytes left out]\n", error[size - 30_000..]])
+  }
+
+  with_server(() => {
+    collect_first_of(2, "")
+    expect receipts(send("shop", "COLLECT q 1")) == ["2.1"]
+    for (id, line, ending, reply) in [
+      (1, "FAIL 1.1 {size}", "\n", "OK group=2\n"),
+      (2, "DEPOSIT q k2 {size} 2", "\nb2\n", "OK message=2 group=2\n"),
+      (3, "DEPOSIT q k3 {size} 2", "\nb3\n", "OK message=3 group=2\n"),
+    ] {
+      expect write_bytes("shop", concat([line, "\n", error, ending]), 10s).bytes() == reply
+      expect write_bytes("ann", "SHOW {id}\n", 10s)
+        .bytes()
+        .ends_with(concat([" error_size={kept.size} body_size=2\n", kept, "\nb{id}\n"]))
+    }
+
+    expect send("ann", "GROUPS q") == "OK 1\ngroup=2 messages=3 replay=none cause=card expired"
+  })
+}
+
+test "an error of any size is sorted as it was sent, and its body is whole" (size: TraceSize) {
+  expect_filed_by_every_request(size)
+}
+
+test "so is one at each limit" {
+  expect_filed_by_every_request(each(60_000, 60_001, 65_536, 65_537, 1 << 20))
+}
+
 // ## Clients that act at once
 
 // Sends each request from a service's connection of its own, all at the same time.
