@@ -1,11 +1,11 @@
 # Notes
 
 ## Open questions
-- **Should an error over 64 KiB be cut short?** Here the DEPOSIT or FAIL is refused, and a Java stack overflow can be that long.
+None.
 
 ## Rules that must always hold
 1. Every unresolved message is in exactly one group, which is of its own queue.
-2. A consumer gets the very bytes that were deposited. A body is never altered.
+2. A consumer gets the very bytes that were deposited. A body is never cut or altered, whatever is done to its error.
 3. A replay hands out nothing while it's paused, and nothing more once its failure limit is reached.
 4. A message leaves only when a consumer confirms it or an engineer's discard is recorded. A crash, a lost connection or a silent consumer never loses one.
 5. A replay starts with a small sample, and only successes make a batch larger.

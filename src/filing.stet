@@ -3,13 +3,13 @@ import ./rejection { Rejection }
 import ./replays
 import ./state { Group, Letter, Message, State }
 import ./templates { Template }
-import ./values { Body, ErrorText, GroupId, MessageId, MessageKey, Queue, Receipt }
+import ./values { Body, GroupId, MessageId, MessageKey, Queue, Receipt, SentError }
 import ./words { Word }
 
 // Filing compares an error with each of its queue's templates, so this limits that work.
 const max_templates_per_queue = 1_000
 
-pub data Deposit { queue: Queue, key: MessageKey, error: ErrorText, body: Body }
+pub data Deposit { queue: Queue, key: MessageKey, error: SentError, body: Body }
 
 // A repeat of an unresolved message returns that message, so a service can safely try again. If a
 // consumer may still answer for it, the repeat is that attempt's failure.
@@ -33,7 +33,7 @@ pub fn deposit(edit state: State, deposit: Deposit, now: Moment) -> (MessageId, 
 
   group = group_for(edit state, queue, error)
   id = state.new_message_id()
-  state.letters.insert(id, Letter { error, body, deposited_at: now })
+  state.letters.insert(id, Letter { error: values.shortened(error), body, deposited_at: now })
   state.messages.insert(id, Message { queue, key, group, place: state.new_place() })
   (id, group)
 }
@@ -56,7 +56,7 @@ pub spec fn has_stored(
     and letter.body == deposit.body
     and every other: MessageId { other == id or after.has_left_alone(other, before) }
     and match before.messages.row(id) {
-      none => letter.error == deposit.error
+      none => values.is_kept_of(letter.error, deposit.error)
         and is_group_for(after, group, deposit.queue, deposit.error)
         and identical(after.replays, before.replays)
       some(earlier) if earlier.custody is :waiting => identical(after, before)
@@ -78,14 +78,14 @@ spec fn conflicts_with(state: State, id: MessageId, deposit: Deposit) -> Bool {
 }
 
 // The group is one of the queue's, and either its template fits the error or it's the unsorted one.
-pub spec fn is_group_for(state: State, id: GroupId, queue: Queue, error: ErrorText) -> Bool {
+pub spec fn is_group_for(state: State, id: GroupId, queue: Queue, error: SentError) -> Bool {
   state.groups.row(id) is some(group)
     and group.queue == queue
     and if group.template is some(template) { template.fits(words.of_error(error)) }
 }
 
 // Returns the group for an error, after widening its template or making a new one if need be.
-pub fn group_for(edit state: State, queue: Queue, error: ErrorText) -> GroupId {
+pub fn group_for(edit state: State, queue: Queue, error: SentError) -> GroupId {
   claim is_group_for(state, result, queue, error)
   claim if (old state).groups.row(result) is some(group) { group.queue == queue }
   claim state.groups.differs_only_at(old state.groups, result)

@@ -4,13 +4,13 @@ import ./filing { Deposit }
 import ./pace { BatchSize, FailureLimit, Plan }
 import ./rejection { Rejection }
 import ./values {
-  Body, DiscardId, ErrorText, GroupId, MessageId, MessageKey, Queue, Reason, Receipt, ReplayId,
-  Role, max_body_size, max_error_size,
+  Body, DiscardId, GroupId, MessageId, MessageKey, Queue, Reason, Receipt, ReplayId, Role,
+  SentError, max_body_size, max_sent_error_size,
 }
 
 pub const max_line_size = 4_096
 
-pub type PayloadSize = Int where 0 <= it <= max_body_size
+pub type PayloadSize = Int where 0 <= it <= max(max_body_size, max_sent_error_size)
 type LeaseSeconds = Int where 1 <= it <= 24 * 60 * 60
 
 // A command is one change to the store, and discarding a group may take many.
@@ -20,7 +20,7 @@ pub type Command =
   | deposit(Deposit)
   | collect(queue: Queue, count: BatchSize)
   | confirm(Receipt)
-  | report_failure(receipt: Receipt, error: ErrorText)
+  | report_failure(receipt: Receipt, error: SentError)
   | replay(group: GroupId, plan: Plan, lease: Duration)
   | pause(ReplayId)
   | resume(replay: ReplayId, accept: List<GroupId>)
@@ -93,9 +93,9 @@ fn parse_deposit<E>(
   [queue_name, key_name, error_word, body_word] = arguments else fail Rejection.framing
   queue = Queue.of(queue_name) else fail Rejection.framing
   key = MessageKey.of(key_name) else fail Rejection.framing
-  error_size = payload_size(error_word, max_error_size)
+  error_size = payload_size(error_word, max_sent_error_size)
   body_size = payload_size(body_word, max_body_size)
-  error: ErrorText = read_payload(error_size)
+  error: SentError = read_payload(error_size)
   body: Body = read_payload(body_size)
   :deposit(Deposit { queue, key, error, body })
 }
@@ -106,7 +106,7 @@ fn parse_failure<E>(
 ) -> Command {
   [receipt_word, error_word] = arguments else fail Rejection.framing
   receipt = parse_receipt(receipt_word) else fail Rejection.framing
-  :report_failure(receipt, read_payload(payload_size(error_word, max_error_size)))
+  :report_failure(receipt, read_payload(payload_size(error_word, max_sent_error_size)))
 }
 
 fn payload_size(word: Str, limit: PayloadSize) -> PayloadSize {

@@ -3,7 +3,7 @@ import ./filing
 import ./pace { BatchSize, Failure, Pace, Plan, Status }
 import ./rejection { Rejection }
 import ./state { Message, NewError, Replay, State, max_messages_per_change }
-import ./values { Body, ErrorText, GroupId, MessageId, MessageKey, Queue, Receipt, ReplayId }
+import ./values { Body, GroupId, MessageId, MessageKey, Queue, Receipt, ReplayId, SentError }
 
 // One COLLECT stops taking messages once their bodies add up to this.
 pub const max_collected_bytes = 4 << 20
@@ -290,7 +290,7 @@ pub spec fn has_counted(
 
 // Files the message under its new error, and returns the group. It goes to the back of the line,
 // where no replay that has already started will reach it.
-pub fn report_failure(edit state: State, receipt: Receipt, error: ErrorText) -> GroupId {
+pub fn report_failure(edit state: State, receipt: Receipt, error: SentError) -> GroupId {
   claim if succeeds { state.is_intact_since(old state) }
   claim if succeeds { has_refiled(state, receipt, error, result, old state) }
   claim if (old state).is_valid() and is_good(receipt, old state) { succeeds }
@@ -300,7 +300,7 @@ pub fn report_failure(edit state: State, receipt: Receipt, error: ErrorText) -> 
   group = filing.group_for(edit state, message.queue, error)
   place = state.new_place()
   state.messages.put(receipt.message, Message { ..message, group, place, custody: :waiting })
-  state.new_errors.put(receipt.message, NewError { error })
+  state.new_errors.put(receipt.message, NewError { error: values.shortened(error) })
   state.remove_group_if_empty(message.group)
   if message.custody is :out(replay_id, _) { count_failure(edit state, replay_id, :error(group)) }
   finish_if_done(edit state, message.group)
@@ -312,7 +312,7 @@ pub fn report_failure(edit state: State, receipt: Receipt, error: ErrorText) -> 
 pub spec fn has_refiled(
   after: State,
   receipt: Receipt,
-  error: ErrorText,
+  error: SentError,
   group: GroupId,
   before: State,
 ) -> Bool {
@@ -322,6 +322,8 @@ pub spec fn has_refiled(
     and message.group == group
     and message.custody is :waiting
     and filing.is_group_for(after, group, message.queue, error)
+    and after.new_errors.row(id) is some(latest)
+    and values.is_kept_of(latest.error, error)
     and every other: MessageId { other == id or after.has_left_alone(other, before) }
     and every replay: ReplayId {
       if is_out_for(before, id, replay) {

@@ -2,7 +2,9 @@
 // it's read from a request or from the disk.
 
 pub const max_body_size = 1 << 20
-pub const max_error_size = 64 << 10
+pub const max_sent_error_size = 1 << 20
+pub const max_error_size = 64 << 10  // The most that's stored.
+const kept_at_each_end = 30_000
 
 // Ids count from 1, and are never reused.
 pub type MessageId = distinct Int
@@ -24,8 +26,34 @@ pub type MessageKey = Text where is_name(it)
 
 pub type Body = List<u8> where it.size <= max_body_size
 
-// This is kept as bytes, so that a message is never turned away for its error's encoding.
+// This is taken as bytes, so that a message is never turned away for its error's encoding.
+pub type SentError = List<u8> where it.size <= max_sent_error_size
+
+// What's stored of an error.
 pub type ErrorText = List<u8> where it.size <= max_error_size
+
+// A long stack trace has its cause at one end or the other, so both are kept.
+pub fn shortened(error: SentError) -> ErrorText {
+  claim is_kept_of(result, error)
+
+  if error.size <= max_error_size { return error }
+  concat([
+    error.first_items(kept_at_each_end),
+    "\n[{error.size - 2 * kept_at_each_end} bytes left out]\n",
+    error.last_items(kept_at_each_end),
+  ])
+}
+
+pub spec fn is_kept_of(kept: [u8], sent: [u8]) -> Bool {
+  if sent.size <= 65_536 {
+    kept == sent
+  } else {
+    kept
+      == sent[..30_000]
+        + "\n[{sent.size - 60_000} bytes left out]\n".bytes
+        + sent[sent.size - 30_000..]
+  }
+}
 
 // Why an engineer discarded something.
 pub type Reason = Text where is_reason(it)

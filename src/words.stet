@@ -1,7 +1,7 @@
 // Splits an error's text into words, and judges how likely each is to vary within one cause.
 import ./stack_frames
 
-// Only this much of an error is used to sort it. The message keeps all of it.
+// Only this much of an error is used to sort it.
 const max_words = 100
 const max_word_size = 100
 
