@@ -1,13 +1,17 @@
 """Starts the built server and talks to it, for the scripts beside this file."""
+import itertools
 import os
 import socket
 import subprocess
 import time
+import uuid
 from concurrent.futures import ThreadPoolExecutor
+from contextlib import contextmanager
 
 PORT = int(os.environ["PORT"])
 TOKENS = {"service": "service-token-for-tests", "engineer": "engineer-token-for-tests"}
 CLIENTS = 50
+LONGEST_CAUSE = (b"w" * 100 + b" ") * 100
 
 
 def start_server(folder="data", **settings):
@@ -23,6 +27,16 @@ def start_server(folder="data", **settings):
     )
     assert server.stdout.readline().startswith(b"listening on ")
     return server
+
+
+@contextmanager
+def server_with(memory, folder):
+    server = start_server(folder, STET_MEMORY=memory)
+    try:
+        yield
+    finally:
+        server.kill()
+        server.wait()
 
 
 def fields(line):
@@ -65,6 +79,22 @@ class Client:
 def in_parallel(work):
     with ThreadPoolExecutor(CLIENTS) as pool:
         return list(pool.map(lambda i: work(i, Client("service")), range(CLIENTS)))
+
+
+def fill_for_good():
+    """Each deposit makes a template of the largest size, in a queue of its own. The store frees
+    its buffers now and then, so this goes on until the server has stayed full through a pause."""
+
+    def fill(_, client):
+        for stored in itertools.count():
+            try:
+                client.deposit(uuid.uuid4(), "key", LONGEST_CAUSE, b"")
+            except AssertionError as rejection:
+                assert ": ERR full " in str(rejection)
+                return stored
+
+    while sum(in_parallel(fill)) > 0:
+        time.sleep(0.5)
 
 
 def run(step):

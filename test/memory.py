@@ -1,24 +1,11 @@
 #!/usr/bin/env python3
 """Runs the built server short of memory."""
-import itertools
 import os
 import time
-import uuid
-from contextlib import contextmanager
 
-from harness import CLIENTS, Client, fields, in_parallel, run, start_server
-
-LONGEST_CAUSE = (b"w" * 100 + b" ") * 100
-
-
-@contextmanager
-def server_with(memory, folder):
-    server = start_server(folder, STET_MEMORY=memory)
-    try:
-        yield
-    finally:
-        server.kill()
-        server.wait()
+from harness import (
+    CLIENTS, LONGEST_CAUSE, Client, fields, fill_for_good, in_parallel, run, server_with,
+)
 
 
 def drain_when_full():
@@ -44,22 +31,6 @@ def drain_when_full():
     ann.ask("DISCARD GROUP 1 flood")
     assert ann.listing("QUEUES") == []
     ann.deposit("flood", "again", b"oops", b"body")
-
-
-def fill_for_good():
-    """Each deposit makes a template of the largest size, in a queue of its own. The store frees
-    its buffers now and then, so this goes on until the server has stayed full through a pause."""
-
-    def fill(_, client):
-        for stored in itertools.count():
-            try:
-                client.deposit(uuid.uuid4(), "key", LONGEST_CAUSE, b"")
-            except AssertionError as rejection:
-                assert ": ERR full " in str(rejection)
-                return stored
-
-    while sum(in_parallel(fill)) > 0:
-        time.sleep(0.5)
 
 
 def collect_ordinary_bodies_when_full():
