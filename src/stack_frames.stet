@@ -2,16 +2,26 @@
 // by many paths, so frames play no part in sorting. A line that's in doubt is kept, since splitting
 // a cause does less harm than mixing two.
 
+const byte_order_mark = "\u{feff}"
+
 // Returns the lines that are neither frames nor the source code that Python indents below one.
-pub fn other_lines(error: Str) -> List<Str> {
-  var kept = List<Str>(), python_indent: Int? = none
-  for line in error.lines() {
+// An error may have a million lines, so they're never put in a list.
+pub fn other_lines(error: Str) -> Text {
+  var kept = "", python_indent: Int? = none, rest = error.trim_prefix(byte_order_mark)
+  while not rest.is_empty() {
+    (first, after) = rest.cut('\n')
+    line = if after is none { first } else { first.trim_suffix("\r") }
+    rest = after else ""
+
     indent = line.size - line.trim_start().size
     if python_indent is some(outer) and indent > outer { continue }
     text = line.trim()
     python_indent = if indent > 0 and is_python_frame(text) { indent } else { none }
     is_frame = python_indent is not none or (indent > 0 and is_other_frame(text))
-    if not is_frame and not is_marker(text) { kept.push(line) }
+    if not is_frame and not is_marker(text) {
+      kept.add(line)
+      kept.push('\n')
+    }
   }
 
   kept

@@ -35,13 +35,12 @@ const cause_words: Set<Text> = Set.of(
 )
 
 pub fn of_error(error: [u8]) -> List<Word> {
-  text = error.utf8_lossy()
-  lines = stack_frames.other_lines(text)
+  text = stack_frames.other_lines(error.utf8_lossy())
 
   // Elsewhere quotes surround data, but in JSON they surround the wording too.
-  quotes_hold_values = not has_json(lines.join("\n"))
+  quotes_hold_values = not has_json(text)
   var words = List<Word>()
-  for line in lines { add_words(edit words, line, quotes_hold_values) }
+  for line in text.split('\n') { add_words(edit words, line, quotes_hold_values) }
   words
 }
 
@@ -77,7 +76,7 @@ fn add_words(edit words: List<Word>, line: Str, quotes_hold_values: Bool) {
 fn quoted_value(text: Str) -> Str? {
   if not quotes.has(text[0]) { return none }
   closing = 1 + (try text.bytes[1..].find(text[0]))
-  if text[1..closing].split_in(spaces).any(word => names_a_cause(word.trim_chars(punctuation))) {
+  if any_piece(text[1..closing], spaces, word => names_a_cause(word.trim_chars(punctuation))) {
     return none
   }
 
@@ -156,7 +155,7 @@ fn names_a_cause(text: Str) -> Bool {
   is_constant = is_capitals and text.size >= 5 and (text.starts_with("E") or text.has('_'))
 
   // A Norwegian host's name doesn't say no.
-  is_constant or parts_of(text.trim_suffix(".no")).any(part => cause_words.has(part))
+  is_constant or any_piece(text.trim_suffix(".no"), name_joints, has_cause_word)
 }
 
 // Such a name isn't data even if it has a digit, as "psycopg2.errors.DiskFull" does.
@@ -168,24 +167,35 @@ fn is_exception_name(text: Str) -> Bool {
     and (text.ends_with("Error") or text.ends_with("Exception") or is_in_module_of_errors)
 }
 
-// Splits a name such as "card_declined", "not-found" or "SSLTimeout" into its words, in lower case.
-fn parts_of(name: Str) -> List<Text> {
-  var parts = List<Text>()
-  for piece in name.split_in(name_joints) {
-    var start = 0
-    for at in 1..=piece.size {
-      if at == piece.size or begins_part(piece, at) {
-        parts.push(piece[start..at].lower_ascii())
-        start = at
+// Looks at each part of a name such as "cardDeclined" or "SSLTimeout".
+fn has_cause_word(name: Str) -> Bool {
+  var start = 0
+  for at in 1..=name.size {
+    if at == name.size or begins_part(name, at) {
+      if at - start <= max_word_size and cause_words.has(name[start..at].lower_ascii()) {
+        return true
       }
+
+      start = at
     }
   }
 
-  parts
+  false
 }
 
 fn begins_part(name: Str, at: Int) -> Bool {
   name[at] is 'A'..='Z' and (name[at - 1] is 'a'..='z' or name.get(at + 1) is some('a'..='z'))
+}
+
+// This makes no list, as split_in would, since a text may have a million pieces.
+fn any_piece(text: Str, separators: AsciiSet, is_wanted: fn(Str) -> Bool) -> Bool {
+  var rest = text
+  while rest.find_in(separators) is some(end) {
+    if is_wanted(rest[..end]) { return true }
+    rest = rest[end + 1..]
+  }
+
+  is_wanted(rest)
 }
 
 // Words end up in listings, where a control character could end a line or drive a terminal.

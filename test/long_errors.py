@@ -24,7 +24,7 @@ def report_failure(client, n, way):
         assert client.deposit("orders", n, error_of(n), BODY)["message"] == str(n)
 
 
-def hand_out_and_fill():
+def hand_out():
     ann = Client("engineer")
     for n in range(1, MESSAGES + 1):
         ann.deposit("orders", n, b"oops", BODY)
@@ -32,8 +32,6 @@ def hand_out_and_fill():
     ann.ask(f"REPLAY 1 sample={MESSAGES} failure_limit=1000 lease=3600")
     while ann.collect("orders", 100):
         pass
-
-    fill_for_good()
 
 
 def fail_one_at_a_time():
@@ -69,8 +67,12 @@ def check_what_was_kept():
 
 
 with server_with("128M", "data"):
+    run(hand_out)
+
+# The restart empties the store's cache, which then grows while the server is full.
+with server_with("128M", "data"):
     for step in [
-        hand_out_and_fill,
+        fill_for_good,
         fail_one_at_a_time,
         fail_all_at_once,
         refuse_new_messages,
