@@ -9,6 +9,9 @@ import ./values { max_body_size, max_error_size }
 // The store's cache can still grow by 32 MB, and the largest request needs less than the rest.
 const max_kept_free = 64 << 20
 
+// The runtime keeps up to about 6 MB after a burst of requests, which doesn't count as long-lived.
+const min_slack = 8 << 20
+
 // The store would take rows until the runtime has begun to stop any request that needs more than a
 // little, and by then COLLECT and DISCARD don't fit.
 pub fn has_room_for_messages() -> Bool {
@@ -22,8 +25,10 @@ pub fn to_reserve_for(request: Request) -> Int {
   limit = runtime.read(:memory_limit) else return 0
   stored = runtime.read(:memory_long_lived) else return 0
 
-  // More than the stored data leaves would never be granted, and most requests need far less.
-  min(most_needed_by(request), max(limit / 3 * 2 - stored, 0))
+  // The listener grants nothing beyond three quarters of the limit, and most requests need far
+  // less.
+  grantable = limit / 4 * 3 - max(limit / 12, min_slack) - stored
+  min(most_needed_by(request), max(grantable, 0))
 }
 
 fn most_needed_by(request: Request) -> Int {
