@@ -14,13 +14,21 @@ None.
 8. A replay that's halted, canceled or finished never runs again.
 9. Once a DEPOSIT gets `OK`, no receipt that was given out before it can remove that message.
 10. One handing out counts at most once in its replay, however often and in whichever way its failure is reported.
+11. Every message in a rule's group has that rule's text in what's kept of its latest error.
+12. RESORT changes only a message's group and place in line. It never loses one, even in a crash, or alters a body, an error or a receipt.
+13. RESORT never adds a message to a running or paused replay, or takes one from it.
 
 ## Other rules that a user would notice
 - A DEPOSIT with the queue, key and body of a waiting message returns that message, and its error is ignored. With an unresolved message's queue and key and another body, it gets `ERR conflict`. Once the message has left, its key makes a new one.
-- A message moves to another group only when a FAIL or a second DEPOSIT reports a failure.
+- A message moves to another group only when a FAIL or a second DEPOSIT reports a failure, or by RESORT.
+- The white space that's dropped from the ends of a FIND's or a RULE's text is ASCII's, and its control characters are Unicode's. It needn't be UTF-8, since an error needn't be. It's then matched byte for byte, and listed with U+FFFD for the bytes that aren't.
+- The line `[N bytes left out]` is part of what's kept of a long error, so a text can match it.
+- FIND counts the messages as they were when it began, including those that are out.
+- RESORT works in steps, and each goes by the rules and replays that there are then. If the store fails once it has moved a message, the reply is `ERR unsure`.
+- RESORT skips a message whose group has a running or paused replay even if it's a later arrival, which that replay doesn't cover. No template learns from a skipped message.
 - A group lasts while it has messages. If its cause comes back after that, it gets a new id, which no replay has accepted.
 - If several templates could take an error, it goes to the one that would have the fewest masked words, then the fewest masked values, and then to the oldest.
-- A queue has at most 1,000 templates. An error that fits none of them then goes to the group `(unsorted)`, so no message is refused for its error.
+- A queue has at most 1,000 templates, and its rules' groups aren't among them. An error that no rule takes and that fits none of them then goes to the group `(unsorted)`, so no message is refused for its error.
 - A replay covers the messages that were waiting in its group when it started, oldest first. Later arrivals and its own failures wait for another replay.
 - A group has one running or paused replay at a time. After one has halted, an engineer may start another, with a new count of failures.
 - A failure whose cause has been accepted still counts toward the failure limit.
