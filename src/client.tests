@@ -6,6 +6,15 @@ pub const server_settings: List<Str> = [
   "ENGINEER_TOKENS=ann:engineer-token-for-tests",
 ]
 
+// The templates put these in groups 1, 1, 1, 2 and 3, which mixes two causes and splits a third.
+pub const five_errors: List<Str> = [
+  "upstream returned 429 for request r1",
+  "upstream returned 500 for request r2",
+  "upstream returned 429 for request r3",
+  "customer Ann has no address",
+  "customer Bo van Dijk has no address",
+]
+
 pub fn connect_service(connection: Str) {
   expect send(connection, "AUTH service service-token-for-tests") == "OK"
 }

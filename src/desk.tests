@@ -7,6 +7,7 @@ import ./protocol
 import ./queries
 import ./rejection { Rejection }
 import ./replays
+import ./search { Search }
 import ./state { State }
 
 pub type Desk { pub state: State = State.new(), pub now: Moment = Moment.epoch() }
@@ -46,6 +47,11 @@ fn Desk.respond(edit self, request: Str) -> List<u8> {
       var total = 0
       while @sweep(begun) is :removed(count) { total += count }
       commands.discard_reply(begun.discard, total)
+    }
+    :find(queue, text) => {
+      var search = Search(@state, queue, text)
+      while search.advanced(@state) is some(next) { search = next }
+      search.reply(@state)
     }
   }
 }

@@ -110,6 +110,7 @@ test "a service can't use an engineer's commands" {
       "DISCARD GROUP 1 why",
       "DISCARDS",
       "DISCARDED 1",
+      "FIND orders oops",
     ] {
       expect rejection(send("shop", request)) == "forbidden"
     }
@@ -337,6 +338,19 @@ test "an error of any size is sorted as it was sent, and its body is whole" (siz
 
 test "so is one at each limit" {
   expect_filed_by_every_request(each(60_000, 60_001, 65_536, 65_537, 1 << 20))
+}
+
+// ## Correcting the sorting
+
+test "a text needn't be UTF-8, and is matched byte for byte" {
+  with_server(() => {
+    for byte in [u8(0xe8), u8(0xe9)] {
+      _ = write_bytes("shop", concat(["DEPOSIT q {byte} 4 0\ncaf", [byte], "\n\n"]), 1s)
+    }
+
+    expect write_bytes("ann", concat(["FIND q caf", [0xe9], "\n"]), 1s).bytes()
+      == "OK 1 groups=1 matches=1\ngroup=1 matches=1 messages=2 cause=caf\u{fffd}\n"
+  })
 }
 
 // ## Clients that act at once

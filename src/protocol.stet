@@ -5,7 +5,7 @@ import ./pace { BatchSize, FailureLimit, Plan }
 import ./rejection { Rejection }
 import ./values {
   Body, DiscardId, GroupId, MessageId, MessageKey, Queue, Reason, Receipt, ReplayId, Role,
-  SentError, max_body_size, max_sent_error_size,
+  SentError, SoughtText, max_body_size, max_sent_error_size,
 }
 
 pub const max_line_size = 4_096
@@ -13,8 +13,12 @@ pub const max_line_size = 4_096
 pub type PayloadSize = Int where 0 <= it <= max(max_body_size, max_sent_error_size)
 type LeaseSeconds = Int where 1 <= it <= 24 * 60 * 60
 
-// A command is one change to the store, and discarding a group may take many.
-pub type Request = command(Command) | query(Query) | discard_group(group: GroupId, reason: Reason)
+// A command is one change to the store, and a query is one read. The others take many steps.
+pub type Request =
+  | command(Command)
+  | query(Query)
+  | discard_group(group: GroupId, reason: Reason)
+  | find(queue: Queue, text: SoughtText)
 
 pub type Command =
   | deposit(Deposit)
@@ -44,6 +48,12 @@ pub fn parse_sign_in(line: [u8]) -> (Role, Text)? {
 }
 
 pub fn parse<E>(line: [u8], read_payload: fn(PayloadSize) -> List<u8> fails E) -> Request {
+  (name, rest) = cut_word(line)
+  if name == "FIND" {
+    (queue, sought) = parse_queue_and_text(rest)
+    return :find(queue, sought)
+  }
+
   text = line.utf8() else fail Rejection.unknown
   words = text.words().list()
   match words[..] {
@@ -140,6 +150,19 @@ fn parse_accepted(option: Str) -> GroupId {
 
 fn parse_batch_size(word: Str) -> BatchSize {
   BatchSize.of(number(word)) else fail Rejection.arguments
+}
+
+// The text is the rest of the line, byte for byte, so it isn't split into words.
+fn parse_queue_and_text(arguments: [u8]) -> (Queue, SoughtText) {
+  (queue, text) = cut_word(arguments)
+  (parse_queue(queue.utf8_lossy()), SoughtText.of(text) else fail Rejection.arguments)
+}
+
+// Returns the first word and what follows it, with no white space around either.
+fn cut_word(line: [u8]) -> ([u8], [u8]) {
+  trimmed = line.trim()
+  size = trimmed.words().first()?.size else 0
+  (trimmed[..size], trimmed[size..].trim_start())
 }
 
 fn parse_reason(words: [Str]) -> Reason { Reason.of(words.join(" ")) else fail Rejection.arguments }

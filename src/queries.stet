@@ -4,7 +4,7 @@ import ./rejection { Rejection }
 import ./state { Message, Outcome, State }
 import ./values { DiscardId, GroupId, MessageId, Queue, ReplayId }
 
-const page_size = 100
+pub const page_size = 100
 
 pub fn run(state: State, query: Query) -> List<u8> {
   match query {

@@ -130,6 +130,8 @@ pub fn State.new_message_id(edit self) -> MessageId {
   MessageId(@messages_deposited)
 }
 
+pub fn State.last_message_id(self) -> MessageId { MessageId(@messages_deposited) }
+
 pub fn State.new_group_id(edit self) -> GroupId {
   @groups_made += 1
   GroupId(@groups_made)
@@ -159,6 +161,12 @@ pub fn State.message_for(self, receipt: Receipt) -> Message {
 
 pub fn State.letter(self, id: MessageId) -> Letter {
   @letters.get(id) else panic("every message has a letter")
+}
+
+pub fn State.latest_error(self, id: MessageId) -> ErrorText {
+  @new_errors.get(id)?.error
+    else @letters.read(id, letter => copy letter.error)
+    else panic("every message has a letter")
 }
 
 pub fn State.group(self, id: GroupId) -> Group { @groups.get(id) else fail Rejection.missing }

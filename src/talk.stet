@@ -2,6 +2,7 @@
 // only what's on disk.
 import error
 import net
+import tasks
 import server/listener { Connection }
 import server/rules
 import server/store
@@ -12,8 +13,9 @@ import ./memory
 import ./protocol { Command }
 import ./queries
 import ./rejection { Rejection }
+import ./search { Search }
 import ./state { database }
-import ./values { GroupId, Reason }
+import ./values { GroupId, Queue, Reason, SoughtText }
 
 pub const options: listener.Options = listener.Options {
   idle_timeout: 10m,
@@ -81,6 +83,7 @@ pub fn send_goodbye(socket: net.Conn, reason: listener.EndReason) {
 // Reads the rest of the request that begins with `line`, and returns the reply to it.
 fn respond(edit connection: Connection, caller: Caller, line: [u8]) -> List<u8> {
   claim before discard_group(_, _, by) { by.role is :engineer }
+  claim before find(_, _) { caller.role is :engineer }
   claim before queries.run(_, _) { caller.role is :engineer }
   claim before commands.run(_, command, _, _) { access.may_send(caller.role, :command(command)) }
 
@@ -92,6 +95,7 @@ fn respond(edit connection: Connection, caller: Caller, line: [u8]) -> List<u8> 
     :command(command) => run_command(command, caller)
     :query(query) => store.read_state(database.state(), state => queries.run(state, query))
     :discard_group(group, reason) => discard_group(group, reason, caller)
+    :find(queue, text) => find(queue, text)
   }
 }
 
@@ -133,6 +137,17 @@ fn discard_group(group: GroupId, reason: Reason, caller: Caller) -> List<u8> {
       :stopped(replay) => return commands.discard_reply(begun.discard, total, stopped_by: replay)
     }
   }
+}
+
+fn find(queue: Queue, text: SoughtText) -> List<u8> {
+  snapshot = database.state()
+  var search = Search(snapshot.value, queue, text)
+  while store.read_state(copy snapshot, state => search.advanced(state)) is some(next) {
+    search = next
+    _ = tasks.yield_now()
+  }
+
+  store.read_state(snapshot, state => search.reply(state))
 }
 
 // The line ending after a payload catches a client that counted its size wrongly.

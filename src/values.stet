@@ -62,6 +62,9 @@ fn is_reason(text: Str) -> Bool {
   1 <= text.size <= 1_000 and not text.char_list().any(c => c.is_unsafe_to_print())
 }
 
+// What FIND looks for in an error. Like an error, it needn't be UTF-8.
+pub type SoughtText = List<u8> where 1 <= it.size <= 200 and not it.utf8_lossy().has_controls()
+
 fn is_name(text: Str) -> Bool {
   1 <= text.size <= 200 and text.bytes.all(c => c is '!'..='~')
 }
