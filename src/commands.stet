@@ -3,8 +3,9 @@ import ./discards
 import ./filing
 import ./protocol { Command }
 import ./replays { Delivery }
+import ./sorting_rules
 import ./state { State }
-import ./values { DiscardId, MessageId, ReplayId }
+import ./values { DiscardId, MessageId, ReplayId, RuleId }
 
 // Returns the reply, without its last newline. `by` is the name on the client's token.
 pub fn run(edit state: State, command: Command, by: Str, now: Moment) -> List<u8> {
@@ -29,6 +30,8 @@ pub fn run(edit state: State, command: Command, by: Str, now: Moment) -> List<u8
     :cancel(replay) => replays.cancel(edit state, replay)
     :discard_message(id, reason) =>
       return discard_reply(discards.discard_message(edit state, id, reason, by, now), 1)
+    :rule(queue, text) => reply.add(" rule={sorting_rules.add(edit state, queue, text, by)}")
+    :unrule(id) => sorting_rules.remove(edit state, id)
   }
 
   reply.into_bytes()
@@ -70,6 +73,11 @@ spec fn has_carried_out(
       and discards.has_recorded(after, discard, reason, by, now, before)
       and reply == "OK discard={discard} messages=1".bytes
       and every other: MessageId { other == id or after.has_left_alone(other, before) }
+    :rule(queue, text) => after.differs_only_in_rules(before) and any id: RuleId {
+      sorting_rules.has_added(after, id, queue, text, by, before) and reply == "OK rule={id}".bytes
+    }
+    :unrule(id) =>
+      after.differs_only_in_rules(before) and sorting_rules.has_removed(after, id, before)
   }
 }
 

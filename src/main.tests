@@ -111,6 +111,9 @@ test "a service can't use an engineer's commands" {
       "DISCARDS",
       "DISCARDED 1",
       "FIND orders oops",
+      "RULE orders oops",
+      "RULES orders",
+      "UNRULE 1",
     ] {
       expect rejection(send("shop", request)) == "forbidden"
     }
@@ -341,6 +344,18 @@ test "so is one at each limit" {
 }
 
 // ## Correcting the sorting
+
+test "rules and their ids survive a power failure, and one too many leaves the connection open" {
+  with_server(() => {
+    for n in 1..=100 { expect send("ann", "RULE q text {n}") == "OK rule={n}" }
+    expect rejection(send("ann", "RULE q another")) == "limit"
+    expect send("ann", "UNRULE 100") == "OK"
+
+    cut_power_and_restart()
+    expect send("ann", "RULES q").starts_with("OK 99\nrule=99 group=none by=ann text=text 99\n")
+    expect send("ann", "RULE q text 100") == "OK rule=101"
+  })
+}
 
 test "a text needn't be UTF-8, and is matched byte for byte" {
   with_server(() => {

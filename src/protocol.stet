@@ -4,7 +4,7 @@ import ./filing { Deposit }
 import ./pace { BatchSize, FailureLimit, Plan }
 import ./rejection { Rejection }
 import ./values {
-  Body, DiscardId, GroupId, MessageId, MessageKey, Queue, Reason, Receipt, ReplayId, Role,
+  Body, DiscardId, GroupId, MessageId, MessageKey, Queue, Reason, Receipt, ReplayId, Role, RuleId,
   SentError, SoughtText, max_body_size, max_sent_error_size,
 }
 
@@ -30,6 +30,8 @@ pub type Command =
   | resume(replay: ReplayId, accept: List<GroupId>)
   | cancel(ReplayId)
   | discard_message(message: MessageId, reason: Reason)
+  | rule(queue: Queue, text: SoughtText)
+  | unrule(RuleId)
 
 pub type Query =
   | queues(after: Queue?)
@@ -40,6 +42,7 @@ pub type Query =
   | replays(before: ReplayId?)
   | discards(before: DiscardId?)
   | discarded(discard: DiscardId, after: MessageId)
+  | rules(Queue)
 
 // Parses a connection's first line, and returns the role and the token.
 pub fn parse_sign_in(line: [u8]) -> (Role, Text)? {
@@ -49,9 +52,9 @@ pub fn parse_sign_in(line: [u8]) -> (Role, Text)? {
 
 pub fn parse<E>(line: [u8], read_payload: fn(PayloadSize) -> List<u8> fails E) -> Request {
   (name, rest) = cut_word(line)
-  if name == "FIND" {
+  if name == "FIND" or name == "RULE" {
     (queue, sought) = parse_queue_and_text(rest)
-    return :find(queue, sought)
+    return if name == "FIND" { :find(queue, sought) } else { :command(:rule(queue, sought)) }
   }
 
   text = line.utf8() else fail Rejection.unknown
@@ -70,6 +73,8 @@ pub fn parse<E>(line: [u8], read_payload: fn(PayloadSize) -> List<u8> fails E) -
       :command(:discard_message(MessageId(number(message)), parse_reason(words[3..])))
     ["DISCARD", "GROUP", group, ..] =>
       :discard_group(GroupId(number(group)), parse_reason(words[3..]))
+    ["UNRULE", rule] => :command(:unrule(RuleId(number(rule))))
+    ["RULES", queue] => :query(:rules(parse_queue(queue)))
     ["STATUS", replay] => :query(:status(ReplayId(number(replay))))
     ["REPLAYS"] => :query(:replays(none))
     ["REPLAYS", before] => :query(:replays(ReplayId(number(before))))
@@ -93,7 +98,8 @@ pub fn parse<E>(line: [u8], read_payload: fn(PayloadSize) -> List<u8> fails E) -
 
 fn is_command(word: Str) -> Bool {
   word is "COLLECT" | "CONFIRM" | "REPLAY" | "PAUSE" | "RESUME" | "CANCEL" | "STATUS" | "QUEUES"
-    | "GROUPS" | "MESSAGES" | "SHOW" | "DISCARD" | "DISCARDS" | "DISCARDED" | "REPLAYS"
+    | "GROUPS" | "MESSAGES" | "SHOW" | "DISCARD" | "DISCARDS" | "DISCARDED" | "REPLAYS" | "RULES"
+    | "UNRULE"
 }
 
 fn parse_deposit<E>(

@@ -15,6 +15,7 @@ pub fn run(state: State, query: Query) -> List<u8> {
     :discards(before) => listing(discards(state, before))
     :discarded(discard, after) => listing(discarded(state, discard, after))
     :replays(before) => listing(replays(state, before))
+    :rules(queue) => listing(rules(state, queue))
     :status(id) => "OK {describe_replay(state, id)}".into_bytes()
   }
 }
@@ -45,6 +46,13 @@ fn groups(state: State, queue: Queue, skip: Int) -> List<Text> {
   ids.sorted_by(id => -state.group_size(id))[skip..].first_items(page_size).map(id => {
     replay = state.open_replay(id).map(open => "{open}") else "none"
     "group={id} messages={state.group_size(id)} replay={replay} cause={state.group(id).cause()}"
+  })
+}
+
+fn rules(state: State, queue: Queue) -> List<Text> {
+  state.rules_of(queue).map(id => {
+    rule = state.rule(id)
+    "rule={id} group=none by={rule.by} text={rule.text.utf8_lossy()}"
   })
 }
 

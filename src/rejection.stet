@@ -16,4 +16,5 @@ pub table Rejection | closes: Bool | explanation: Str {
   stale             | false        | "that receipt isn't the message's latest, or has been used"
   out               | false        | "a consumer has that message, or all of that group's"
   ended             | false        | "that replay has ended"
+  limit             | false        | "that queue has as many rules as it may"
 }

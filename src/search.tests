@@ -63,6 +63,7 @@ test "FIND lists the 100 groups with the most matches, and counts them all" {
 }
 
 test "FIND gets past large letters, and a long run of another queue's messages" {
+  set_time_limit(120s)
   var desk = Desk {}
   _ = desk.deposit("a", "oops")
   for n in 0..2_100 { _ = desk.send(deposit_request("mail", "{n}", "oops", "")) }

@@ -8,6 +8,7 @@ import ./rejection { Rejection }
 import ./templates { Template }
 import ./values {
   Body, DiscardId, ErrorText, GroupId, MessageId, MessageKey, Queue, Reason, Receipt, ReplayId,
+  RuleId, SoughtText,
 }
 
 // Other writes wait for a change, and only a small one gets through when memory is full, which is
@@ -69,6 +70,15 @@ pub GroupIndexes is store.Indexes<GroupId, Group> {
   }
 }
 
+// An engineer's word that a queue's errors with this text belong together.
+pub data Rule { queue: Queue, text: SoughtText, by: Text }
+
+pub data RuleIndexes { queue: store.Index<Queue> }
+
+pub RuleIndexes is store.Indexes<RuleId, Rule> {
+  fn add_keys(edit self, _id: RuleId, rule: Rule) { @queue.add(rule.queue) }
+}
+
 // A replay covers the messages that were in line in its group when it started.
 pub data Replay {
   queue: Queue,
@@ -108,6 +118,7 @@ pub type State {
   pub new_errors: store.Table<MessageId, NewError, store.OnDisk> = store.Table(),
   pub messages: store.Table<MessageId, Message, store.InMemory, MessageIndexes> = store.Table(),
   pub groups: store.Table<GroupId, Group, store.InMemory, GroupIndexes> = store.Table(),
+  pub sorting_rules: store.Table<RuleId, Rule, store.InMemory, RuleIndexes> = store.Table(),
   pub replays: store.Table<ReplayId, Replay, store.InMemory, ReplayIndexes> = store.Table(),
   pub readonly outcomes: store.Table<MessageId, Outcome, store.OnDisk, OutcomeIndexes> =
     store.Table(),
@@ -115,6 +126,7 @@ pub type State {
   pub readonly last_place: Place = Place(0),
   messages_deposited: Int = 0,
   groups_made: Int = 0,
+  rules_made: Int = 0,
 }
 
 pub State is store.Tables
@@ -135,6 +147,11 @@ pub fn State.last_message_id(self) -> MessageId { MessageId(@messages_deposited)
 pub fn State.new_group_id(edit self) -> GroupId {
   @groups_made += 1
   GroupId(@groups_made)
+}
+
+pub fn State.new_rule_id(edit self) -> RuleId {
+  @rules_made += 1
+  RuleId(@rules_made)
 }
 
 pub fn State.new_replay_id(self) -> ReplayId { ReplayId(@replays.size() + 1) }
@@ -174,6 +191,13 @@ pub fn State.group(self, id: GroupId) -> Group { @groups.get(id) else fail Rejec
 pub fn State.group_size(self, id: GroupId) -> Int { @messages.count_by(it => it.group, id) }
 
 pub fn Group.cause(self) -> Text { @template?.text() else "(unsorted)" }
+
+pub fn State.rule(self, id: RuleId) -> Rule { @sorting_rules.get(id) else fail Rejection.missing }
+
+// The newest come first.
+pub fn State.rules_of(self, queue: Queue) -> List<RuleId> {
+  @sorting_rules.all_with_key(it => it.queue, queue).reversed().keys()
+}
 
 pub fn State.replay(self, id: ReplayId) -> Replay { @replays.get(id) else fail Rejection.missing }
 
@@ -235,4 +259,8 @@ pub fn State.remove_group_if_empty(edit self, id: GroupId) {
 
 pub spec fn State.differs_only_in_groups(self, before: State) -> Bool {
   identical(self, State { ..before, groups: @groups, groups_made: @groups_made })
+}
+
+pub spec fn State.differs_only_in_rules(self, before: State) -> Bool {
+  identical(self, State { ..before, sorting_rules: @sorting_rules, rules_made: @rules_made })
 }

@@ -11,6 +11,7 @@ pub type MessageId = distinct Int
 pub type GroupId = distinct Int
 pub type ReplayId = distinct Int
 pub type DiscardId = distinct Int
+pub type RuleId = distinct Int
 
 // Names one handing out of one message, and is written as in "17.2".
 pub data Receipt { message: MessageId, attempt: Int }
@@ -62,7 +63,7 @@ fn is_reason(text: Str) -> Bool {
   1 <= text.size <= 1_000 and not text.char_list().any(c => c.is_unsafe_to_print())
 }
 
-// What FIND looks for in an error. Like an error, it needn't be UTF-8.
+// What FIND or a rule looks for in an error. Like an error, it needn't be UTF-8.
 pub type SoughtText = List<u8> where 1 <= it.size <= 200 and not it.utf8_lossy().has_controls()
 
 fn is_name(text: Str) -> Bool {
