@@ -1,9 +1,10 @@
 // Takes messages in, and files each under the group for its error.
 import ./rejection { Rejection }
 import ./replays
-import ./state { Group, Letter, Message, State }
+import ./sorting_rules
+import ./state { Group, GroupRule, Letter, Message, State }
 import ./templates { Template }
-import ./values { Body, GroupId, MessageId, MessageKey, Queue, Receipt, SentError }
+import ./values { Body, ErrorText, GroupId, MessageId, MessageKey, Queue, Receipt, SentError }
 import ./words { Word }
 
 // Filing compares an error with each of its queue's templates, so this limits that work.
@@ -31,9 +32,10 @@ pub fn deposit(edit state: State, deposit: Deposit, now: Moment) -> (MessageId, 
     return (id, replays.report_failure(edit state, receipt, error))
   }
 
-  group = group_for(edit state, queue, error)
+  kept = values.shortened(error)
+  group = group_for(edit state, queue, error, kept)
   id = state.new_message_id()
-  state.letters.insert(id, Letter { error: values.shortened(error), body, deposited_at: now })
+  state.letters.insert(id, Letter { error: kept, body, deposited_at: now })
   state.messages.insert(id, Message { queue, key, group, place: state.new_place() })
   (id, group)
 }
@@ -57,7 +59,7 @@ pub spec fn has_stored(
     and every other: MessageId { other == id or after.has_left_alone(other, before) }
     and match before.messages.row(id) {
       none => values.is_kept_of(letter.error, deposit.error)
-        and is_group_for(after, group, deposit.queue, deposit.error)
+        and is_group_for(after, group, deposit.queue, deposit.error, letter.error)
         and identical(after.replays, before.replays)
       some(earlier) if earlier.custody is :waiting => identical(after, before)
       some(earlier) => replays.has_refiled(
@@ -77,49 +79,73 @@ spec fn conflicts_with(state: State, id: MessageId, deposit: Deposit) -> Bool {
     and state.letters.row(id)?.body != deposit.body
 }
 
-// The group is one of the queue's, and either its template fits the error or it's the unsorted one.
-pub spec fn is_group_for(state: State, id: GroupId, queue: Queue, error: SentError) -> Bool {
+// The group is one of the queue's, and is that of the newest rule that would take the error. If
+// none would, either its template fits the error or it's the unsorted one.
+pub spec fn is_group_for(
+  state: State,
+  id: GroupId,
+  queue: Queue,
+  error: SentError,
+  kept: ErrorText,
+) -> Bool {
   state.groups.row(id) is some(group)
     and group.queue == queue
+    and sorting_rules.is_rule_for(state, group.rule, queue, kept)
     and if group.template is some(template) { template.fits(words.of_error(error)) }
 }
 
-// Returns the group for an error, after widening its template or making a new one if need be.
-pub fn group_for(edit state: State, queue: Queue, error: SentError) -> GroupId {
-  claim is_group_for(state, result, queue, error)
-  claim if (old state).groups.row(result) is some(group) { group.queue == queue }
+// Returns the group for an error, after widening its template or making a new one if need be. Rules
+// go by what's kept of it, so that an engineer can see their text there.
+pub fn group_for(edit state: State, queue: Queue, error: SentError, kept: ErrorText) -> GroupId {
+  claim is_group_for(state, result, queue, error, kept)
+  claim if (old state).groups.row(result) is some(group) {
+    group.queue == queue and state.groups.row(result) is some(later) and later.rule == group.rule
+  }
+
   claim state.groups.differs_only_at(old state.groups, result)
   claim state.differs_only_in_groups(old state)
   claim state.has_reused_nothing_since(old state)
 
+  if sorting_rules.rule_for(state, queue, kept) is some(rule) {
+    return group_of_rule(edit state, queue, rule)
+  }
+
   error_words = words.of_error(error)
   if closest_template(state, queue, error_words) is some((id, template)) {
     if state.groups.get(id)?.template != some(template) {
-      state.groups.put(id, Group { queue, template })
+      state.groups.put(id, Group { queue, template, rule: none })
     }
 
     return id
   }
 
-  unsorted = state.groups.find(it => it.unsorted, queue).map(((id, _)) => id)
-  template_count = state.groups.count_by(it => it.queue, queue)
-    - if unsorted is none { 0 } else { 1 }
-  if template_count < max_templates_per_queue {
+  if state.groups.count_by(it => it.templated, queue) < max_templates_per_queue {
     return add_group(edit state, Group { queue, template: Template(error_words) })
   }
 
+  unsorted = state.groups.find(it => it.unsorted, queue).map(((id, _)) => id)
   unsorted else add_group(edit state, Group { queue, template: none })
+}
+
+fn group_of_rule(edit state: State, queue: Queue, rule: GroupRule) -> GroupId {
+  wanted = Group { queue, template: none, rule }
+  (id, group) = state.groups.find(it => it.rule, rule.id) else return add_group(edit state, wanted)
+  if group != wanted { panic("a rule's id is never reused") }
+  id
 }
 
 // Returns the group whose template is least vague once it fits the error, and that template. The
 // older group wins a tie.
 fn closest_template(state: State, queue: Queue, error: [Word]) -> (GroupId, Template)? {
   claim if result is some((id, template)) {
-    state.groups.row(id)?.queue == queue and template.fits(error)
+    state.groups.row(id) is some(group)
+      and group.queue == queue
+      and group.rule is none
+      and template.fits(error)
   }
 
   var closest: (GroupId, Template)? = none
-  for id in state.groups.all_with_key(it => it.queue, queue).keys() {
+  for id in state.groups.all_with_key(it => it.templated, queue).keys() {
     some(some(widened)) =
       state.groups.read(id, group => group.template?.widened(error)) else continue
     if closest is some((_, best)) and best.vagueness() <= widened.vagueness() { continue }

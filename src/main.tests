@@ -365,6 +365,13 @@ test "a text needn't be UTF-8, and is matched byte for byte" {
 
     expect write_bytes("ann", concat(["FIND q caf", [0xe9], "\n"]), 1s).bytes()
       == "OK 1 groups=1 matches=1\ngroup=1 matches=1 messages=2 cause=caf\u{fffd}\n"
+    expect write_bytes("ann", concat(["RULE q ", [0xe9], "\n"]), 1s).bytes() == "OK rule=1\n"
+    for (byte, expected) in [(u8(0xe8), "3 1"), (u8(0xe9), "4 2")] {
+      reply = write_bytes("shop", concat(["DEPOSIT q b{byte} 4 0\ncaf", [byte], "\n\n"]), 1s)
+      expect fields(reply.bytes().utf8_lossy(), "message group") == expected
+    }
+
+    expect send("ann", "RULES q") == "OK 1\nrule=1 group=2 by=ann text=\u{fffd}"
   })
 }
 

@@ -50,9 +50,9 @@ fn groups(state: State, queue: Queue, skip: Int) -> List<Text> {
 }
 
 fn rules(state: State, queue: Queue) -> List<Text> {
-  state.rules_of(queue).map(id => {
-    rule = state.rule(id)
-    "rule={id} group=none by={rule.by} text={rule.text.utf8_lossy()}"
+  state.rules_of(queue).map(((id, rule)) => {
+    group = state.groups.find(it => it.rule, id).map(((found, _)) => "{found}") else "none"
+    "rule={id} group={group} by={rule.by} text={rule.text.utf8_lossy()}"
   })
 }
 

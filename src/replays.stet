@@ -297,10 +297,11 @@ pub fn report_failure(edit state: State, receipt: Receipt, error: SentError) -> 
   claim if succeeds { state.has_counted_handouts_since(old state) }
 
   message = state.message_for(receipt)
-  group = filing.group_for(edit state, message.queue, error)
+  kept = values.shortened(error)
+  group = filing.group_for(edit state, message.queue, error, kept)
   place = state.new_place()
   state.messages.put(receipt.message, Message { ..message, group, place, custody: :waiting })
-  state.new_errors.put(receipt.message, NewError { error: values.shortened(error) })
+  state.new_errors.put(receipt.message, NewError { error: kept })
   state.remove_group_if_empty(message.group)
   if message.custody is :out(replay_id, _) { count_failure(edit state, replay_id, :error(group)) }
   finish_if_done(edit state, message.group)
@@ -321,8 +322,8 @@ pub spec fn has_refiled(
     and after.messages.row(id) is some(message)
     and message.group == group
     and message.custody is :waiting
-    and filing.is_group_for(after, group, message.queue, error)
     and after.new_errors.row(id) is some(latest)
+    and filing.is_group_for(after, group, message.queue, error, latest.error)
     and values.is_kept_of(latest.error, error)
     and every other: MessageId { other == id or after.has_left_alone(other, before) }
     and every replay: ReplayId {

@@ -1,7 +1,7 @@
 // An engineer's rules, each of which says that the errors with some text belong together.
 import ./rejection { Rejection }
-import ./state { Rule, State }
-import ./values { Queue, RuleId, SoughtText }
+import ./state { GroupRule, Rule, State }
+import ./values { ErrorText, Queue, RuleId, SoughtText }
 
 const max_rules_per_queue = 100
 
@@ -9,9 +9,9 @@ const max_rules_per_queue = 100
 pub fn add(edit state: State, queue: Queue, text: SoughtText, by: Str) -> RuleId {
   claim if succeeds { has_added(state, result, queue, text, by, old state) }
 
-  ids = state.rules_of(queue)
-  if ids.first_where(id => state.rule(id).text == text) is some(id) { return id }
-  if ids.size >= max_rules_per_queue { fail Rejection.limit }
+  rules = state.rules_of(queue)
+  if rules.first_where(((_, rule)) => rule.text == text) is some((id, _)) { return id }
+  if rules.size >= max_rules_per_queue { fail Rejection.limit }
 
   id = state.new_rule_id()
   state.sorting_rules.insert(id, Rule { queue, text, by })
@@ -54,4 +54,29 @@ pub fn remove(edit state: State, id: RuleId) {
 pub spec fn has_removed(after: State, id: RuleId, before: State) -> Bool {
   after.sorting_rules.row(id) is none
     and after.sorting_rules.differs_only_at(before.sorting_rules, id)
+}
+
+// Returns the newest of the queue's rules whose text the error has.
+pub fn rule_for(state: State, queue: Queue, error: ErrorText) -> GroupRule? {
+  claim is_rule_for(state, result, queue, error)
+
+  for (id, rule) in state.rules_of(queue) {
+    if error.contains(rule.text) { return GroupRule { id, text: rule.text } }
+  }
+
+  none
+}
+
+// This rule would take the error, and no newer one would. If it's none, no rule would.
+pub spec fn is_rule_for(state: State, chosen: GroupRule?, queue: Queue, error: [u8]) -> Bool {
+  match chosen {
+    some(rule) => state.sorting_rules.row(rule.id)?.text == rule.text
+      and would_take(state, rule.id, queue, error)
+      and every id: RuleId { id <= rule.id or not would_take(state, id, queue, error) }
+    none => every id: RuleId { not would_take(state, id, queue, error) }
+  }
+}
+
+spec fn would_take(state: State, id: RuleId, queue: Queue, error: [u8]) -> Bool {
+  state.sorting_rules.row(id) is some(rule) and rule.queue == queue and error.contains(rule.text)
 }

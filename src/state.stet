@@ -57,16 +57,31 @@ pub MessageIndexes is store.Indexes<MessageId, Message> {
   }
 }
 
-// The messages of one queue that failed in the same way. The group with no template takes what
-// fits no other, once the queue has too many groups.
-pub data Group { queue: Queue, template: Template? }
+// The messages of one queue that failed in the same way. The group with no template and no rule
+// takes what fits no other, once the queue has too many templates.
+pub data Group { queue: Queue, template: Template?, rule: GroupRule? = none }
+  where template is none or rule is none
 
-pub data GroupIndexes { queue: store.Index<Queue>, unsorted: store.Index<Queue> }
+// A group has its own copy of the text, since it may outlast its rule.
+pub data GroupRule { id: RuleId, text: SoughtText }
+
+pub data GroupIndexes {
+  queue: store.Index<Queue>,
+  templated: store.Index<Queue>,
+  unsorted: store.Index<Queue>,
+  rule: store.Index<RuleId>,
+}
 
 pub GroupIndexes is store.Indexes<GroupId, Group> {
   fn add_keys(edit self, _id: GroupId, group: Group) {
     @queue.add(group.queue)
-    if group.template is none { @unsorted.add_unique(group.queue) }
+    if group.rule is some(rule) {
+      @rule.add_unique(rule.id)
+    } else if group.template is none {
+      @unsorted.add_unique(group.queue)
+    } else {
+      @templated.add(group.queue)
+    }
   }
 }
 
@@ -190,13 +205,14 @@ pub fn State.group(self, id: GroupId) -> Group { @groups.get(id) else fail Rejec
 
 pub fn State.group_size(self, id: GroupId) -> Int { @messages.count_by(it => it.group, id) }
 
-pub fn Group.cause(self) -> Text { @template?.text() else "(unsorted)" }
-
-pub fn State.rule(self, id: RuleId) -> Rule { @sorting_rules.get(id) else fail Rejection.missing }
+pub fn Group.cause(self) -> Text {
+  if @rule is some(rule) { return "(rule {rule.id}) {rule.text.utf8_lossy()}" }
+  @template?.text() else "(unsorted)"
+}
 
 // The newest come first.
-pub fn State.rules_of(self, queue: Queue) -> List<RuleId> {
-  @sorting_rules.all_with_key(it => it.queue, queue).reversed().keys()
+pub fn State.rules_of(self, queue: Queue) -> List<(RuleId, Rule)> {
+  @sorting_rules.all_with_key(it => it.queue, queue).reversed().to_list()
 }
 
 pub fn State.replay(self, id: ReplayId) -> Replay { @replays.get(id) else fail Rejection.missing }
