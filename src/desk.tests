@@ -7,6 +7,7 @@ import ./protocol
 import ./queries
 import ./rejection { Rejection }
 import ./replays
+import ./resort { Resort }
 import ./search { Search }
 import ./state { State }
 
@@ -53,12 +54,22 @@ fn Desk.respond(edit self, request: Str) -> List<u8> {
       while search.advanced(@state) is some(next) { search = next }
       search.reply(@state)
     }
+    :resort(queue) => {
+      var progress = Resort(@state, queue)
+      while @resort(progress) is some(next) { progress = next }
+      progress.reply()
+    }
   }
 }
 
 // Takes one step of a group's discard.
 pub fn Desk.sweep(edit self, begun: discards.Sweep) -> discards.Step {
   @change((state, now) => discards.sweep(edit state, begun, now))
+}
+
+// Takes one step of a RESORT.
+pub fn Desk.resort(edit self, progress: Resort) -> Resort? {
+  @change((state, _) => resort.step(edit state, progress)) catch e { panic("rejected: {e.name}") }
 }
 
 // Deposits a message in the queue "orders", with a body that's made from its key.

@@ -19,6 +19,7 @@ pub type Request =
   | query(Query)
   | discard_group(group: GroupId, reason: Reason)
   | find(queue: Queue, text: SoughtText)
+  | resort(Queue)
 
 pub type Command =
   | deposit(Deposit)
@@ -74,6 +75,7 @@ pub fn parse<E>(line: [u8], read_payload: fn(PayloadSize) -> List<u8> fails E) -
     ["DISCARD", "GROUP", group, ..] =>
       :discard_group(GroupId(number(group)), parse_reason(words[3..]))
     ["UNRULE", rule] => :command(:unrule(RuleId(number(rule))))
+    ["RESORT", queue] => :resort(parse_queue(queue))
     ["RULES", queue] => :query(:rules(parse_queue(queue)))
     ["STATUS", replay] => :query(:status(ReplayId(number(replay))))
     ["REPLAYS"] => :query(:replays(none))
@@ -99,7 +101,7 @@ pub fn parse<E>(line: [u8], read_payload: fn(PayloadSize) -> List<u8> fails E) -
 fn is_command(word: Str) -> Bool {
   word is "COLLECT" | "CONFIRM" | "REPLAY" | "PAUSE" | "RESUME" | "CANCEL" | "STATUS" | "QUEUES"
     | "GROUPS" | "MESSAGES" | "SHOW" | "DISCARD" | "DISCARDS" | "DISCARDED" | "REPLAYS" | "RULES"
-    | "UNRULE"
+    | "UNRULE" | "RESORT"
 }
 
 fn parse_deposit<E>(

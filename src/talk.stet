@@ -13,6 +13,7 @@ import ./memory
 import ./protocol { Command }
 import ./queries
 import ./rejection { Rejection }
+import ./resort { Resort }
 import ./search { Search }
 import ./state { database }
 import ./values { GroupId, Queue, Reason, SoughtText }
@@ -84,6 +85,7 @@ pub fn send_goodbye(socket: net.Conn, reason: listener.EndReason) {
 fn respond(edit connection: Connection, caller: Caller, line: [u8]) -> List<u8> {
   claim before discard_group(_, _, by) { by.role is :engineer }
   claim before find(_, _) { caller.role is :engineer }
+  claim before resort_queue(_) { caller.role is :engineer }
   claim before queries.run(_, _) { caller.role is :engineer }
   claim before commands.run(_, command, _, _) { access.may_send(caller.role, :command(command)) }
 
@@ -96,6 +98,7 @@ fn respond(edit connection: Connection, caller: Caller, line: [u8]) -> List<u8> 
     :query(query) => store.read_state(database.state(), state => queries.run(state, query))
     :discard_group(group, reason) => discard_group(group, reason, caller)
     :find(queue, text) => find(queue, text)
+    :resort(queue) => resort_queue(queue)
   }
 }
 
@@ -148,6 +151,22 @@ fn find(queue: Queue, text: SoughtText) -> List<u8> {
   }
 
   store.read_state(snapshot, state => search.reply(state))
+}
+
+// Each step is a change of its own. If one fails, the rest of the messages stay where they are.
+fn resort_queue(queue: Queue) -> List<u8> {
+  var progress = Resort(database.state().value, queue)
+  loop {
+    next = database.change(rules.no_caller(), (state, tx) => {
+      tx.allow_when_full()
+      resort.step(edit state, progress)
+    }) catch error.Error(failure) {
+      fail if progress.moved > 0 { failure.as_partly_done() } else { failure }
+    }
+
+    progress = next else return progress.reply()
+    _ = tasks.yield_now()  // A step that moves nothing doesn't wait for the disk.
+  }
 }
 
 // The line ending after a payload catches a client that counted its size wrongly.
