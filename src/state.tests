@@ -16,6 +16,12 @@ fn mid_replay() -> State {
   desk.state
 }
 
+fn after_cancel() -> State {
+  var state = mid_replay()
+  state.edit_pace(pace => pace.cancel())
+  state
+}
+
 // Returns the name of the rule that this edit breaks, or "" if it's allowed.
 fn broken_by(make_edit: fn(edit State) fails Rejection, start: State? = none) -> Text {
   before = start else mid_replay()
@@ -40,6 +46,11 @@ fn State.send_out(edit self, id: MessageId) {
   })
 }
 
+fn State.move_to(edit self, group: GroupId, id: MessageId) {
+  place = @new_place()
+  @edit_message(id, it => { it = Message { ..it, group, place } })
+}
+
 fn State.discard_under_new_record(edit self, id: MessageId, group: GroupId) {
   at = Moment.epoch()
   record = Discard { queue: "orders", group, cause: "oops", reason: "why", by: "ann", at }
@@ -61,8 +72,8 @@ test "a message can't be in another queue's group, or change its queue" {
   for (queue, expected) in [(Queue("mail"), rule), (Queue("orders"), "")] {
     expect broken_by(state => {
       state.groups.put(GroupId(2), Group { queue, template: none })
-      state.edit_message(waiting, it => { it.group = GroupId(2) })
-    }) == expected
+      state.move_to(GroupId(2), waiting)
+    }, after_cancel()) == expected
   }
 }
 
@@ -88,9 +99,7 @@ test "a discard can't take from another group, or go on under a replay" {
 
   earlier: Ending = :discarded(DiscardId(1))
   expect broken_by(state => state.resolve(waiting, earlier, Moment.epoch())) == rule
-  var canceled = mid_replay()
-  canceled.edit_pace(pace => pace.cancel())
-  expect broken_by(state => state.resolve(waiting, earlier, Moment.epoch()), canceled) == ""
+  expect broken_by(state => state.resolve(waiting, earlier, Moment.epoch()), after_cancel()) == ""
 }
 
 test "a record can't be removed" {
@@ -169,4 +178,52 @@ test "a message can't go out without being counted" {
     state.send_out(waiting)
     state.edit_pace(pace => pace.hand_out(1))
   }) == ""
+}
+
+fn group_of_rule(text: Str) -> Group {
+  Group {
+    queue: "orders",
+    template: none,
+    rule: GroupRule { id: RuleId(1), text: copy text.bytes },
+  }
+}
+
+test "a message can't be in a rule's group without its text" {
+  rule = "every message in a rule's group has that rule's text"
+  var before = after_cancel()
+  before.groups.put(GroupId(2), group_of_rule("oops"))
+  before.move_to(GroupId(2), waiting)
+  for (text, expected) in [("oop", ""), ("Oops", rule)] {
+    expect broken_by(state => {
+      state.groups.put(GroupId(2), group_of_rule(text))
+      state.move_to(GroupId(2), waiting)
+    }, after_cancel()) == expected
+  }
+
+  for (error, expected) in [("oops again", ""), ("disk full", rule)] {
+    latest = NewError { error: copy error.bytes }
+    expect broken_by(state => state.new_errors.put(waiting, latest), copy before) == expected
+  }
+
+  expect broken_by(state => state.groups.put(GroupId(2), group_of_rule("disk")), copy before)
+    == rule
+}
+
+test "a message can't be moved out of an open replay, or into one's reach" {
+  rule = "a message that moves joins no replay, and is taken from none"
+  var before = mid_replay()
+  if each(true, false) { before.edit_pace(pace => pace.pause()) }
+  before.groups.put(GroupId(2), group_of_rule("oops"))
+  expect broken_by(state => state.move_to(GroupId(2), waiting), copy before) == rule
+
+  before.edit_pace(pace => pace.cancel())
+  expect broken_by(state => state.move_to(GroupId(2), waiting), copy before) == ""
+  expect broken_by(
+    state => state.edit_message(waiting, it => { it.group = GroupId(2) }),
+    copy before,
+  ) == rule
+  expect broken_by(state => {
+    state.move_to(GroupId(2), waiting)
+    state.edit_message(waiting, it => { it.attempts += 1 })
+  }, copy before) == rule
 }

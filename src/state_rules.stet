@@ -65,6 +65,18 @@ pub State is saved_state.Stored {
     )
     proved require counts_handouts
 
+    has_texts = tx.keeps_rule(
+      "every message in a rule's group has that rule's text",
+      rule_groups_have_texts(before, after),
+    )
+    proved require has_texts
+
+    spares_replays = tx.keeps_rule(
+      "a message that moves joins no replay, and is taken from none",
+      moves_spare_replays(before, after),
+    )
+    proved require spares_replays
+
     // Only the tests that break a rule on purpose skip this.
     if not tx.skips_proof {
       proved require if before.is_valid() { after.is_valid() }
@@ -196,6 +208,43 @@ fn handouts_are_counted(before: State, after: State) -> Bool {
     totals_before: before.replays,
     total: replay => replay.pace.out,
   )
+}
+
+// This could be broken by filing a message, by giving it a new error, or by changing a group's
+// rule.
+fn rule_groups_have_texts(before: State, after: State) -> Bool {
+  after.messages.all_changes(
+    before.messages,
+    (id, was, now) => was?.group == now?.group or after.has_text_of_its_group(id),
+  )
+    and after.new_errors.all_changes(
+      before.new_errors,
+      (id, _, _) => after.has_text_of_its_group(id),
+    )
+    and after.groups.all_changes(before.groups, (_, was, now) => {
+      (some(earlier), some(later)) = (was, now) else return true
+      later.rule == earlier.rule
+    })
+}
+
+fn State.has_text_of_its_group(self, id: MessageId) -> Bool {
+  message = @messages.get(id) else return true
+  some(some(rule)) = @groups.read(message.group, group => copy group.rule) else return true
+  @latest_error(id).contains(rule.text)
+}
+
+// A message moves only to the back of a line. Unless that's for a failure, which changes its
+// custody, nothing else about it changes, and its group had no running or paused replay.
+fn moves_spare_replays(before: State, after: State) -> Bool {
+  after.messages.all_changes(before.messages, (_, was, now) => {
+    (some(earlier), some(later)) = (was, now) else return true
+    if later.group == earlier.group and later.place == earlier.place { return true }
+    has_failed = earlier.custody is not :waiting and later.custody != earlier.custody
+    later.place > before.last_place
+      and (has_failed
+        or (later == Message { ..earlier, group: later.group, place: later.place }
+          and before.open_replay(earlier.group) is none))
+  })
 }
 
 // ## The same rules, for claims
