@@ -7,15 +7,22 @@ import ./values { GroupId }
 
 type Cause = timeout | refused | corrupt  // Each one's name is its error text.
 
+// What a group stands for.
+type Heading = template(Cause) | rule(Int)
+
+// Most of these are in two causes' names, so rules overlap.
+const rule_texts: List<Str> = ["t", "e", "r", "out"]
+
 type ModelMessage {
   cause: Cause,
+  heading: Heading,
   attempts: Int = 0,
   out_for: Int? = none,  // The index of its replay.
   may_answer: Bool = false,
 }
 
 type ModelReplay {
-  cause: Cause,
+  heading: Heading,
   left: List<Int>,
   failure_limit: Int,
   status: Text = "running",
@@ -27,12 +34,13 @@ type ModelReplay {
   accepted: List<Int> = [],
 }
 
-type ModelSweep { begun: Sweep, cause: Cause, covers: List<Int> }
+type ModelSweep { begun: Sweep, heading: Heading, covers: List<Int> }
 
 type Model {
   messages: Map<Int, ModelMessage> = Map(),
   line: List<Int> = [],
-  groups: Map<Cause, Int> = Map(),
+  groups: Map<Heading, Int> = Map(),
+  rules: List<(Text, Bool)> = [],  // Each one's text, and whether it's still in force.
   replays: List<ModelReplay> = [],
   sweep: ModelSweep? = none,  // A group's discard that has begun, and has yet to take its step.
   endings: Map<Int, Text> = Map(),
@@ -57,11 +65,32 @@ fn ModelReplay.answer(edit self, is_success: Bool, is_accepted: Bool) {
   }
 }
 
-fn Model.group_of(edit self, cause: Cause) -> Int {
-  if @groups.get(cause) is some(group) { return group }
+fn Model.heading_for(self, cause: Cause) -> Heading {
+  newest =
+    @rules.find_last_where(((text, is_in_force)) => is_in_force and cause.name.contains(text))
+  if newest is some(index) { :rule(index + 1) } else { :template(cause) }
+}
+
+fn Model.group_of(edit self, heading: Heading) -> Int {
+  if @groups.get(heading) is some(group) { return group }
   @groups_made += 1
-  @groups[cause] = @groups_made
+  @groups[heading] = @groups_made
   @groups_made
+}
+
+fn Model.listed_cause(self, heading: Heading) -> Text {
+  match heading {
+    :template(cause) => cause.name
+    :rule(id) => "(rule {id}) {@rules[id - 1].0}"
+  }
+}
+
+fn Model.open_replay(self, heading: Heading) -> Int? {
+  @replays.find_where(replay => replay.heading == heading and replay.is_open())
+}
+
+fn Model.end_empty_groups(edit self) {
+  @groups.retain((heading, _) => @messages.any((_, message) => message.heading == heading))
 }
 
 fn Model.leave_line(edit self, id: Int) {
@@ -72,9 +101,10 @@ fn Model.leave_line(edit self, id: Int) {
 
 fn Model.refile(edit self, id: Int, cause: Cause) {
   message = @messages.get(id) else panic("it has a good receipt")
-  group = @group_of(cause)
+  heading = @heading_for(cause)
+  group = @group_of(heading)
   @leave_line(id)
-  @messages[id] = ModelMessage { cause, attempts: message.attempts }
+  @messages[id] = ModelMessage { cause, heading, attempts: message.attempts }
   @line.push(id)
   if message.out_for is some(i) { @replays[i].answer(false, @replays[i].accepted.has(group)) }
 }
@@ -83,22 +113,23 @@ fn Model.refile(edit self, id: Int, cause: Cause) {
 
 fn Model.deposit(edit self, edit desk: Desk, cause: Cause) {
   @deposits += 1
-  @messages[@deposits] = ModelMessage { cause }
+  heading = @heading_for(cause)
+  @messages[@deposits] = ModelMessage { cause, heading }
   @line.push(@deposits)
   expect desk.deposit("{@deposits}", cause.name)
-    == "OK message={@deposits} group={@group_of(cause)}"
+    == "OK message={@deposits} group={@group_of(heading)}"
 }
 
-fn Model.start(edit self, edit desk: Desk, cause: Cause, failure_limit: Int) {
-  group = @groups.get(cause) else return
+fn Model.start(edit self, edit desk: Desk, heading: Heading, failure_limit: Int) {
+  group = @groups.get(heading) else return
   reply = desk.send("REPLAY {group} sample=1 max_batch=6 failure_limit={failure_limit}")
-  if @replays.any(replay => replay.cause == cause and replay.is_open()) {
+  if @open_replay(heading) is not none {
     expect reply == "ERR replaying"
     return
   }
 
-  left = @line.filter(id => @messages.get(id)?.cause == some(cause))
-  @replays.push(ModelReplay { cause, left, failure_limit })
+  left = @line.filter(id => @messages.get(id)?.heading == some(heading))
+  @replays.push(ModelReplay { heading, left, failure_limit })
   expect reply == "OK replay={@replays.size}"
 }
 
@@ -138,7 +169,7 @@ fn Model.answer(edit self, edit desk: Desk, id: Int, failure: Cause?) {
 
   if failure is some(cause) {
     @refile(id, cause)
-    expect reply == "OK group={@group_of(cause)}"
+    expect reply == "OK group={@group_of(@heading_for(cause))}"
   } else {
     expect reply == "OK"
     @leave_line(id)
@@ -151,7 +182,7 @@ fn Model.answer(edit self, edit desk: Desk, id: Int, failure: Cause?) {
 fn Model.deposit_again(edit self, edit desk: Desk, id: Int, cause: Cause) {
   message = @messages.get(id) else return
   expect desk.send(deposit_request("orders", "{id}", cause.name, "another body")) == "ERR conflict"
-  group = @group_of(if message.may_answer { cause } else { message.cause })
+  group = @group_of(if message.may_answer { @heading_for(cause) } else { message.heading })
   if message.may_answer { @refile(id, cause) }
   expect desk.deposit("{id}", cause.name) == "OK message={id} group={group}"
 }
@@ -175,10 +206,10 @@ fn Model.let_leases_end(edit self, edit desk: Desk) {
   }
 }
 
-fn Model.steer(edit self, edit desk: Desk, command: Str, status: Str, accept: Cause? = none) {
+fn Model.steer(edit self, edit desk: Desk, command: Str, status: Str, accept: Heading? = none) {
   if @replays.is_empty() { return }
   index = @replays.size - 1 - Sim.below(min(@replays.size, 3))
-  group = if accept is some(cause) { @groups.get(cause) } else { none }
+  group = if accept is some(heading) { @groups.get(heading) } else { none }
   reply = desk.send("{command} {index + 1} {group.map(id => "accept={id}") else ""}")
   edit replay = @replays[index]
   expect reply == if replay.is_open() { "OK" } else { "ERR ended" }
@@ -206,10 +237,10 @@ fn Model.throw_away(edit self, id: Int) {
 }
 
 // Other requests come between the start of a group's discard and its step.
-fn Model.begin_sweep(edit self, edit desk: Desk, cause: Cause) {
-  group = @groups.get(cause) else return
-  covers = @line.filter(id => @messages.get(id)?.cause == some(cause))
-  is_replaying = @replays.any(replay => replay.cause == cause and replay.is_open())
+fn Model.begin_sweep(edit self, edit desk: Desk, heading: Heading) {
+  group = @groups.get(heading) else return
+  covers = @line.filter(id => @messages.get(id)?.heading == some(heading))
+  is_replaying = @open_replay(heading) is not none
   begun = desk.change((state, now) => {
     discards.begin_sweep(edit state, GroupId(group), "why", "ann", now)
   }) catch e {
@@ -219,15 +250,15 @@ fn Model.begin_sweep(edit self, edit desk: Desk, cause: Cause) {
 
   expect not is_replaying and not covers.is_empty()
   @discards += 1
-  @sweep = ModelSweep { begun, cause, covers }
+  @sweep = ModelSweep { begun, heading, covers }
 }
 
 fn Model.finish_sweep(edit self, edit desk: Desk) {
-  ModelSweep { begun, cause, covers } = @sweep.take() else return
+  ModelSweep { begun, heading, covers } = @sweep.take() else return
   step = desk.sweep(begun)
   if covers.is_empty() {
     expect step == :done
-  } else if @replays.find_where(replay => replay.cause == cause and replay.is_open()) is some(i) {
+  } else if @open_replay(heading) is some(i) {
     expect step is :stopped(replay) and Int(replay) == i + 1
   } else {
     expect step == :removed(covers.size)
@@ -235,12 +266,69 @@ fn Model.finish_sweep(edit self, edit desk: Desk) {
   }
 }
 
+fn Model.add_rule(edit self, edit desk: Desk, text: Str) {
+  @rules.push_unique((text, true))
+  index = @rules.find((text, true)) else panic("it's there now")
+  expect desk.send("RULE orders {text}") == "OK rule={index + 1}"
+}
+
+fn Model.remove_rule(edit self, edit desk: Desk) {
+  if @rules.is_empty() { return }
+  index = @rules.size - 1 - Sim.below(min(@rules.size, 3))
+  expect desk.send("UNRULE {index + 1}") == if @rules[index].1 { "OK" } else { "ERR missing" }
+  @rules[index].1 = false
+}
+
+fn Model.resort(edit self, edit desk: Desk) {
+  var moved = 0, skipped = 0
+  for id in 1..=@deposits {
+    message = @messages.get(id) else continue
+    heading = @heading_for(message.cause)
+    should_move = match (heading, message.heading) {
+      (:rule(_), _) => heading != message.heading
+      (_, :rule(rule)) => not @rules[rule - 1].1
+      else => false
+    }
+
+    if not should_move { continue }
+    if message.out_for is not none or @open_replay(message.heading) is not none {
+      skipped += 1
+      continue
+    }
+
+    @messages[id] = ModelMessage { ..message, heading }
+    _ = @group_of(heading)
+    @end_empty_groups()
+    @leave_line(id)
+    @line.push(id)
+    moved += 1
+  }
+
+  expect desk.send("RESORT orders") == "OK moved={moved} skipped={skipped}"
+}
+
+fn Model.find(self, edit desk: Desk, text: Str) {
+  var found = List<(Int, Int)>()
+  for heading, group in @groups {
+    matches = @messages.count((_, it) => it.heading == heading and it.cause.name.contains(text))
+    if matches > 0 { found.push((-matches, group)) }
+  }
+
+  lines = desk.send("FIND orders {text}").lines()
+  expect lines[0] == "OK {found.size} groups={found.size} matches={-found.sum(it => it.0)}"
+  expect lines[1..].map(line => fields(line, "group matches"))
+    == found.sorted().map(it => "{it.1} {-it.0}")
+}
+
 // Ends the groups and replays that have nothing left, and compares what an engineer can see.
 fn Model.compare(edit self, edit desk: Desk) {
-  @groups.retain((cause, _) => @messages.any((_, message) => message.cause == cause))
-  listed = desk.send("GROUPS orders").lines()[1..].map(line => fields(line, "group messages cause"))
-  expected = @groups.map((cause, group) => {
-    "{group} {@messages.count((_, message) => message.cause == cause)} {cause.name}"
+  @end_empty_groups()
+  listed = desk.send("GROUPS orders").lines()[1..].map(line => {
+    "{fields(line, "group messages")} {line.cut_text(" cause=").1 else ""}"
+  })
+
+  expected = @groups.map((heading, group) => {
+    "{group} {@messages.count((_, it) => it.heading == heading)} {@listed_cause(heading)}"
   })
 
   expect listed.sorted() == expected.sorted()
@@ -254,38 +342,53 @@ fn Model.compare(edit self, edit desk: Desk) {
   }
 }
 
-test "the commands agree with a plain model" {
-  simulate(() => {
-    var desk = Desk {}, model = Model {}
-    for _ in 0..Sim.below(20) { model.deposit(edit desk, :timeout) }
-    for _ in 0..120 {
-      cause = Cause.all[Sim.below(3)]
-      any_id = 1 + Sim.below(model.deposits + 1)
-      held = model.messages.filter_map((id, it) => if it.may_answer { some(id) } else { none })
-      held_id = if held.is_empty() { any_id } else { held[Sim.below(held.size)] }
-      match Sim.below(36) {
-        0..=3 => model.deposit(edit desk, cause)
-        4..=6 => model.start(edit desk, cause, 1 + Sim.below(4))
-        7..=12 => model.collect(edit desk, 1 + Sim.below(5))
-        13..=19 => model.answer(edit desk, held_id, none)
-        20..=21 => model.answer(edit desk, held_id, cause)
-        22 => model.answer(edit desk, any_id, none)
-        23 => model.let_leases_end(edit desk)
-        24 => model.steer(edit desk, "PAUSE", "paused")
-        25..=26 => model.steer(edit desk, "RESUME", "running")
-        27 => model.steer(edit desk, "RESUME", "running", accept: cause)
-        28 => model.steer(edit desk, "CANCEL", "canceled")
-        29 => model.begin_sweep(edit desk, cause)
-        30 => model.finish_sweep(edit desk)
-        31 => model.answer_with_old_receipt(edit desk, any_id, cause)
-        32..=33 => model.deposit_again(edit desk, held_id, cause)
-        34 => model.deposit_again(edit desk, any_id, cause)
-        else => model.discard(edit desk, any_id)
-      }
-
-      model.compare(edit desk)
+fn follow_model(has_rules: Bool) {
+  var desk = Desk {}, model = Model {}
+  for _ in 0..Sim.below(20) { model.deposit(edit desk, :timeout) }
+  for _ in 0..120 {
+    cause = Cause.all[Sim.below(3)]
+    headings = model.groups.keys()
+    heading: Heading = if has_rules and not headings.is_empty() {
+      headings[Sim.below(headings.size)]
+    } else {
+      :template(cause)
     }
 
-    for id, ending in model.endings { expect fields(desk.send("SHOW {id}"), "state") == ending }
-  })
+    any_id = 1 + Sim.below(model.deposits + 1)
+    held = model.messages.filter_map((id, it) => if it.may_answer { some(id) } else { none })
+    held_id = if held.is_empty() { any_id } else { held[Sim.below(held.size)] }
+    match Sim.below(if has_rules { 46 } else { 36 }) {
+      0..=3 => model.deposit(edit desk, cause)
+      4..=6 => model.start(edit desk, heading, 1 + Sim.below(4))
+      7..=12 => model.collect(edit desk, 1 + Sim.below(5))
+      13..=19 => model.answer(edit desk, held_id, none)
+      20..=21 => model.answer(edit desk, held_id, cause)
+      22 => model.answer(edit desk, any_id, none)
+      23 => model.let_leases_end(edit desk)
+      24 => model.steer(edit desk, "PAUSE", "paused")
+      25..=26 => model.steer(edit desk, "RESUME", "running")
+      27 => model.steer(edit desk, "RESUME", "running", accept: heading)
+      28 => model.steer(edit desk, "CANCEL", "canceled")
+      29 => model.begin_sweep(edit desk, heading)
+      30 => model.finish_sweep(edit desk)
+      31 => model.answer_with_old_receipt(edit desk, any_id, cause)
+      32..=33 => model.deposit_again(edit desk, held_id, cause)
+      34 => model.deposit_again(edit desk, any_id, cause)
+      35 => model.discard(edit desk, any_id)
+      36..=38 => model.add_rule(edit desk, rule_texts[Sim.below(4)])
+      39..=40 => model.remove_rule(edit desk)
+      41 => model.find(edit desk, rule_texts[Sim.below(4)])
+      else => model.resort(edit desk)
+    }
+
+    model.compare(edit desk)
+  }
+
+  for id, ending in model.endings { expect fields(desk.send("SHOW {id}"), "state") == ending }
+}
+
+test "the commands agree with a plain model" { simulate(() => follow_model(has_rules: false)) }
+
+test "so do they while an engineer corrects the sorting" {
+  simulate(() => follow_model(has_rules: true))
 }
