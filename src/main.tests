@@ -597,6 +597,61 @@ test "a replay that starts during a group's discard keeps all that's left" {
   })
 }
 
+test "engineers who send RESORT at once move each message once, and keep their order" {
+  with_server(() => {
+    deposit_many(250)
+    connect_engineer("bo")
+    expect send("ann", "RULE orders timeout") == "OK rule=1"
+    set_disk_fault(:slow(1s))
+    replies = tasks.map(["ann", "bo"], name => send(name, "RESORT orders"))
+
+    expect replies.sum(reply => fields(reply, "moved").to_int() else panic("{reply}")) == 250
+    expect send("ann", "REPLAY 2 sample=100") == "OK replay=1"
+    expect receipts(send("shop", "COLLECT orders 100")) == List.filled_by(100, i => "{i + 1}.1")
+  })
+}
+
+test "a replay that starts during a RESORT keeps just the messages that it began with" {
+  with_server(() => {
+    deposit_many(250)
+    connect_engineer("bo")
+    expect send("ann", "RULE orders timeout") == "OK rule=1"
+    set_disk_fault(:slow(1s))
+    (group, reply, left) =
+      each((1, "OK moved=200 skipped=50", "50"), (2, "OK moved=250 skipped=0", "200"))
+    replies = tasks.all(
+      () => send("ann", "RESORT orders"),
+      () => {
+        wait(1500ms)
+        send("bo", "REPLAY {group}")
+      },
+    )
+
+    expect replies == (reply, "OK replay=1")
+    expect fields(send("ann", "STATUS 1"), "status left") == "running {left}"
+  })
+}
+
+test "a late failure that races a RESORT is filed under its own error" {
+  with_server(() => {
+    collect_first_of(1, "lease=1")
+    wait(3s)
+    expect send("ann", "RULE q tax table") == "OK rule=1"
+    (resorted, failed) = simulate(
+      only: [],
+      () => tasks.all(
+        () => send("ann", "RESORT q"),
+        () => send("shop", fail_request("1.1", "oops")),
+      ),
+    )
+
+    outcome = "{resorted}, {failed}"
+    expect outcome == "OK moved=1 skipped=0, OK group=3"
+      or outcome == "OK moved=0 skipped=0, OK group=2"
+    expect send("ann", "GROUPS q").ends_with(" messages=1 replay=none cause=oops")
+  })
+}
+
 // ## Failures
 // `simulate` runs each of these many times, with a crash, a power loss, a full disk or a failed
 // sync at each write in turn.
@@ -677,6 +732,43 @@ test "a group's discard that fails partway doesn't say that nothing was saved" {
     cut_power_and_restart()
     expect fields(send("ann", "DISCARDS"), "messages") == "100"
     expect send("ann", "DISCARD GROUP 1 why") == "OK discard=2 messages=150"
+  })
+}
+
+test "whatever fails, RESORT loses no message, and sending it again finishes the job" {
+  with_server(() => {
+    deposit_errors(five_errors)
+    expect send("ann", "RULE q has no address") == "OK rule=1"
+    reply = simulate(() => send("ann", "RESORT q"))
+
+    connect_engineer("after")
+    again = send("after", "RESORT q")
+    if reply.starts_with("OK") { expect again == "OK moved=0 skipped=0" }
+    if rejection(reply) is "full" | "down" { expect again == "OK moved=2 skipped=0" }
+    for i, group in [1, 1, 1, 4, 4] {
+      shown = send("after", "SHOW {i + 1}")
+      expect fields(shown, "group") == "{group}" and shown.ends_with("\n{five_errors[i]}\nb{i + 1}")
+    }
+  })
+}
+
+test "a RESORT that fails partway doesn't say that nothing was saved" {
+  with_server(() => {
+    deposit_many(250)
+    expect send("ann", "RULE orders timeout") == "OK rule=1"
+    set_disk_fault(:slow(1s))
+    (reply, _) = tasks.all(
+      () => send("ann", "RESORT orders"),
+      () => {
+        wait(500ms)
+        set_disk_fault(:full)
+      },
+    )
+
+    expect rejection(reply) == "unsure"
+    set_disk_fault(:ok)
+    cut_power_and_restart()
+    expect send("ann", "RESORT orders") == "OK moved=150 skipped=0"
   })
 }
 
