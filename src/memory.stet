@@ -5,6 +5,7 @@ import ./discards { max_bytes_per_step }
 import ./protocol { Request }
 import ./replays { max_collected_bytes }
 import ./values { max_body_size, max_error_size }
+import ./walk
 
 // The store's cache can still grow by 32 MB, and the largest request needs less than the rest.
 const max_kept_free = 64 << 20
@@ -38,6 +39,7 @@ fn most_needed_by(request: Request) -> Int {
     :command(:collect(_, _)) => copies * (max_collected_bytes + largest_letter)
     :query(:show(_)) => copies * largest_letter
     :discard_group(_, _) => max_bytes_per_step + largest_letter
+    :find(_, _) => walk.max_bytes_per_step + copies * largest_letter
     else => 0
   }
 }

@@ -84,7 +84,7 @@ pub fn send_goodbye(socket: net.Conn, reason: listener.EndReason) {
 // Reads the rest of the request that begins with `line`, and returns the reply to it.
 fn respond(edit connection: Connection, caller: Caller, line: [u8]) -> List<u8> {
   claim before discard_group(_, _, by) { by.role is :engineer }
-  claim before find(_, _) { caller.role is :engineer }
+  claim before find(_, _, _) { caller.role is :engineer }
   claim before resort_queue(_) { caller.role is :engineer }
   claim before queries.run(_, _) { caller.role is :engineer }
   claim before commands.run(_, command, _, _) { access.may_send(caller.role, :command(command)) }
@@ -97,7 +97,7 @@ fn respond(edit connection: Connection, caller: Caller, line: [u8]) -> List<u8> 
     :command(command) => run_command(command, caller)
     :query(query) => store.read_state(database.state(), state => queries.run(state, query))
     :discard_group(group, reason) => discard_group(group, reason, caller)
-    :find(queue, text) => find(queue, text)
+    :find(queue, text) => find(edit connection, queue, text)
     :resort(queue) => resort_queue(queue)
   }
 }
@@ -142,12 +142,16 @@ fn discard_group(group: GroupId, reason: Reason, caller: Caller) -> List<u8> {
   }
 }
 
-fn find(queue: Queue, text: SoughtText) -> List<u8> {
+// Each step waits its turn for memory, so that a long search doesn't keep that from other clients.
+fn find(edit connection: Connection, queue: Queue, text: SoughtText) -> List<u8> {
+  request: protocol.Request = :find(queue, text)
   snapshot = database.state()
   var search = Search(snapshot.value, queue, text)
   while store.read_state(copy snapshot, state => search.advanced(state)) is some(next) {
     search = next
+    connection.send("")  // This ends the reservation.
     _ = tasks.yield_now()
+    connection.reserve_memory(memory.to_reserve_for(request))
   }
 
   store.read_state(snapshot, state => search.reply(state))
