@@ -1,7 +1,7 @@
 # Notes
 
 ## Open questions
-None.
+- What should RESORT do on a full server once its new templates have used up the memory that's kept free? Today it makes them until the store refuses, and FAIL can then get `ERR full` too. With 128 MB, that takes about 1,500 templates of the largest size. It could instead stop sooner, or use `(unsorted)`.
 
 ## Rules that must always hold
 1. Every unresolved message is in exactly one group, which is of its own queue.

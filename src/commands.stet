@@ -10,6 +10,10 @@ import ./values { DiscardId, MessageId, ReplayId, RuleId }
 // Returns the reply, without its last newline. `by` is the name on the client's token.
 pub fn run(edit state: State, command: Command, by: Str, now: Moment) -> List<u8> {
   claim if succeeds { state.is_intact_since(old state) }
+  claim if succeeds and (old state).is_valid() {
+    state.is_valid() and state.has_filed_by_texts_since(old state)
+  }
+
   claim if succeeds { has_carried_out(state, command, by, now, result, old state) }
   claim if succeeds { state.has_counted_handouts_since(old state) }
 

@@ -21,6 +21,10 @@ pub fn discard_message(
   now: Moment,
 ) -> DiscardId {
   claim if succeeds { state.is_intact_since(old state) }
+  claim if succeeds and (old state).is_valid() {
+    state.is_valid() and state.has_filed_by_texts_since(old state)
+  }
+
   claim if succeeds { state.has_counted_handouts_since(old state) }
   claim if succeeds {
     state.has_discarded(id, result, old state)
@@ -71,6 +75,10 @@ pub fn begin_sweep(
 // discard gives way, since it's the one that can't be undone.
 pub fn sweep(edit state: State, begun: Sweep, now: Moment) -> Step {
   claim if succeeds { state.is_intact_since(old state) }
+  claim if succeeds and (old state).is_valid() {
+    state.is_valid() and state.has_filed_by_texts_since(old state)
+  }
+
   claim if succeeds { has_only_swept(state, begun, old state) }
   claim if succeeds { state.has_counted_handouts_since(old state) }
   claim if succeeds and result is :removed(count) {
@@ -110,6 +118,7 @@ spec fn has_only_swept(after: State, begun: Sweep, before: State) -> Bool {
       after.has_left_alone(id, before)
         or (begun.covers(id, before)
           and after.has_discarded(id, begun.discard, before)
+          and after.new_errors.row(id) is none
           and before.messages.row(id) is some(message)
           and before.has_no_open_replay(message.group))
     }

@@ -16,6 +16,10 @@ pub data Deposit { queue: Queue, key: MessageKey, error: SentError, body: Body }
 // consumer may still answer for it, the repeat is that attempt's failure.
 pub fn deposit(edit state: State, deposit: Deposit, now: Moment) -> (MessageId, GroupId) {
   claim if succeeds { state.is_intact_since(old state) }
+  claim if succeeds and (old state).is_valid() {
+    state.is_valid() and state.has_filed_by_texts_since(old state)
+  }
+
   claim if succeeds { has_stored(state, deposit, result.0, result.1, old state) }
   claim if succeeds { state.has_counted_handouts_since(old state) }
   claim if any id: MessageId { conflicts_with(old state, id, deposit) } {

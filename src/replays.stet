@@ -12,6 +12,7 @@ pub data Delivery { receipt: Receipt, key: MessageKey, body: Body }
 
 pub fn start(edit state: State, group: GroupId, plan: Plan, lease: Duration) -> ReplayId {
   claim if succeeds { has_started(state, result, group, plan, old state) }
+  claim if succeeds and (old state).is_valid() { state.is_valid() }
   claim if (old state).groups.row(group) is not none and (old state).has_no_open_replay(group) {
     succeeds
   }
@@ -102,6 +103,10 @@ pub spec fn has_steered(after: State, id: ReplayId, status: Status, before: Stat
 // Hands out up to `count` messages from the queue's running replays, oldest replay first.
 pub fn collect(edit state: State, queue: Queue, count: BatchSize, now: Moment) -> List<Delivery> {
   claim if succeeds { state.is_intact_since(old state) }
+  claim if succeeds and (old state).is_valid() {
+    state.is_valid() and state.has_filed_by_texts_since(old state)
+  }
+
   claim if succeeds { has_collected(state, queue, result, old state) }
 
   // A consumer never gets another queue's message.
@@ -221,6 +226,10 @@ spec fn has_same_replays(after: State, before: State) -> Bool {
 // A repeat succeeds too, so a consumer that missed the reply can safely try again.
 pub fn confirm(edit state: State, receipt: Receipt, by: Str, now: Moment) {
   claim if succeeds { state.is_intact_since(old state) }
+  claim if succeeds and (old state).is_valid() {
+    state.is_valid() and state.has_filed_by_texts_since(old state)
+  }
+
   claim if succeeds { has_confirmed(state, receipt, by, old state) }
   claim if (old state).is_valid() and is_good(receipt, old state) { succeeds }
   claim if succeeds { state.has_counted_handouts_since(old state) }
@@ -292,6 +301,10 @@ pub spec fn has_counted(
 // where no replay that has already started will reach it.
 pub fn report_failure(edit state: State, receipt: Receipt, error: SentError) -> GroupId {
   claim if succeeds { state.is_intact_since(old state) }
+  claim if succeeds and (old state).is_valid() {
+    state.is_valid() and state.has_filed_by_texts_since(old state)
+  }
+
   claim if succeeds { has_refiled(state, receipt, error, result, old state) }
   claim if (old state).is_valid() and is_good(receipt, old state) { succeeds }
   claim if succeeds { state.has_counted_handouts_since(old state) }

@@ -196,6 +196,8 @@ pub fn State.letter(self, id: MessageId) -> Letter {
 }
 
 pub fn State.latest_error(self, id: MessageId) -> ErrorText {
+  claim result == @kept_error(id)
+
   @new_errors.get(id)?.error
     else @letters.read(id, letter => copy letter.error)
     else panic("every message has a letter")
@@ -212,6 +214,15 @@ pub fn Group.cause(self) -> Text {
 
 // The newest come first.
 pub fn State.rules_of(self, queue: Queue) -> List<(RuleId, Rule)> {
+  claim every i in 0..result.size {
+    every j in 0..i { result[j].0 > result[i].0 }
+  }
+
+  claim every (id, rule) in result { @sorting_rules.row(id) == rule and rule.queue == queue }
+  claim every id: RuleId {
+    if @sorting_rules.row(id) is some(rule) and rule.queue == queue { result.has((id, rule)) }
+  }
+
   @sorting_rules.all_with_key(it => it.queue, queue).reversed().to_list()
 }
 
@@ -254,6 +265,8 @@ pub fn State.resolve(edit self, id: MessageId, take ending: Ending, now: Moment)
       and @messages.differs_only_at(old @messages, id)
       and @outcomes.differs_only_at(old @outcomes, id)
       and @letters.differs_only_at(old @letters, id)
+      and @new_errors.differs_only_at(old @new_errors, id)
+      and @new_errors.row(id) is none
       and (old @outcomes).row(id) is none
       and @outcomes.row(id)?.ending == old ending
       and @has_only_removed_empty_groups(old self)
@@ -279,4 +292,8 @@ pub spec fn State.differs_only_in_groups(self, before: State) -> Bool {
 
 pub spec fn State.differs_only_in_rules(self, before: State) -> Bool {
   identical(self, State { ..before, sorting_rules: @sorting_rules, rules_made: @rules_made })
+}
+
+pub spec fn State.differs_only_in_sorting(self, before: State) -> Bool {
+  @differs_only_in_groups(State { ..before, messages: @messages, last_place: @last_place })
 }

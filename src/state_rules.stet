@@ -65,11 +65,8 @@ pub State is saved_state.Stored {
     )
     proved require counts_handouts
 
-    has_texts = tx.keeps_rule(
-      "every message in a rule's group has that rule's text",
-      rule_groups_have_texts(before, after),
-    )
-    proved require has_texts
+    has_texts = rule_groups_have_texts(before, after)
+    tx.guard_rule("every message in a rule's group has that rule's text", has_texts)
 
     spares_replays = tx.keeps_rule(
       "a message that moves joins no replay, and is taken from none",
@@ -80,6 +77,7 @@ pub State is saved_state.Stored {
     // Only the tests that break a rule on purpose skip this.
     if not tx.skips_proof {
       proved require if before.is_valid() { after.is_valid() }
+      proved require if before.is_valid() { has_texts }
     }
   }
 }
@@ -199,7 +197,7 @@ fn receipts_stay_stale(before: State, after: State) -> Bool {
   })
 }
 
-fn handouts_are_counted(before: State, after: State) -> Bool {
+pub fn handouts_are_counted(before: State, after: State) -> Bool {
   after.messages.totals_match(
     before.messages,
     key: message => if message.custody is :out(id, _) { id } else { ReplayId(0) },
@@ -271,6 +269,7 @@ pub spec fn State.is_valid(self) -> Bool {
         and if message.custody is :out(replay, _) { @replays.row(replay) is not none }
     }
   }
+    and every id: MessageId { @new_errors.row(id) is none or @messages.row(id) is not none }
     and every id: GroupId { @groups.row(id) is none or Int(id) <= @groups_made }
     and every id: ReplayId {
       if @replays.row(id) is some(replay) {
@@ -312,6 +311,7 @@ pub spec fn State.has_discarded(self, id: MessageId, discard: DiscardId, before:
 pub spec fn State.has_left_alone(self, id: MessageId, before: State) -> Bool {
   identical(@messages.row(id), before.messages.row(id))
     and identical(@letters.row(id), before.letters.row(id))
+    and identical(@new_errors.row(id), before.new_errors.row(id))
     and identical(@outcomes.row(id), before.outcomes.row(id))
 }
 
@@ -324,6 +324,12 @@ pub spec fn State.has_counted_handouts_since(self, before: State) -> Bool {
       0
     }) == (@replays.row(id)?.pace.out else 0) - (before.replays.row(id)?.pace.out else 0)
   }
+}
+
+// The store's rule follows from that.
+pub proof fn counts_agree(before: State, after: State) {
+  require after.has_counted_handouts_since(before)
+  claim handouts_are_counted(before, after)
 }
 
 // No place or group id is given out twice, and no group has changed its queue.
@@ -339,6 +345,20 @@ pub spec fn State.has_only_removed_empty_groups(self, before: State) -> Bool {
   every id: GroupId {
     identical(@groups.row(id), before.groups.row(id))
       or (@groups.row(id) is none and @messages.rows_with(it => it.group, id).size() == 0)
+  }
+}
+
+// A group that has gone has no messages, and none has been put in one that doesn't exist.
+pub spec fn State.has_stranded_nothing_since(self, before: State) -> Bool {
+  every id: GroupId {
+    if @groups.row(id) is none {
+      @messages.rows_with(it => it.group, id).size()
+        <= if before.groups.row(id) is none {
+          before.messages.rows_with(it => it.group, id).size()
+        } else {
+          0
+        }
+    }
   }
 }
 
@@ -363,4 +383,32 @@ pub spec fn State.may_hand_out(self, id: ReplayId) -> Bool {
   @replays.row(id) is some(replay)
     and replay.pace.status is :running
     and replay.pace.failed < replay.pace.plan.failure_limit
+}
+
+// This is what's kept of the error that was last reported for the message.
+pub spec fn State.kept_error(self, id: MessageId) -> [u8] {
+  if @new_errors.row(id) is some(latest) { return latest.error }
+  if @letters.row(id) is some(letter) { letter.error } else { [] }
+}
+
+pub spec fn State.has_kept_group_rules_since(self, before: State) -> Bool {
+  every id: GroupId {
+    if before.groups.row(id) is some(earlier) and @groups.row(id) is some(later) {
+      later.rule == earlier.rule
+    }
+  }
+}
+
+// Each message that has been filed in a rule's group, or has a new error there, has the rule's
+// text.
+pub spec fn State.has_filed_by_texts_since(self, before: State) -> Bool {
+  @has_kept_group_rules_since(before) and every id: MessageId {
+    if @messages.row(id) is some(message)
+        and @groups.row(message.group) is some(group)
+        and group.rule is some(rule) {
+      @kept_error(id).contains(rule.text)
+        or (before.messages.row(id)?.group == message.group
+          and identical(@new_errors.row(id), before.new_errors.row(id)))
+    }
+  }
 }

@@ -21,6 +21,13 @@ pub fn Walk.new(state: State, queue: Queue) -> Walk {
 
 // Returns the queue's next few messages, or none at the end. The list may be empty before then.
 pub fn Walk.step(edit self, state: State) -> List<Visit>? {
+  claim @queue == old @queue
+  claim if result is some(visits) {
+    every visit in visits {
+      state.messages.row(visit.id)?.queue == @queue and visit.error == state.kept_error(visit.id)
+    }
+  }
+
   ids = state.messages.all().after(@reached).through(@last).limit(max_ids_per_step).keys()
   if ids.is_empty() { return none }
 
