@@ -1,7 +1,7 @@
 # Notes
 
 ## Open questions
-- What should RESORT do on a full server once its new templates have used up the memory that's kept free? Today it makes them until the store refuses, and FAIL can then get `ERR full` too. With 128 MB, that takes about 1,500 templates of the largest size. It could instead stop sooner, or use `(unsorted)`.
+- What should RESORT do on a full server when its new templates don't fit in memory? Today it stops with an error, and carries on when it's sent again once there's room. With 128 MB, that takes about 1,100 templates of the largest size. It could instead put the rest in `(unsorted)`.
 
 ## Rules that must always hold
 1. Every unresolved message is in exactly one group, which is of its own queue.
@@ -41,5 +41,6 @@
 - DISCARD GROUP covers the messages that were waiting when it began, and works in steps. If it's interrupted, the rest stay in the group. A replay that both starts and ends between two steps doesn't stop it. A discard that's stopped before its first step leaves a record with no messages.
 - A message's body and errors are removed when it leaves. Its outcome, and the records of discards and replays, are kept forever.
 - A new message gets `ERR full` once stored data and caches take 45% of the memory limit, or, with a limit over 256 MB, come within 64 MB of 70%. The rest is kept so that every other command works then, as does a DEPOSIT of a message that's already there. For the largest messages, that takes a limit of 128 MB.
+- RESORT adds no templates once stored data and caches take 70% of the memory limit. It stops there with `ERR full`, or with `ERR unsure` if it has moved a message. One that only moves messages into rules' groups still works.
 - When memory is short, COLLECT, SHOW, FIND and DISCARD GROUP wait their turn for it. One that waits too long gets `ERR crowded`, and has done nothing. A client that stops reading a large reply for a few seconds is then cut off.
 - A connection is closed after ten idle minutes, or if one request takes over 30 seconds to arrive.

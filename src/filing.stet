@@ -123,7 +123,7 @@ pub fn group_for(edit state: State, queue: Queue, error: SentError, kept: ErrorT
     return id
   }
 
-  if state.groups.count_by(it => it.templated, queue) < max_templates_per_queue {
+  if state.template_count(queue) < max_templates_per_queue {
     return add_group(edit state, Group { queue, template: Template(error_words) })
   }
 

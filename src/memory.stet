@@ -20,6 +20,10 @@ pub fn has_room_for_messages() -> Bool {
   config.has_memory_for_growth(min(limit / 4, max_kept_free))
 }
 
+// RESORT has to work on a full server, so its new templates may use the memory that's kept free.
+// Beyond this, the runtime would soon stop the very requests that could make room again.
+pub fn has_room_for_templates() -> Bool { config.has_memory_for_growth() }
+
 // How much to reserve before a request begins. One that ran out of memory later would be stopped,
 // and a COLLECT could by then have marked its messages as out.
 pub fn to_reserve_for(request: Request) -> Int {

@@ -207,6 +207,10 @@ pub fn State.group(self, id: GroupId) -> Group { @groups.get(id) else fail Rejec
 
 pub fn State.group_size(self, id: GroupId) -> Int { @messages.count_by(it => it.group, id) }
 
+pub fn State.template_count(self, queue: Queue) -> Int {
+  @groups.count_by(it => it.templated, queue)
+}
+
 pub fn Group.cause(self) -> Text {
   if @rule is some(rule) { return "(rule {rule.id}) {rule.text.utf8_lossy()}" }
   @template?.text() else "(unsorted)"

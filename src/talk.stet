@@ -161,9 +161,16 @@ fn find(edit connection: Connection, queue: Queue, text: SoughtText) -> List<u8>
 fn resort_queue(queue: Queue) -> List<u8> {
   var progress = Resort(database.state().value, queue)
   loop {
+    has_room = memory.has_room_for_templates()
     next = database.change(rules.no_caller(), (state, tx) => {
       tx.allow_when_full()
-      resort.step(edit state, progress)
+      earlier_count = state.template_count(queue)
+      stepped = resort.step(edit state, progress)
+      if not has_room and state.template_count(queue) > earlier_count {
+        fail error.new(507, "there's no memory for more templates")
+      }
+
+      stepped
     }) catch error.Error(failure) {
       fail if progress.moved > 0 { failure.as_partly_done() } else { failure }
     }

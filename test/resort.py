@@ -63,18 +63,20 @@ def finish_resort():
 
 
 def deposit_the_hardest():
-    """One queue has the largest letters, and one has more of the longest causes than it may have
-    templates. Both begin in a rule's group."""
+    """One queue has the largest letters, and two have more of the longest causes than they may
+    have templates. All begin in a rule's group."""
     ann, body = Client("engineer"), os.urandom(1 << 20)
     ann.ask("RULE large x")
     ann.ask("RULE noisy w")
+    ann.ask("RULE noisy2 w")
     for n in range(150):
         ann.deposit("large", n, LONGEST_KEPT, body if n < 100 else b"")
 
     def deposit(first, client):
         for n in range(first, 1_100, CLIENTS):
             cause = "".join(chr(ord("g") + int(digit)) for digit in str(n))
-            client.deposit("noisy", n, LONGEST_CAUSE[:-101] + f"{cause}Error".encode(), b"")
+            for queue in ["noisy", "noisy2"]:
+                client.deposit(queue, n, LONGEST_CAUSE[:-101] + f"{cause}Error".encode(), b"")
 
     in_parallel(deposit)
 
@@ -112,6 +114,31 @@ def resort_when_full():
     assert while_serving("FIND noisy Error") == "OK 100 groups=1001 matches=1100"
 
 
+def resort_with_no_room_for_templates():
+    """A second queue's templates don't fit. RESORT has to stop while there's still the memory to
+    look at messages and to make room, and then carry on."""
+
+    def ask(line):
+        return Client("engineer").ask(line)
+
+    remove_rules("noisy2")
+    ann = Client("engineer")
+    ann.socket.sendall(b"RESORT noisy2\n")
+    assert ann.read_line().startswith("ERR unsure ")
+
+    assert len(group_sizes("noisy")) == 100
+    assert ask("FIND large x") == "OK 1 groups=1 matches=150"
+    [large] = group_sizes("large")
+    first = fields(ann.listing(f"MESSAGES {large}")[0])["message"]
+    assert fields(ask(f"SHOW {first}"))["body_size"] == str(1 << 20)
+    assert fields(ask(f"DISCARD GROUP {large} why"))["messages"] == "150"
+
+    ask("RULE noisy w")
+    assert ask("RESORT noisy") == "OK moved=1100 skipped=0"
+    assert fields(ask("RESORT noisy2"))["skipped"] == "0"
+    assert ask("FIND noisy2 Error") == "OK 100 groups=1001 matches=1100"
+
+
 def find_beside_resort_when_full():
     """FIND keeps the rows that it began with, while RESORT replaces them."""
     Client("engineer").ask("RULE q upstream")
@@ -138,3 +165,4 @@ with server_with("128M", "data"):
 with server_with("128M", "data"):
     for step in [fill_for_good, find_when_full, find_beside_resort_when_full, resort_when_full]:
         run(step)
+    run(resort_with_no_room_for_templates)
