@@ -1,7 +1,7 @@
 # Notes
 
 ## Open questions
-- What should RESORT do on a full server when its new templates don't fit in memory? Today it stops with an error, and carries on when it's sent again once there's room. With 128 MB, that takes about 1,100 templates of the largest size. It could instead put the rest in `(unsorted)`.
+- Should FAIL stop making templates on a full server, as RESORT does? Today it never refuses a failure, so several hundred new causes of the largest size can take the memory that COLLECT needs with 128 MB. It could put them in `(unsorted)`.
 
 ## Rules that must always hold
 1. Every unresolved message is in exactly one group, which is of its own queue.
@@ -17,6 +17,9 @@
 11. Every message in a rule's group has that rule's text in what's kept of its latest error.
 12. RESORT changes only a message's group and place in line. It never loses one, even in a crash, or alters a body, an error or a receipt.
 13. RESORT never adds a message to a running or paused replay, or takes one from it.
+14. Once EXTEND gets `OK`, that message isn't taken back before the new lease ends, even across a restart.
+15. EXTEND changes no other message's lease.
+16. With 128 MB, COLLECT works on a full server, whatever RESORT has done.
 
 ## Other rules that a user would notice
 - A DEPOSIT with the queue, key and body of a waiting message returns that message, and its error is ignored. With an unresolved message's queue and key and another body, it gets `ERR conflict`. Once the message has left, its key makes a new one.
@@ -35,12 +38,13 @@
 - A replay is `finished` once every message has been tried, even if some failed, unless it halted or was canceled first.
 - If a queue has several running replays, COLLECT takes from the oldest first.
 - Leases are checked once a second, and keep running while the server is down, so an outage that outlasts one counts as a failure. Closing a connection doesn't end one.
+- EXTEND works for as long as the message is out, as a CONFIRM counts as a success, even in the second between its lease's end and the next check. An overdue message's receipt gets `ERR stale`, since its failure has been counted, though it's still good for a late answer.
 - A late answer is taken until the message is handed out again or discarded. The replay still counts it as one failure.
 - CONFIRM of a message that has been confirmed gets `OK`, whichever attempt the receipt names.
 - DISCARD GROUP skips the messages that are out with a consumer, and is refused while the group has a running or paused replay.
 - DISCARD GROUP covers the messages that were waiting when it began, and works in steps. If it's interrupted, the rest stay in the group. A replay that both starts and ends between two steps doesn't stop it. A discard that's stopped before its first step leaves a record with no messages.
 - A message's body and errors are removed when it leaves. Its outcome, and the records of discards and replays, are kept forever.
-- A new message gets `ERR full` once stored data and caches take 45% of the memory limit, or, with a limit over 256 MB, come within 64 MB of 70%. The rest is kept so that every other command works then, as does a DEPOSIT of a message that's already there. For the largest messages, that takes a limit of 128 MB.
-- RESORT adds no templates once stored data and caches take 70% of the memory limit. It stops there with `ERR full`, or with `ERR unsure` if it has moved a message. One that only moves messages into rules' groups still works.
+- A new message gets `ERR full` once stored data and caches take 45% of the memory limit, or, with a limit over 256 MB, come within 64 MB of 70%. The rest is kept so that every other command works then, within RESORT's share below, as does a DEPOSIT of a message that's already there. For the largest messages, that takes a limit of 128 MB.
+- On a full server, RESORT makes a group only if it fits in a 32nd of the memory limit, or 4 MB if that's more, along with the other groups that have been made since the server last had room. Three quarters of that is for templates and a quarter for rules' groups, so a merge still works when templates don't fit. Otherwise RESORT stops with `ERR full`, or with `ERR unsure` if it has moved a message, and doesn't turn to `(unsorted)`. A restart doesn't renew that share.
 - When memory is short, COLLECT, SHOW, FIND and DISCARD GROUP wait their turn for it. One that waits too long gets `ERR crowded`, and has done nothing. A client that stops reading a large reply for a few seconds is then cut off.
 - A connection is closed after ten idle minutes, or if one request takes over 30 seconds to arrive.
