@@ -37,12 +37,13 @@ pub fn Tokens.sign_in(self, socket: net.Conn, role: Role, token: Str) -> Caller 
 pub fn may_send(role: Role, request: Request) -> Bool {
   // A service can't discard, inspect or steer anything.
   claim if result and role is not :engineer {
-    request is :command(:deposit(_) | :collect(_, _) | :confirm(_) | :report_failure(_, _))
+    request
+      is :command(:deposit(_) | :collect(_, _) | :extend(_) | :confirm(_) | :report_failure(_, _))
   }
 
   match role {
     :engineer => true
-    :service =>
-      request is :command(:deposit(_) | :collect(_, _) | :confirm(_) | :report_failure(_, _))
+    :service => request
+      is :command(:deposit(_) | :collect(_, _) | :extend(_) | :confirm(_) | :report_failure(_, _))
   }
 }

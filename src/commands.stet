@@ -24,6 +24,7 @@ pub fn run(edit state: State, command: Command, by: Str, now: Moment) -> List<u8
       reply.add(" message={id} group={group}")
     }
     :collect(queue, count) => return deliver(replays.collect(edit state, queue, count, now))
+    :extend(receipt) => reply.add(" lease={replays.extend(edit state, receipt, now).seconds()}")
     :confirm(receipt) => replays.confirm(edit state, receipt, by, now)
     :report_failure(receipt, error) =>
       reply.add(" group={replays.report_failure(edit state, receipt, error)}")
@@ -59,6 +60,10 @@ spec fn has_carried_out(
     }
     :collect(queue, _) => has_counted_nothing(after, before) and any deliveries: List<Delivery> {
       replays.has_collected(after, queue, deliveries, before) and reply == on_the_wire(deliveries)
+    }
+    :extend(receipt) => any lease: Duration {
+      replays.has_extended(after, receipt, lease, now, before)
+        and reply == "OK lease={lease.seconds()}".bytes
     }
     :confirm(receipt) => replays.has_confirmed(after, receipt, by, before)
     :report_failure(receipt, error) => after.messages.row(receipt.message) is some(message)

@@ -189,6 +189,108 @@ test "every lease that has ended is counted, even if one change can't hold them 
   })
 }
 
+// ## Asking for more time
+
+fn replay_three(options: Str) {
+  for n in 1..=3 {
+    expect send("shop", numbered_deposit(n, "disk {n} is full")) == "OK message={n} group=1"
+  }
+
+  expect send("ann", "REPLAY 1 {options}") == "OK replay=1"
+}
+
+fn extend_for_six_seconds(held: [Str]) {
+  for _ in 0..6 {
+    wait(1s)
+    for receipt in held { expect send("shop", "EXTEND {receipt}") == "OK lease=3" }
+  }
+}
+
+test "a consumer that keeps extending keeps its messages, and holds up the next batch" {
+  with_server(() => {
+    replay_three("sample=2 lease=3")
+    expect receipts(send("shop", "COLLECT q 5")) == ["1.1", "2.1"]
+    extend_for_six_seconds(["1.1", "2.1"])
+    expect fields(send("ann", "SHOW 1"), "state attempts") == "out 1"
+    expect send("shop", "COLLECT q 5") == "OK 0"
+    expect send("ann", "STATUS 1")
+      .contains(" status=running batch=2 left=1 out=2 confirmed=0 failed=0 ")
+
+    for receipt in ["1.1", "2.1"] { expect send("shop", "CONFIRM {receipt}") == "OK" }
+    expect send("ann", "STATUS 1").contains(" batch=4 left=1 out=0 confirmed=2 failed=0 ")
+  })
+}
+
+test "silence is still a failure, beside an extended lease and after one" {
+  with_server(() => {
+    replay_three("sample=2 lease=3")
+    expect receipts(send("shop", "COLLECT q 5")) == ["1.1", "2.1"]
+    extend_for_six_seconds(["1.1"])
+    expect fields(send("ann", "SHOW 2"), "state") == "overdue"
+    expect fields(send("ann", "STATUS 1"), "status out failed") == "paused 1 1"
+
+    wait(5s)
+    expect fields(send("ann", "SHOW 1"), "state") == "overdue"
+    expect fields(send("ann", "STATUS 1"), "out failed") == "0 2"
+  })
+}
+
+test "EXTEND works after its replay has halted, and a bad one leaves the connection open" {
+  with_server(() => {
+    replay_three("sample=3 failure_limit=1")
+    expect receipts(send("shop", "COLLECT q 5")) == ["1.1", "2.1", "3.1"]
+    expect_replies([
+      ("EXTEND 1.1", "OK lease=300"),
+      (fail_request("1.1", "card expired"), "OK group=2"),
+      ("EXTEND 2.1", "OK lease=300"),
+    ])
+    expect fields(send("ann", "STATUS 1"), "status out confirmed failed") == "halted 2 0 1"
+    expect send("shop", "CONFIRM 2.1") == "OK"
+
+    for receipt in ["1.1", "2.1", "3.2", "9.1"] {
+      expect rejection(send("shop", "EXTEND {receipt}")) == "stale"
+    }
+
+    for request in ["EXTEND", "EXTEND 3", "EXTEND 3.1 60", "EXTEND 3 .1", "EXTEND 3.1.1"] {
+      expect rejection(send("shop", request)) == "arguments"
+    }
+
+    not_utf8 = concat(["EXTEND 3.", [0xff], "\n"])
+    expect write_bytes("shop", not_utf8, 1s).bytes().starts_with("ERR arguments ")
+    expect send("shop", "EXTEND 3.1") == "OK lease=300"
+    expect send("shop", numbered_deposit(3, "disk 3 is full")) == "OK message=3 group=1"
+    expect rejection(send("shop", "EXTEND 3.1")) == "stale"
+  })
+}
+
+test "an extended lease survives a power failure, and then ends on time" {
+  with_server(() => {
+    replay_three("sample=1 lease=6")
+    expect receipts(send("shop", "COLLECT q 5")) == ["1.1"]
+    wait(4s)
+    expect send("shop", "EXTEND 1.1") == "OK lease=6"
+
+    cut_power_and_restart()
+    wait(4s)
+    expect fields(send("ann", "SHOW 1"), "state") == "out"
+    wait(4s)
+    expect fields(send("ann", "SHOW 1"), "state") == "overdue"
+    expect fields(send("ann", "STATUS 1"), "status failed") == "paused 1"
+  })
+}
+
+test "EXTEND gives the lease of the replay that handed the message out" {
+  with_server(() => {
+    replay_three("sample=1 lease=60")
+    expect receipts(send("shop", "COLLECT q 5")) == ["1.1"]
+    expect_replies([("CANCEL 1", "OK"), ("REPLAY 1 sample=1 lease=900", "OK replay=2")])
+    expect receipts(send("shop", "COLLECT q 5")) == ["2.1"]
+    expect send("shop", "EXTEND 1.1") == "OK lease=60"
+    expect send("shop", "EXTEND 2.1") == "OK lease=900"
+    expect fields(send("ann", "STATUS 1"), "status out") == "canceled 1"
+  })
+}
+
 // ## Depositing again
 
 fn numbered_deposit(n: Int, error: Str) -> Text { deposit_request("q", "k{n}", error, "b{n}") }

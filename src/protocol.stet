@@ -24,6 +24,7 @@ pub type Request =
 pub type Command =
   | deposit(Deposit)
   | collect(queue: Queue, count: BatchSize)
+  | extend(Receipt)
   | confirm(Receipt)
   | report_failure(receipt: Receipt, error: SentError)
   | replay(group: GroupId, plan: Plan, lease: Duration)
@@ -56,6 +57,11 @@ pub fn parse<E>(line: [u8], read_payload: fn(PayloadSize) -> List<u8> fails E) -
   if name == "FIND" or name == "RULE" {
     (queue, sought) = parse_queue_and_text(rest)
     return if name == "FIND" { :find(queue, sought) } else { :command(:rule(queue, sought)) }
+  }
+
+  // A receipt that isn't UTF-8 is malformed like any other, and doesn't close the connection.
+  if name == "EXTEND" {
+    return :command(:extend(parse_receipt(rest.utf8_lossy()) else fail Rejection.arguments))
   }
 
   text = line.utf8() else fail Rejection.unknown

@@ -223,6 +223,44 @@ spec fn has_same_replays(after: State, before: State) -> Bool {
   }
 }
 
+// Starts the message's lease again, and returns its length. It's too late for an overdue message,
+// whose failure has been counted.
+pub fn extend(edit state: State, receipt: Receipt, now: Moment) -> Duration {
+  claim if succeeds { has_extended(state, receipt, result, now, old state) }
+  claim if (old state).is_valid()
+      and is_good(receipt, old state)
+      and (old state).messages.row(receipt.message)?.custody is some(:out(_, _)) {
+    succeeds
+  }
+
+  claim if succeeds { state.has_counted_handouts_since(old state) }
+
+  message = state.message_for(receipt)
+  :out(replay_id, _) = message.custody else fail Rejection.stale
+  lease = state.replay(replay_id).lease
+  state.messages.put(receipt.message, Message { ..message, custody: :out(replay_id, now + lease) })
+  lease
+}
+
+// The message is still out under this receipt, for its replay's whole lease from now. Nothing else
+// has changed.
+pub spec fn has_extended(
+  after: State,
+  receipt: Receipt,
+  lease: Duration,
+  now: Moment,
+  before: State,
+) -> Bool {
+  id = receipt.message
+  before.messages.row(id) is some(earlier)
+    and earlier.attempts == receipt.attempt
+    and earlier.custody is :out(replay, _)
+    and before.replays.row(replay)?.lease == lease
+    and after.messages.row(id) == Message { ..earlier, custody: :out(replay, now + lease) }
+    and after.messages.differs_only_at(before.messages, id)
+    and after.differs_only_in_messages(before)
+}
+
 // A repeat succeeds too, so a consumer that missed the reply can safely try again.
 pub fn confirm(edit state: State, receipt: Receipt, by: Str, now: Moment) {
   claim if succeeds { state.is_intact_since(old state) }

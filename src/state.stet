@@ -290,6 +290,10 @@ pub fn State.remove_group_if_empty(edit self, id: GroupId) {
   if @group_size(id) == 0 { @groups.remove(id) }
 }
 
+pub spec fn State.differs_only_in_messages(self, before: State) -> Bool {
+  identical(self, State { ..before, messages: @messages })
+}
+
 pub spec fn State.differs_only_in_groups(self, before: State) -> Bool {
   identical(self, State { ..before, groups: @groups, groups_made: @groups_made })
 }

@@ -42,7 +42,7 @@ fn State.edit_pace(edit self, make_edit: fn(edit Pace) fails Rejection) {
 fn State.send_out(edit self, id: MessageId) {
   @edit_message(id, message => {
     message.attempts += 1
-    message.custody = :out(first_replay, Moment.epoch() + 1s)
+    message.custody = :out(first_replay, Moment.epoch() + 5m)
   })
 }
 
@@ -139,10 +139,11 @@ test "a replay that was canceled or has finished can't run again" {
     == "a replay's terms, its failures and its end are never undone"
 }
 
-test "a replay can't come to cover other messages" {
-  expect broken_by(state => _ = state.replays.update(first_replay, replay => match each(0..3) {
+test "a replay can't come to cover other messages, or change its lease" {
+  expect broken_by(state => _ = state.replays.update(first_replay, replay => match each(0..4) {
     0 => replay.last_place = Place(9)
     1 => replay.group = GroupId(9)
+    2 => replay.lease = 1s
     else => replay.queue = "mail"
   })) == "a replay's terms, its failures and its end are never undone"
 }
@@ -163,6 +164,39 @@ test "a message can't go out twice, or return to where its replay will reach it"
     state.edit_message(out, it => { it.custody = :waiting })
     state.edit_pace(pace => pace.count_failure(:silence))
   }) == rule
+}
+
+test "a message that's out can't pass to another replay" {
+  var before = after_cancel()
+  before.replays.put(ReplayId(2), mid_replay().replay(first_replay))
+  expect broken_by(
+    state => state.edit_message(out, it => { it.custody = :out(ReplayId(2), Moment.epoch() + 5m) }),
+    before,
+  ) == "a replay hands a message out once, and to one consumer"
+}
+
+fn State.set_deadline(edit self, deadline: Moment) {
+  @edit_message(out, it => { it.custody = :out(first_replay, deadline) })
+}
+
+test "a lease can start again, but only from now and in full" {
+  rule = "a lease is given in full, and its message isn't taken back before it ends"
+  var before = after_cancel()
+  before.set_deadline(Moment.epoch() + 1s)
+  (lease, expected) = each((5m, ""), (299s, rule), (301s, rule))
+  expect broken_by(state => state.set_deadline(Moment.epoch() + lease), before) == expected
+}
+
+test "a message can't be taken back before its lease ends" {
+  rule = "a lease is given in full, and its message isn't taken back before it ends"
+  (time_left, expected) = each((0s, ""), (1ms, rule))
+  var before = mid_replay()
+  before.set_deadline(Moment.epoch() + time_left)
+  expect broken_by(state => {
+    place = state.new_place()
+    state.edit_message(out, it => { it = Message { ..it, place, custody: :overdue } })
+    state.edit_pace(pace => pace.count_failure(:silence))
+  }, before) == expected
 }
 
 test "a stale receipt can't become good again" {

@@ -53,6 +53,12 @@ pub State is saved_state.Stored {
     )
     proved require hands_out_once
 
+    keeps_leases = tx.keeps_rule(
+      "a lease is given in full, and its message isn't taken back before it ends",
+      leases_are_kept(before, after, tx.now),
+    )
+    proved require keeps_leases
+
     retires_receipts = tx.keeps_rule(
       "a receipt that was used or replaced is never good again",
       receipts_stay_stale(before, after),
@@ -142,7 +148,7 @@ fn records_are_fixed(before: State, after: State) -> Bool {
 fn handouts_are_allowed(before: State, after: State) -> Bool {
   after.messages.all_changes(before.messages, (_, was, now) => {
     some(:out(id, _)) = now?.custody else return true
-    if was?.custody == now?.custody { return true }
+    if was?.custody is some(:out(holder, _)) and holder == id { return true }
     pace = before.replays.get(id)?.pace else return false
     pace.status is :running and pace.failed < pace.plan.failure_limit
   })
@@ -155,6 +161,7 @@ fn replays_are_kept(before: State, after: State) -> Bool {
     later.queue == earlier.queue
       and later.group == earlier.group
       and later.last_place == earlier.last_place
+      and later.lease == earlier.lease
       and later.pace.plan == earlier.pace.plan
       and later.pace.failed >= earlier.pace.failed
       and (earlier.pace.status is :running | :paused or later.pace.status == earlier.pace.status)
@@ -175,13 +182,24 @@ fn handouts_are_single(before: State, after: State) -> Bool {
   after.messages.all_changes(before.messages, (_, was, now) => {
     (some(earlier), some(later)) = (was, now) else return true
     match (earlier.custody, later.custody) {
-      (:out(_, _), :out(_, _)) => later == earlier
+      (:out(holder, _), :out(_, deadline)) => later
+        == Message { ..earlier, custody: :out(holder, deadline) }
       (:out(_, _), _) => later.place > before.last_place
       (_, :out(id, _)) => before.replays.get(id) is some(replay)
         and earlier.group == replay.group
         and earlier.place <= replay.last_place
       else => later.place >= earlier.place or later.place > before.last_place
     }
+  })
+}
+
+// A deadline that's set or moved is its replay's whole lease away.
+fn leases_are_kept(before: State, after: State, time: Moment) -> Bool {
+  after.messages.all_changes(before.messages, (_, was, now) => match (was?.custody, now?.custody) {
+    (some(:out(_, deadline)), some(:overdue)) => deadline <= time
+    (earlier, some(:out(id, deadline))) => earlier == now?.custody
+      or (before.replays.get(id) is some(replay) and deadline == time + replay.lease)
+    else => true
   })
 }
 
