@@ -18,6 +18,7 @@ type ModelMessage {
   heading: Heading,
   attempts: Int = 0,
   out_for: Int? = none,  // The index of its replay.
+  deadline: Moment = Moment.epoch(),
   may_answer: Bool = false,
 }
 
@@ -145,6 +146,7 @@ fn Model.collect(edit self, edit desk: Desk, count: Int) {
       edit message = @messages.get(id) else panic("it's in line")
       message.attempts += 1
       message.out_for = index
+      message.deadline = desk.now + 5m
       message.may_answer = true
       body = "body of {id}"
       expected.add("\nreceipt={id}.{message.attempts} key={id} body_size={body.size}\n{body}")
@@ -153,6 +155,13 @@ fn Model.collect(edit self, edit desk: Desk, count: Int) {
   }
 
   expect desk.send("COLLECT orders {count}") == "OK {taken}{expected}"
+}
+
+fn Model.extend(edit self, edit desk: Desk, id: Int) {
+  edit message = @messages.get(id) else return
+  reply = desk.send("EXTEND {id}.{message.attempts}")
+  expect reply == if message.out_for is none { "ERR stale" } else { "OK lease=300" }
+  message.deadline = desk.now + 5m
 }
 
 // Confirms the message, or reports that it failed with a cause.
@@ -191,14 +200,19 @@ fn Model.answer_with_old_receipt(self, edit desk: Desk, id: Int, cause: Cause) {
   message = @messages.get(id) else return
   receipt = "{id}.{message.attempts - 1}"
   if message.attempts == 0 { return }
-  for request in [Text("CONFIRM {receipt}"), fail_request(receipt, cause.name)] {
+  for request in [
+    Text("CONFIRM {receipt}"),
+    "EXTEND {receipt}",
+    fail_request(receipt, cause.name),
+  ] {
     expect desk.send(request) == "ERR stale"
   }
 }
 
-fn Model.let_leases_end(edit self, edit desk: Desk) {
-  desk.wait(5m)
-  for id in 1..=@deposits {
+fn Model.let_time_pass(edit self, edit desk: Desk, time: Duration) {
+  desk.wait(time)
+  for (deadline, id) in @messages.map((id, it) => (it.deadline, id)).sorted() {
+    if deadline > desk.now { break }
     edit message = @messages.get(id) else continue
     index = message.out_for.take() else continue
     @line.push(id)
@@ -357,14 +371,14 @@ fn follow_model(has_rules: Bool) {
     any_id = 1 + Sim.below(model.deposits + 1)
     held = model.messages.filter_map((id, it) => if it.may_answer { some(id) } else { none })
     held_id = if held.is_empty() { any_id } else { held[Sim.below(held.size)] }
-    match Sim.below(if has_rules { 46 } else { 36 }) {
+    match Sim.below(if has_rules { 50 } else { 40 }) {
       0..=3 => model.deposit(edit desk, cause)
       4..=6 => model.start(edit desk, heading, 1 + Sim.below(4))
       7..=12 => model.collect(edit desk, 1 + Sim.below(5))
       13..=19 => model.answer(edit desk, held_id, none)
       20..=21 => model.answer(edit desk, held_id, cause)
       22 => model.answer(edit desk, any_id, none)
-      23 => model.let_leases_end(edit desk)
+      23 => model.let_time_pass(edit desk, 5m)
       24 => model.steer(edit desk, "PAUSE", "paused")
       25..=26 => model.steer(edit desk, "RESUME", "running")
       27 => model.steer(edit desk, "RESUME", "running", accept: heading)
@@ -375,9 +389,11 @@ fn follow_model(has_rules: Bool) {
       32..=33 => model.deposit_again(edit desk, held_id, cause)
       34 => model.deposit_again(edit desk, any_id, cause)
       35 => model.discard(edit desk, any_id)
-      36..=38 => model.add_rule(edit desk, rule_texts[Sim.below(4)])
-      39..=40 => model.remove_rule(edit desk)
-      41 => model.find(edit desk, rule_texts[Sim.below(4)])
+      36..=37 => model.extend(edit desk, if Sim.below(4) == 0 { any_id } else { held_id })
+      38..=39 => model.let_time_pass(edit desk, 150s)
+      40..=42 => model.add_rule(edit desk, rule_texts[Sim.below(4)])
+      43..=44 => model.remove_rule(edit desk)
+      45 => model.find(edit desk, rule_texts[Sim.below(4)])
       else => model.resort(edit desk)
     }
 

@@ -628,6 +628,39 @@ test "of two answers for one receipt, only one is taken" {
   })
 }
 
+test "an EXTEND that races an answer doesn't bring the message back out" {
+  with_server(() => {
+    collect_first_of(1, "")
+    (answer, state) =
+      each((Text("CONFIRM 1.1"), "confirmed"), (fail_request("1.1", "oops"), "waiting"))
+    replies = simulate(only: [], () => send_together(["EXTEND 1.1", answer]))
+    expect rejection(replies[0]) is "OK lease=300" | "stale" and replies[1].starts_with("OK")
+    expect fields(send("ann", "SHOW 1"), "state") == state
+  })
+}
+
+test "an EXTEND that's still being saved when the old lease ends keeps its message" {
+  with_server(() => {
+    collect_first_of(1, "lease=10")
+    wait(9s)
+    set_disk_fault(:slow(3s))  // Until it's saved, each check of the leases sees the old deadline.
+    expect send("shop", "EXTEND 1.1") == "OK lease=10"
+    wait(6s)
+    expect fields(send("ann", "STATUS 1"), "status out failed") == "running 1 0"
+  })
+}
+
+test "an EXTEND that arrives while its message is being taken back is stale" {
+  with_server(() => {
+    collect_first_of(1, "lease=10")
+    set_disk_fault(:slow(3s))
+    wait(12s)
+    expect fields(send("ann", "SHOW 1"), "state") == "out"
+    expect rejection(send("shop", "EXTEND 1.1")) == "stale"
+    expect fields(send("ann", "STATUS 1"), "out failed") == "0 1"
+  })
+}
+
 test "a failure that's reported several ways at once counts once" {
   with_server(() => {
     collect_first_of(2, "")
@@ -795,6 +828,22 @@ test "whatever fails, a second deposit counts once, and if it's acknowledged its
     expect send("after", request) == "OK message=1 group=2"
     expect fields(send("after", "STATUS 1"), "status out failed causes") == "paused 0 1 2:1"
     expect send("after", "SHOW 1").ends_with("\nrefused\nb1")
+  })
+}
+
+test "whatever fails, an acknowledged EXTEND keeps its message, and no other" {
+  with_server(() => {
+    start_replay(2, "lease=120")
+    _ = send("shop", "COLLECT orders 2")
+    wait(100s)
+    reply = simulate(() => send("shop", "EXTEND 1.1"))
+
+    wait(60s)
+    connect_engineer("after")
+    state = fields(send("after", "SHOW 1"), "state")
+    if reply.starts_with("OK") { expect state == "out" }
+    if rejection(reply) is "full" | "down" { expect state == "overdue" }
+    expect fields(send("after", "SHOW 2"), "state") == "overdue"
   })
 }
 
