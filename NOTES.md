@@ -45,6 +45,6 @@
 - DISCARD GROUP covers the messages that were waiting when it began, and works in steps. If it's interrupted, the rest stay in the group. A replay that both starts and ends between two steps doesn't stop it. A discard that's stopped before its first step leaves a record with no messages.
 - A message's body and errors are removed when it leaves. Its outcome, and the records of discards and replays, are kept forever.
 - A new message gets `ERR full` once stored data and caches take 45% of the memory limit, or, with a limit over 256 MB, come within 64 MB of 70%. The rest is kept so that every other command works then, within RESORT's share below, as does a DEPOSIT of a message that's already there. For the largest messages, that takes a limit of 128 MB.
-- On a full server, RESORT makes a group only if it fits in a 32nd of the memory limit, or 4 MB if that's more, along with the other groups that have been made since the server last had room. Three quarters of that is for templates and a quarter for rules' groups, so a merge still works when templates don't fit. Otherwise RESORT stops with `ERR full`, or with `ERR unsure` if it has moved a message, and doesn't turn to `(unsorted)`. A restart doesn't renew that share.
+- On a full server, RESORT makes a group only if it fits in a 64th of the memory limit, or 3 MB if that's more, along with the other groups that have been made since the server last had room. Three quarters of that is for templates and a quarter for rules' groups, so a merge still works when templates don't fit. Otherwise RESORT stops with `ERR full`, or with `ERR unsure` if it has moved a message, and doesn't turn to `(unsorted)`. A restart doesn't renew that share.
 - When memory is short, COLLECT, SHOW, FIND and DISCARD GROUP wait their turn for it. One that waits too long gets `ERR crowded`, and has done nothing. A client that stops reading a large reply for a few seconds is then cut off.
 - A connection is closed after ten idle minutes, or if one request takes over 30 seconds to arrive.

@@ -110,11 +110,12 @@ spec fn on_the_wire(deliveries: [Delivery]) -> [u8] {
   })
 }
 
-fn deliver(deliveries: [Delivery]) -> List<u8> {
-  claim result == on_the_wire(deliveries)
+// Each body is freed once it's in the reply, so that a COLLECT fits in what a full server reserves.
+fn deliver(take deliveries: List<Delivery>) -> List<u8> {
+  claim result == on_the_wire(old deliveries)
 
   var reply = "OK {deliveries.size}".into_bytes()
-  for Delivery { receipt, key, body } in deliveries {
+  for Delivery { receipt, key, body } in take deliveries {
     reply.extend("\nreceipt={receipt.message}.{receipt.attempt} key={key} body_size={body.size}\n")
     reply.extend(body)
   }

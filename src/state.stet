@@ -139,6 +139,7 @@ pub type State {
     store.Table(),
   pub discards: store.Table<DiscardId, Discard, store.OnDisk> = store.Table(),
   pub readonly last_place: Place = Place(0),
+  pub last_group_with_room: GroupId = GroupId(0),  // Any later ones may have been made when full.
   messages_deposited: Int = 0,
   groups_made: Int = 0,
   rules_made: Int = 0,
@@ -163,6 +164,8 @@ pub fn State.new_group_id(edit self) -> GroupId {
   @groups_made += 1
   GroupId(@groups_made)
 }
+
+pub fn State.last_group_id(self) -> GroupId { GroupId(@groups_made) }
 
 pub fn State.new_rule_id(edit self) -> RuleId {
   @rules_made += 1

@@ -9,7 +9,7 @@ import server/store
 import ./access { Caller }
 import ./commands
 import ./discards
-import ./memory
+import ./memory { Gauge }
 import ./protocol { Command }
 import ./queries
 import ./rejection { Rejection }
@@ -104,13 +104,15 @@ fn respond(edit connection: Connection, caller: Caller, line: [u8]) -> List<u8> 
 
 // When the server is full, it takes no new message, and everything that helps to empty it works.
 fn run_command(command: Command, caller: Caller) -> List<u8> {
-  has_room = memory.has_room_for_messages()
+  gauge = Gauge.now(database.state().value)
   database.change(rules.no_caller(), (state, tx) => {
     earlier_count = state.messages.size()
     reply = commands.run(edit state, command, caller.name, tx.now)
     if state.messages.size() <= earlier_count {
       tx.allow_when_full()
-    } else if not has_room {
+    } else if gauge.has_room {
+      gauge.note_room(edit state)
+    } else {
       fail error.new(507, "the memory that's left is kept for replays and discards")
     }
 
@@ -161,13 +163,16 @@ fn find(edit connection: Connection, queue: Queue, text: SoughtText) -> List<u8>
 fn resort_queue(queue: Queue) -> List<u8> {
   var progress = Resort(database.state().value, queue)
   loop {
-    has_room = memory.has_room_for_templates()
+    gauge = Gauge.now(database.state().value)
     next = database.change(rules.no_caller(), (state, tx) => {
       tx.allow_when_full()
-      earlier_count = state.template_count(queue)
+      last_group = state.last_group_id()
       stepped = resort.step(edit state, progress)
-      if not has_room and state.template_count(queue) > earlier_count {
-        fail error.new(507, "there's no memory for more templates")
+      if state.last_group_id() > last_group {
+        gauge.note_room(edit state)
+        if not gauge.admits_groups_after(state, last_group) {
+          fail error.new(507, "there's no memory for more groups")
+        }
       }
 
       stepped

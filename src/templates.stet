@@ -95,6 +95,11 @@ pub fn Template.vagueness(self) -> (Size, Size) {
   (@masked_words(), @slots.count(slot => slot is :any_value(_)))
 }
 
+// A little more than the bytes of memory that it was measured to take.
+pub fn Template.footprint(self) -> Int {
+  @slots.sum(slot => 64 + if slot is :exactly(word) { word.text.size } else { 0 })
+}
+
 pub fn Template.text(self) -> Text {
   var text = ""
   for slot in @slots {

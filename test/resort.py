@@ -109,34 +109,40 @@ def resort_when_full():
         Client("engineer").ask(f"RULE large {'x' * (50 + n)}y{'x' * (149 - n)}")
     assert while_serving("RESORT large") == "OK moved=150 skipped=0"
 
-    remove_rules("noisy")
-    assert while_serving("RESORT noisy") == "OK moved=1100 skipped=0"
-    assert while_serving("FIND noisy Error") == "OK 100 groups=1001 matches=1100"
-
 
 def resort_with_no_room_for_templates():
-    """A second queue's templates don't fit. RESORT has to stop while there's still the memory to
+    """A queue's longest templates don't fit. RESORT has to stop while there's still the memory to
     look at messages and to make room, and then carry on."""
 
     def ask(line):
         return Client("engineer").ask(line)
 
-    remove_rules("noisy2")
-    ann = Client("engineer")
-    ann.socket.sendall(b"RESORT noisy2\n")
-    assert ann.read_line().startswith("ERR unsure ")
+    def stop_partway(queue):
+        remove_rules(queue)
+        ann = Client("engineer")
+        ann.socket.sendall(f"RESORT {queue}\n".encode())
+        assert ann.read_line().startswith("ERR unsure ")
 
-    assert len(group_sizes("noisy")) == 100
+    stop_partway("noisy")
+    groups = int(fields(ask("FIND noisy Error"))["groups"])
+    assert groups > 50 and len(group_sizes("noisy")) == min(groups, 100)
     assert ask("FIND large x") == "OK 1 groups=1 matches=150"
     [large] = group_sizes("large")
-    first = fields(ann.listing(f"MESSAGES {large}")[0])["message"]
+    first = fields(Client("engineer").listing(f"MESSAGES {large}")[0])["message"]
     assert fields(ask(f"SHOW {first}"))["body_size"] == str(1 << 20)
     assert fields(ask(f"DISCARD GROUP {large} why"))["messages"] == "150"
 
     ask("RULE noisy w")
     assert ask("RESORT noisy") == "OK moved=1100 skipped=0"
-    assert fields(ask("RESORT noisy2"))["skipped"] == "0"
-    assert ask("FIND noisy2 Error") == "OK 100 groups=1001 matches=1100"
+    stop_partway("noisy2")
+
+
+def resort_with_room_for_templates():
+    remove_rules("noisy")
+    assert while_serving("RESORT noisy") == "OK moved=1100 skipped=0"
+    assert while_serving("FIND noisy Error") == "OK 100 groups=1001 matches=1100"
+    assert fields(while_serving("RESORT noisy2"))["skipped"] == "0"
+    assert while_serving("FIND noisy2 Error") == "OK 100 groups=1001 matches=1100"
 
 
 def find_beside_resort_when_full():
@@ -166,3 +172,6 @@ with server_with("128M", "data"):
     for step in [fill_for_good, find_when_full, find_beside_resort_when_full, resort_when_full]:
         run(step)
     run(resort_with_no_room_for_templates)
+
+with server_with("512M", "data"):
+    run(resort_with_room_for_templates)
