@@ -32,3 +32,68 @@ test "an app's own exceptions get groups of their own" {
   ]
   expect groups_of(last_lines.map(line => traceback(line))) == "1 2 1 3 4 5 6"
 }
+
+fn pick(items: [Str], choice: u8) -> Str { items[Int(choice) % items.size] }
+
+// An exception's name, as Python prints it.
+data Exception { modules: [u8; 2], class: u8 }
+
+const modules: List<Str> = ["", "shop.", "v2.", "__main__.", "run.<locals>.", "my-app.", "café."]
+const classes: List<Str> = ["Gone", "Held", "E404", "E503", "gone", "_Stop", "Deadbeef", "Épuisé"]
+
+fn Exception.name(self) -> Text {
+  "{pick(modules, @modules[0])}{pick(modules, @modules[1])}{pick(classes, @class)}"
+}
+
+const python_frames: List<Str> = [
+  python_frame,
+  "  File \"<stdin>\", line 1, in <module>\n",
+  "  File \"a.py\", line 2, in f\n    return price(item)\n           ^^^^^^^^^^^\n",
+  "  File \"a.py\", line 3, in f\n    check(Flag.A\n    | Flag.B)\n",
+  "  File \"a.py\", line 4, in f\n    f()\n  [Previous line repeated 996 more times]\n",
+]
+
+// What varies between two reports of one exception.
+data Run { first_frame: u8, frames: List<u8>, order: u8 }
+
+fn Run.traceback(self, exception: Exception, has_message: Bool) -> Text {
+  frames = ([@first_frame] + @frames.first_items(9)).map(it => pick(python_frames, it)).join("")
+  message = if has_message { ": order {@order} was left as it had been" } else { "" }
+  "{python_header}\n{frames}{exception.name()}{message}\n"
+}
+
+const handling = "\nDuring handling of the above exception, another exception occurred:\n\n"
+
+// Each of these is a way that a traceback may reach the server.
+fn reports_of(error: Str) -> List<Text> {
+  other = traceback("KeyError: 'zip'\n")
+  [
+    error,
+    error.trim(),
+    error.replace("\n", "\r\n"),
+    "2027-01-07 12:30:00 the job failed\n{error}it will be tried again",
+    "    {error.replace("\n", "\n    ")}",
+    "{other}{handling}{error}",
+    "{error}{handling}{other}",
+  ]
+}
+
+// The first and third errors have one cause, and the second has it too or else another.
+fn expect_sorted(errors: [Text], is_one_cause: Bool) {
+  expect groups_of(errors) == if is_one_cause { "1 1 1" } else { "1 2 1" }
+}
+
+test "tracebacks share a group just if their exceptions have one name" (
+  one: Exception,
+  other: Exception,
+  runs: [Run; 3],
+  has_message: Bool,
+) {
+  reports = [(0, one), (1, other), (2, one)].map(((run, exception)) => {
+    reports_of(runs[run].traceback(exception, has_message))
+  })
+
+  for way in 0..reports[0].size {
+    expect_sorted(reports.map(ways => ways[way]), one.name() == other.name())
+  }
+}
