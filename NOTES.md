@@ -20,6 +20,7 @@
 14. Once EXTEND gets `OK`, that message isn't taken back before the new lease ends, even across a restart.
 15. EXTEND changes no other message's lease.
 16. With 128 MB, COLLECT works on a full server, whatever RESORT has done.
+17. Within the words that are compared, Python tracebacks that differ in an exception's name never share a template.
 
 ## Other rules that a user would notice
 - A DEPOSIT with the queue, key and body of a waiting message returns that message, and its error is ignored. With an unresolved message's queue and key and another body, it gets `ERR conflict`. Once the message has left, its key makes a new one.

@@ -4,10 +4,16 @@
 
 const byte_order_mark = "\u{feff}"
 
+pub data Remainder {
+  text: Text = "",
+  exceptions: List<Int> = [],  // The places in the text where Python would name an exception.
+}
+
 // Returns the lines that are neither frames nor the source code that Python indents below one.
 // An error may have a million lines, so they're never put in a list.
-pub fn other_lines(error: Str) -> Text {
-  var kept = "", python_indent: Int? = none, rest = error.trim_prefix(byte_order_mark)
+pub fn other_lines(error: Str) -> Remainder {
+  var kept = Remainder {}, rest = error.trim_prefix(byte_order_mark)
+  var python_indent: Int? = none, is_exception_next = false
   while not rest.is_empty() {
     (first, after) = rest.cut('\n')
     line = if after is none { first } else { first.trim_suffix("\r") }
@@ -17,10 +23,13 @@ pub fn other_lines(error: Str) -> Text {
     if python_indent is some(outer) and indent > outer { continue }
     text = line.trim()
     python_indent = if indent > 0 and is_python_frame(text) { indent } else { none }
-    is_frame = python_indent is not none or (indent > 0 and is_other_frame(text))
-    if not is_frame and not is_marker(text) {
-      kept.add(line)
-      kept.push('\n')
+    if python_indent is not none {
+      is_exception_next = true
+    } else if not (text.is_empty() or is_marker(text) or (indent > 0 and is_other_frame(text))) {
+      if is_exception_next { kept.exceptions.push(kept.text.size) }
+      is_exception_next = false
+      kept.text.add(text)
+      kept.text.push('\n')
     }
   }
 

@@ -1,5 +1,5 @@
 // Splits an error's text into words, and judges how likely each is to vary within one cause.
-import ./stack_frames
+import ./stack_frames { Remainder }
 
 // Only this much of an error is used to sort it.
 const max_words = 100
@@ -35,12 +35,31 @@ const cause_words: Set<Text> = Set.of(
 )
 
 pub fn of_error(error: [u8]) -> List<Word> {
-  text = stack_frames.other_lines(error.utf8_lossy())
+  Remainder { text, exceptions } = stack_frames.other_lines(error.utf8_lossy())
 
   // Elsewhere quotes surround data, but in JSON they surround the wording too.
   quotes_hold_values = not has_json(text)
-  var words = List<Word>()
-  for line in text.split('\n') { add_words(edit words, line, quotes_hold_values) }
+  var words = List<Word>(), at = text.skip(0, spaces)
+  while at < text.size and words.size < max_words {
+    rest = text[at..]
+    (word, kind): (Str, Kind) = if exceptions.has(at) and python_name(rest) is some(name) {
+      (name, :anchor)
+    } else if quotes_hold_values and quoted_value(rest) is some(quotation) {
+      (quotation, :value)
+    } else {
+      first = first_word(rest)
+      (first, kind_of(first, words))
+    }
+
+    words.push(Word {
+      text: printable(word.first_bytes(max_word_size)),
+      kind,
+      follows_space: at == 0 or spaces.has(text[at - 1]),
+    })
+
+    at = text.skip(at + word.size, spaces)
+  }
+
   words
 }
 
@@ -56,26 +75,21 @@ fn has_json(text: Str) -> Bool {
   false
 }
 
-fn add_words(edit words: List<Word>, line: Str, quotes_hold_values: Bool) {
-  var at = line.skip(0, spaces)
-  while at < line.size and words.size < max_words {
-    rest = line[at..]
-    quoted = if quotes_hold_values { quoted_value(rest) } else { none }
-    text = quoted else first_word(rest)
-    words.push(Word {
-      text: printable(text.first_bytes(max_word_size)),
-      kind: if quoted is none { kind_of(text, words) } else { :value },
-      follows_space: at == 0 or spaces.has(line[at - 1]),
-    })
-
-    at = line.skip(at + text.size, spaces)
-  }
+// Returns the name that the line starts with, as in "shop.v2.Gone: order 17" or
+// "run.<locals>.Stop".
+fn python_name(text: Str) -> Str? {
+  (name, _) = text.cut('\n').0.cut(':')
+  is_name = name.get(0) is some(first)
+    and (first.is_letter() or first is '_' | '<' | 0x80..=0xff)
+    and name.find_in(spaces) is none
+  if is_name { name } else { none }
 }
 
 // Returns the quotation that the text starts with, unless it seems to quote another error.
 fn quoted_value(text: Str) -> Str? {
   if not quotes.has(text[0]) { return none }
   closing = 1 + (try text.bytes[1..].find(text[0]))
+  if text[..closing].has('\n') { return none }
   if any_piece(text[1..closing], spaces, word => names_a_cause(word.trim_chars(punctuation))) {
     return none
   }
