@@ -97,3 +97,23 @@ test "tracebacks share a group just if their exceptions have one name" (
     expect_sorted(reports.map(ways => ways[way]), one.name() == other.name())
   }
 }
+
+// ## HTTP statuses
+
+test "different statuses get different groups, and other numbers don't" {
+  errors = [
+    traceback("urllib.error.HTTPError: HTTP Error 400: Bad Request"),
+    traceback("urllib.error.HTTPError: HTTP Error 502: Bad Gateway"),
+    `{'status': 404}`,
+    `{'status': 503}`,
+    "http_status=404",
+    "http_status=503",
+    "500 Server Error for url /a",
+    "503 Server Error for url /a",
+    "404 Client Error for url /a",
+    "404 Client Error for url /b",
+    "order 404 is late",
+    "order 503 is late",
+  ]
+  expect groups_of(errors) == "1 2 3 4 5 6 7 8 9 9 10 10"
+}
