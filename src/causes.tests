@@ -117,3 +117,100 @@ test "different statuses get different groups, and other numbers don't" {
   ]
   expect groups_of(errors) == "1 2 3 4 5 6 7 8 9 9 10 10"
 }
+
+// In each wording, N stands for a number and ID for something that varies within one cause.
+fn status_wordings() -> List<Text> {
+  var wordings: List<Text> = [
+    "N Client Error",
+    "N Server Error: for url /ID",
+    "upstream:N  Server Error",
+    "\{'status': 'N', 'id': 'a ID'}",
+    "\{\\\"status\\\":\\\"N\\\"}",
+    "why='not found' status=N id='ID'",
+    "HTTP Error N:ID",
+    "{"x".repeat(120)}_status N",
+  ]
+  for label in ["HTTP Error", "status", "http_status", "res.status_code", "s3Status", "my status"] {
+    for quote in ["", "'", "\""] {
+      for between in [" ", ":", ": ", "=", " => ", "(", ",", " - ", " #", ":\n", "='"] {
+        wordings.push("{quote}{label}{quote}{between}N{if between == "='" { "'" } else { "" }}")
+      }
+    }
+  }
+
+  wordings
+}
+
+const wordings_of_statuses: List<Text> = status_wordings()
+
+const wordings_of_other_numbers: List<Str> = [
+  "order N",
+  "statuses: N",
+  "status of N",
+  "status_id=N",
+  "http_status=N0",
+  "http_status=0N",
+  "http_status=Nms",
+  "http_status=N.5",
+  "http_status=N,000",
+  "http_status N.0.0.1",
+  "user_status_N",
+  "/status/N",
+  "Error N",
+  "HTTP Errors N",
+  "N Errors",
+  "N Server Errors",
+  "N from Server Error",
+  "1,N Server Error",
+  "10.0.0.N Server Error",
+  "req-N Server Error",
+  "/orders/N Server Error",
+]
+
+// Where a wording stands in an error, and how it's capitalized.
+data Setting { surroundings: u8, capitals: u8 }
+
+const surroundings: List<Str> = ["@", "call ID gave @.", "@, on try ID", "oops\n[@] twice"]
+
+fn Setting.errors(self, wording: Str, numbers: [Int]) -> List<Text> {
+  var errors = List<Text>()
+  for index, number in numbers {
+    error = pick(surroundings, @surroundings)
+      .replace("@", wording)
+      .replace("N", "{number}")
+      .replace("ID", "{index}f")
+    errors.push(match @capitals % 3 {
+      0 => error
+      1 => error.lower_ascii()
+      else => error.upper_ascii()
+    })
+  }
+
+  errors
+}
+
+type Status = Int where 100 <= it <= 599
+
+test "errors share a group just if they have one status, however it's worded" (
+  setting: Setting,
+  one: Status,
+  other: Status,
+  choices: [u16; 20],
+) {
+  for choice in choices {
+    wording = wordings_of_statuses[Int(choice) % wordings_of_statuses.size]
+    expect_sorted(setting.errors(wording, [one, other, one]), one == other)
+  }
+}
+
+test "any other number may vary" (setting: Setting, one: Status, other: Status) {
+  for wording in wordings_of_other_numbers {
+    expect_sorted(setting.errors(wording, [one, other, one]), true)
+  }
+}
+
+test "a status is from 100 to 599" {
+  wording = each("HTTP Error N", "'status': N", "N Server Error")
+  errors = Setting { surroundings: 0, capitals: 0 }.errors(wording, [99, 100, 599, 600, 1000])
+  expect groups_of(errors) == "1 2 3 1 1"
+}
