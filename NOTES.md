@@ -20,7 +20,7 @@
 14. Once EXTEND gets `OK`, that message isn't taken back before the new lease ends, even across a restart.
 15. EXTEND changes no other message's lease.
 16. With 128 MB, COLLECT works on a full server, whatever RESORT has done.
-17. Within the words that are compared, Python tracebacks that differ in an exception's name never share a template.
+17. Within the words that are compared, errors that differ in a Python traceback's exception or in a status, as README.md defines those, never share a template.
 
 ## Other rules that a user would notice
 - A DEPOSIT with the queue, key and body of a waiting message returns that message, and its error is ignored. With an unresolved message's queue and key and another body, it gets `ERR conflict`. Once the message has left, its key makes a new one.
@@ -32,6 +32,7 @@
 - RESORT skips a message whose group has a running or paused replay even if it's a later arrival, which that replay doesn't cover. No template learns from a skipped message.
 - A group lasts while it has messages. If its cause comes back after that, it gets a new id, which no replay has accepted.
 - If several templates could take an error, it goes to the one that would have the fewest masked words, then the fewest masked values, and then to the oldest.
+- A status from 100 to 599 counts even inside a quotation or a longer word, as in `{'status': '404'}` or `http_status:404`. Part of a path, a name or a longer number doesn't, as in `/status/404`, `status_404`, `status=200.5` or `req-500 Server Error`.
 - A queue has at most 1,000 templates, and its rules' groups aren't among them. An error that no rule takes and that fits none of them then goes to the group `(unsorted)`, so no message is refused for its error.
 - A replay covers the messages that were waiting in its group when it started, oldest first. Later arrivals and its own failures wait for another replay.
 - A group has one running or paused replay at a time. After one has halted, an engineer may start another, with a new count of failures.

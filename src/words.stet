@@ -1,4 +1,5 @@
 // Splits an error's text into words, and judges how likely each is to vary within one cause.
+import ./http_statuses
 import ./stack_frames { Remainder }
 
 // Only this much of an error is used to sort it.
@@ -51,16 +52,39 @@ pub fn of_error(error: [u8]) -> List<Word> {
       (first, kind_of(first, words))
     }
 
-    words.push(Word {
-      text: printable(word.first_bytes(max_word_size)),
-      kind,
-      follows_space: at == 0 or spaces.has(text[at - 1]),
-    })
+    end = at + word.size
+    if kind is :value {
+      add_value(edit words, text, at, end)
+    } else {
+      add_word(edit words, text, at, end, kind)
+    }
 
-    at = text.skip(at + word.size, spaces)
+    at = text.skip(end, spaces)
   }
 
   words
+}
+
+// A status mustn't be masked with a value, such as "'404'" or "http_status:404", so it's cut out.
+fn add_value(edit words: List<Word>, text: Str, start: Int, end: Int) {
+  var from = start
+  for at in start..end {
+    if not http_statuses.is_at(text, at) { continue }
+    add_word(edit words, text, from, at, :value)
+    from = at + http_statuses.size
+    add_word(edit words, text, at, from, :anchor)
+  }
+
+  add_word(edit words, text, from, end, :value)
+}
+
+fn add_word(edit words: List<Word>, text: Str, start: Int, end: Int, kind: Kind) {
+  if start == end or words.size == max_words { return }
+  words.push(Word {
+    text: printable(text[start..end].first_bytes(max_word_size)),
+    kind,
+    follows_space: start == 0 or spaces.has(text[start - 1]),
+  })
 }
 
 // Looks for `{"key":` or `"key": "`. Go's `parsing "x": bad syntax` has neither.
