@@ -98,6 +98,33 @@ test "tracebacks share a group just if their exceptions have one name" (
   }
 }
 
+// ## Python's exception groups
+
+fn task_group(frame_count: Size, last_line: Str) -> Text {
+  frames = "  |   File \"app.py\", line 9, in run\n  |     step()\n".repeat(frame_count)
+  "  + Exception Group Traceback (most recent call last):\n{frames}"
+    + "  | ExceptionGroup: x (1 sub-exception)\n"
+    + "  +-+---------------- 1 ----------------\n"
+    + "    | {last_line}\n"
+    + "    +------------------------------------"
+}
+
+test "a task group's failures are sorted by their exceptions, and not their frames" {
+  var desk = Desk {}
+  errors = [
+    task_group(7, "KeyError: 'zip'"),
+    task_group(7, "ZeroDivisionError: division by zero"),
+    task_group(7, "shop.OutOfStock: order 17"),
+    task_group(7, "shop.FraudSuspected: order 18"),
+    task_group(1, "KeyError: 'zip'"),
+  ]
+  expect desk.groups_of(errors) == "1 2 3 4 1"
+
+  listed = desk.send("GROUPS orders").lines()[1]
+  expect listed.starts_with("group=1 ") and listed.contains("KeyError")
+  expect not listed.contains("app.py")
+}
+
 // ## HTTP statuses
 
 test "different statuses get different groups, and other numbers don't" {
