@@ -125,6 +125,70 @@ test "a task group's failures are sorted by their exceptions, and not their fram
   expect not listed.contains("app.py")
 }
 
+// An exception that was made and never raised has no frames.
+data Member { run: Run, has_frames: Bool }
+
+fn Member.report(self, exception: Exception) -> Text {
+  if @has_frames { return @run.traceback(exception, has_message: true) }
+  "{exception.name()}: order {@run.order}\n"
+}
+
+// Lays out a group as Python does. A member may be a group itself.
+fn exception_group(own: Str, members: [Text]) -> Text {
+  with_margin = own.lines().map(line => {
+    if line == python_header { "  + Exception Group {line}" } else { "  | {line}" }
+  })
+
+  var text = with_margin.join("\n")
+  for index, member in members {
+    text.add(
+      "\n  {if index == 0 { "+-" } else { "  " }}+---------------- {index + 1} ----------------"
+    )
+    for line in member.lines() {
+      text.add(if member.contains("+-+-") { "\n  {line}" } else { "\n    | {line}" })
+    }
+  }
+
+  "{text}\n    +------------------------------------\n"
+}
+
+const causing = "\nThe above exception was the direct cause of the following exception:\n\n"
+
+// Each of these has the exception in another part of a group.
+fn groups_with(member: Member, exception: Exception) -> List<Text> {
+  it = member.report(exception)
+  group = traceback("ExceptionGroup: x (1 sub-exception)")
+  other: Text = traceback("KeyError: 'zip'\n")
+  [
+    exception_group(it, [other]),
+    exception_group(group, [it]),
+    exception_group(group, [other, it]),
+    exception_group(group, [it, other]),
+    exception_group(group, ["{other}{handling}{it}"]),
+    exception_group(group, ["{other}{causing}{it}"]),
+    exception_group(group, [exception_group(group, [it])]),
+    exception_group(group, [other, exception_group(it, [other])]),
+    exception_group("ExceptionGroup: x (1 sub-exception)", [it]),
+  ]
+}
+
+test "exception groups share a group just if their exceptions have the same names" (
+  one: Exception,
+  other: Exception,
+  runs: [Run; 3],
+  has_frames: Bool,
+  way: u8,
+) {
+  layouts = [(0, one), (1, other), (2, one)].map(((run, exception)) => {
+    groups_with(Member { run: runs[run], has_frames }, exception)
+  })
+
+  for part in 0..layouts[0].size {
+    reports = layouts.map(groups => reports_of(groups[part]))
+    expect_sorted(reports.map(ways => ways[Int(way) % ways.size]), one.name() == other.name())
+  }
+}
+
 // ## HTTP statuses
 
 test "different statuses get different groups, and other numbers don't" {
