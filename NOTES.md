@@ -20,7 +20,7 @@
 14. Once EXTEND gets `OK`, that message isn't taken back before the new lease ends, even across a restart.
 15. EXTEND changes no other message's lease.
 16. With 128 MB, COLLECT works on a full server, whatever RESORT has done.
-17. Within the words that are compared, errors that differ in a Python traceback's exception or in a status, as README.md defines those, never share a template.
+17. Within the words that are compared, errors that differ in the name of an exception in a Python traceback or exception group, or in a status, as README.md defines those, never share a template.
 
 ## Other rules that a user would notice
 - A DEPOSIT with the queue, key and body of a waiting message returns that message, and its error is ignored. With an unresolved message's queue and key and another body, it gets `ERR conflict`. Once the message has left, its key makes a new one.

@@ -3,37 +3,70 @@
 // a cause does less harm than mixing two.
 
 const byte_order_mark = "\u{feff}"
+const divider_parts = ascii_set("+-. 0123456789")
 
 pub data Remainder {
   text: Text = "",
   exceptions: List<Int> = [],  // The places in the text where Python would name an exception.
 }
 
-// Returns the lines that are neither frames nor the source code that Python indents below one.
-// An error may have a million lines, so they're never put in a list.
+// Leaves out frames, the source code that Python indents below one, and the lines that it draws
+// around an exception group. An error may have a million lines, so they're never put in a list.
 pub fn other_lines(error: Str) -> Remainder {
+  has_group = has_exception_group(error)
   var kept = Remainder {}, rest = error.trim_prefix(byte_order_mark)
-  var python_indent: Int? = none, is_exception_next = false
+  var python_indent: Int? = none, is_exception_next = false, was_in_margin = false
   while not rest.is_empty() {
-    (first, after) = rest.cut('\n')
-    line = if after is none { first } else { first.trim_suffix("\r") }
+    (line, after) = rest.cut('\n')
     rest = after else ""
 
-    indent = line.size - line.trim_start().size
+    // A group's own exception and each of its members begin a run of lines with a margin.
+    in_margin = if has_group { after_margin(line) } else { none }
+    if in_margin is not none and not was_in_margin { is_exception_next = true }
+    was_in_margin = in_margin is not none
+
+    unindented = (in_margin else line).trim_start()
+    indent = line.size - unindented.size
     if python_indent is some(outer) and indent > outer { continue }
-    text = line.trim()
+    text = unindented.trim_end()
     python_indent = if indent > 0 and is_python_frame(text) { indent } else { none }
+    is_left_out = text.is_empty()
+      or is_marker(text)
+      or (indent > 0 and is_other_frame(text))
+      or (has_group and is_divider(text))
     if python_indent is not none {
       is_exception_next = true
-    } else if not (text.is_empty() or is_marker(text) or (indent > 0 and is_other_frame(text))) {
+    } else if not is_left_out {
       if is_exception_next { kept.exceptions.push(kept.text.size) }
-      is_exception_next = false
+      is_exception_next = chains_exceptions(text)
       kept.text.add(text)
       kept.text.push('\n')
     }
   }
 
   kept
+}
+
+// A group that was never raised has no heading.
+fn has_exception_group(error: Str) -> Bool {
+  error.contains("Exception Group Traceback")
+    or (error.contains("+-+-") and error.contains("- 1 -"))
+}
+
+fn after_margin(line: Str) -> Str? {
+  unindented = line.trim_start()
+  unindented.strip_prefix("|") else unindented.strip_prefix("+ ")
+}
+
+// As in "+-+------- 1 -------", which comes before a group's first member.
+fn is_divider(line: Str) -> Bool {
+  line.starts_with("+-") and line.skip(0, divider_parts) == line.size
+}
+
+// The exception that follows has no frames if it was never raised.
+fn chains_exceptions(line: Str) -> Bool {
+  line == "During handling of the above exception, another exception occurred:"
+    or line == "The above exception was the direct cause of the following exception:"
 }
 
 fn is_python_frame(line: Str) -> Bool { line.starts_with("File \"") and line.contains("\", line ") }

@@ -107,6 +107,11 @@ test "stack frames are left out" {
   expect marked("bad input\n  wrong size") == "[bad] input wrong size"
 }
 
+test "a margin and a divider are left out only around an exception group" {
+  expect marked("Oops\n| a\n+-- 1 --") == "[Oops] | a +-- <1> --"
+  expect marked("  | Many: x\n  +-+-- 1 --\n    | a b\n    | \n    +-----") == "[Many] [:] x a b"
+}
+
 // As Java, .NET, JavaScript, Ruby and Python print them.
 const frames: List<Str> = [
   "\tat shop.Cart.total(Cart.java:88)",
