@@ -1,14 +1,13 @@
 #!/usr/bin/env python3
 """Has RESORT make all the groups that it will on a full server, and then collects from that."""
-import itertools
 import os
-import time
 
-from harness import CLIENTS, Client, fields, in_parallel, run, server_with
+from harness import (
+    CLIENTS, FILLER, LONG_ENDING, Client, fields, fill, fill_cache, in_parallel, largest_group,
+    own_cause, run, server_with,
+)
 
 BODY = os.urandom(1 << 20)
-FILLER = "f" * 200  # Long names fill the memory with fewer messages.
-LONG_ENDING = f" {'w' * 100}" * 99
 
 
 def deposit_big():
@@ -23,34 +22,10 @@ def deposit_causes(queue, ending, count=1_000):
 
     def deposit(first, client):
         for n in range(first, count, CLIENTS):
-            name = "".join(f"{chr(ord('b') + int(digit))}z" for digit in str(n))
-            client.deposit(queue, n, f"{name}Error{ending}".encode(), b"")
+            client.deposit(queue, n, own_cause(n, ending), b"")
 
     in_parallel(deposit)
     ann.ask(f"UNRULE {rule}")
-
-
-def fill():
-    keys = itertools.count()
-
-    def deposit(_, client):
-        for stored in itertools.count():
-            try:
-                client.deposit(FILLER, f"{next(keys):0200}", b"oops", b"x" * 300)
-            except AssertionError as rejection:
-                assert ": ERR full " in str(rejection)
-                return stored
-
-    while sum(in_parallel(deposit)) > 0:
-        time.sleep(0.5)
-
-
-def fill_cache():
-    Client("engineer").ask(f"FIND {FILLER} oops")
-
-
-def largest_group(queue):
-    return fields(Client("engineer").listing(f"GROUPS {queue}")[0])["group"]
 
 
 def resort(queue):

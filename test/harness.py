@@ -12,6 +12,8 @@ PORT = int(os.environ["PORT"])
 TOKENS = {"service": "service-token-for-tests", "engineer": "engineer-token-for-tests"}
 CLIENTS = 50
 LONGEST_CAUSE = (b"w" * 100 + b" ") * 100
+FILLER = "f" * 200  # Long names fill the memory with fewer messages.
+LONG_ENDING = f" {'w' * 100}" * 99
 
 
 def start_server(folder="data", **settings):
@@ -95,6 +97,35 @@ def fill_for_good():
 
     while sum(in_parallel(fill)) > 0:
         time.sleep(0.5)
+
+
+def fill():
+    keys = itertools.count()
+
+    def deposit(_, client):
+        for stored in itertools.count():
+            try:
+                client.deposit(FILLER, f"{next(keys):0200}", b"oops", b"x" * 300)
+            except AssertionError as rejection:
+                assert ": ERR full " in str(rejection)
+                return stored
+
+    while sum(in_parallel(deposit)) > 0:
+        time.sleep(0.5)
+
+
+def fill_cache():
+    Client("engineer").ask(f"FIND {FILLER} oops")
+
+
+def largest_group(queue):
+    return fields(Client("engineer").listing(f"GROUPS {queue}")[0])["group"]
+
+
+def own_cause(n, ending=LONG_ENDING):
+    """Its first word, such as bzczError, keeps it apart from any other number's."""
+    name = "".join(f"{chr(ord('b') + int(digit))}z" for digit in str(n))
+    return f"{name}Error{ending}".encode()
 
 
 def run(step):
