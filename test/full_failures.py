@@ -1,10 +1,15 @@
 #!/usr/bin/env python3
 """Reports failures with new causes to a full server, and then collects from that."""
 import os
+import random
 
-from harness import Client, fields, fill, own_cause, run, server_with
+from harness import (
+    CLIENTS, Client, fields, fill, fill_cache, in_parallel, largest_group, own_cause, run,
+    server_with,
+)
 
 BODY = os.urandom(1 << 20)
+PER_QUEUE = 100
 
 
 def fail_with_long_causes():
@@ -30,5 +35,57 @@ def fail_with_long_causes():
     assert [delivery[2] for delivery in Client("service").collect("big", 5)] == [BODY] * 4
 
 
+def drawn_error(rng, n):
+    """It's of any size, and its cause is usually new."""
+    word_count, word_size = rng.choice([(1, 3), (20, 8), (99, 1), (99, 100), (99, 100), (99, 600)])
+    return own_cause(n if rng.random() < 0.9 else 0, f" {'w' * word_size}" * word_count)
+
+
+def hand_out_from_many_queues():
+    """Each client has a queue. Five of the largest messages are the most that a COLLECT holds."""
+
+    def hand_out(index, client):
+        for n in range(PER_QUEUE):
+            group = client.deposit(f"{index:0200}", n, b"oops", b"small")["group"]
+        for n in range(5):
+            client.deposit("largest", f"{index}-{n}", b"x" * (64 << 10), BODY[1:])
+
+        Client("engineer").ask(f"REPLAY {group} sample={PER_QUEUE} failure_limit=1000 lease=3600")
+        return client.collect(f"{index:0200}", PER_QUEUE)
+
+    held.extend(in_parallel(hand_out))
+
+
+def fail_in_every_way_at_once():
+    def report(index, client):
+        rng = random.Random(index)
+        for receipt, key, body in held[index]:
+            error = drawn_error(rng, int(key))
+            if rng.random() < 0.5:
+                client.ask(f"FAIL {receipt} {len(error)}", error)
+            else:
+                client.deposit(f"{index:0200}", key, error, body)
+
+    in_parallel(report)
+    replays = [fields(line) for line in Client("engineer").listing("REPLAYS")]
+    assert [(it["failed"], it["out"]) for it in replays] == [(str(PER_QUEUE), "0")] * CLIENTS
+
+
+def collect_all_at_once():
+    fill_cache()
+    Client("engineer").ask(f"REPLAY {largest_group('largest')} sample=1000")
+    for deliveries in in_parallel(lambda _, client: client.collect("largest", 100)):
+        assert [delivery[2] for delivery in deliveries] == [BODY[1:]] * 5
+
+
 with server_with("128M", "long"):
     run(fail_with_long_causes)
+
+held = []
+with server_with("128M", "drawn"):
+    run(hand_out_from_many_queues)
+
+# The restart empties the store's cache, which then grows while the server is full.
+with server_with("128M", "drawn"):
+    for step in [fill, fail_in_every_way_at_once, collect_all_at_once]:
+        run(step)
