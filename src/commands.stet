@@ -1,6 +1,7 @@
 // The commands that write. Each edits a draft of the State, which is discarded if it's rejected.
 import ./discards
 import ./filing
+import ./memory { Gauge }
 import ./protocol { Command }
 import ./replays { Delivery }
 import ./sorting_rules
@@ -8,7 +9,7 @@ import ./state { State }
 import ./values { DiscardId, MessageId, ReplayId, RuleId }
 
 // Returns the reply, without its last newline. `by` is the name on the client's token.
-pub fn run(edit state: State, command: Command, by: Str, now: Moment) -> List<u8> {
+pub fn run(edit state: State, command: Command, by: Str, now: Moment, gauge: Gauge) -> List<u8> {
   claim if succeeds { state.is_intact_since(old state) }
   claim if succeeds and (old state).is_valid() {
     state.is_valid() and state.has_filed_by_texts_since(old state)
@@ -20,14 +21,14 @@ pub fn run(edit state: State, command: Command, by: Str, now: Moment) -> List<u8
   var reply = "OK"
   match command {
     :deposit(deposit) => {
-      (id, group) = filing.deposit(edit state, deposit, now)
+      (id, group) = filing.deposit(edit state, deposit, now, gauge)
       reply.add(" message={id} group={group}")
     }
     :collect(queue, count) => return deliver(replays.collect(edit state, queue, count, now))
     :extend(receipt) => reply.add(" lease={replays.extend(edit state, receipt, now).seconds()}")
     :confirm(receipt) => replays.confirm(edit state, receipt, by, now)
     :report_failure(receipt, error) =>
-      reply.add(" group={replays.report_failure(edit state, receipt, error)}")
+      reply.add(" group={replays.report_failure(edit state, receipt, error, gauge)}")
     :replay(group, plan, lease) =>
       reply.add(" replay={replays.start(edit state, group, plan, lease)}")
     :pause(replay) => replays.pause(edit state, replay)

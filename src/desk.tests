@@ -3,6 +3,7 @@ import server/saved_state
 import ./client { deposit_request, fields, receipts }
 import ./commands
 import ./discards
+import ./memory { Gauge }
 import ./protocol
 import ./queries
 import ./rejection { Rejection }
@@ -10,8 +11,13 @@ import ./replays
 import ./resort { Resort }
 import ./search { Search }
 import ./state { State }
+import ./values { GroupId }
 
-pub type Desk { pub state: State = State.new(), pub now: Moment = Moment.epoch() }
+pub type Desk {
+  pub state: State = State.new(),
+  pub now: Moment = Moment.epoch(),
+  pub memory: Gauge = Gauge { has_room: true, last_group: GroupId(0), for_new_groups: 1 << 40 },
+}
 
 // Edits a draft, which is discarded if it's rejected, and has to keep the store's rules if not.
 pub fn Desk.change<R: Owned>(
@@ -41,7 +47,10 @@ fn Desk.respond(edit self, request: Str) -> List<u8> {
   })
 
   match parsed {
-    :command(command) => @change((state, now) => commands.run(edit state, command, "ann", now))
+    :command(command) => {
+      gauge = @memory
+      @change((state, now) => commands.run(edit state, command, "ann", now, gauge))
+    }
     :query(query) => queries.run(@state, query)
     :discard_group(group, reason) => {
       begun = @change((state, now) => discards.begin_sweep(edit state, group, reason, "ann", now))

@@ -1,4 +1,5 @@
 // Takes messages in, and files each under the group for its error.
+import ./memory { Gauge }
 import ./rejection { Rejection }
 import ./replays
 import ./sorting_rules
@@ -14,7 +15,12 @@ pub data Deposit { queue: Queue, key: MessageKey, error: SentError, body: Body }
 
 // A repeat of an unresolved message returns that message, so a service can safely try again. If a
 // consumer may still answer for it, the repeat is that attempt's failure.
-pub fn deposit(edit state: State, deposit: Deposit, now: Moment) -> (MessageId, GroupId) {
+pub fn deposit(
+  edit state: State,
+  deposit: Deposit,
+  now: Moment,
+  gauge: Gauge,
+) -> (MessageId, GroupId) {
   claim if succeeds { state.is_intact_since(old state) }
   claim if succeeds and (old state).is_valid() {
     state.is_valid() and state.has_filed_by_texts_since(old state)
@@ -33,11 +39,11 @@ pub fn deposit(edit state: State, deposit: Deposit, now: Moment) -> (MessageId, 
     if state.letter(id).body != body { fail Rejection.conflict }
     if earlier.custody is :waiting { return (id, earlier.group) }
     receipt = Receipt { message: id, attempt: earlier.attempts }
-    return (id, replays.report_failure(edit state, receipt, error))
+    return (id, replays.report_failure(edit state, receipt, error, gauge))
   }
 
   kept = values.shortened(error)
-  group = group_for(edit state, queue, error, kept)
+  group = group_for(edit state, queue, error, kept, gauge: none)
   id = state.new_message_id()
   state.letters.insert(id, Letter { error: kept, body, deposited_at: now })
   state.messages.insert(id, Message { queue, key, group, place: state.new_place() })
@@ -99,8 +105,15 @@ pub spec fn is_group_for(
 }
 
 // Returns the group for an error, after widening its template or making a new one if need be. Rules
-// go by what's kept of it, so that an engineer can see their text there.
-pub fn group_for(edit state: State, queue: Queue, error: SentError, kept: ErrorText) -> GroupId {
+// go by what's kept of it, so that an engineer can see their text there. A failure can't be
+// refused, so it comes with a gauge, and is left unsorted if that has no room for its template.
+pub fn group_for(
+  edit state: State,
+  queue: Queue,
+  error: SentError,
+  kept: ErrorText,
+  gauge: Gauge?,
+) -> GroupId {
   claim is_group_for(state, result, queue, error, kept)
   claim if (old state).groups.row(result) is some(group) {
     group.queue == queue and state.groups.row(result) is some(later) and later.rule == group.rule
@@ -124,7 +137,8 @@ pub fn group_for(edit state: State, queue: Queue, error: SentError, kept: ErrorT
   }
 
   if state.template_count(queue) < max_templates_per_queue {
-    return add_group(edit state, Group { queue, template: Template(error_words) })
+    group = Group { queue, template: Template(error_words) }
+    if gauge?.admits(state, group) != false { return add_group(edit state, group) }
   }
 
   unsorted = state.groups.find(it => it.unsorted, queue).map(((id, _)) => id)

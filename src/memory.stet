@@ -44,18 +44,27 @@ pub fn Gauge.note_room(self, edit state: State) {
   if @has_room { state.last_group_with_room = @last_group }
 }
 
-// Whether RESORT may keep the groups that it has just made. They're counted and not measured, since
-// the store's cache can make a full server look several times their share fuller or emptier.
 // Templates leave a part for rules' groups, so that an engineer can still merge.
+fn Gauge.for_templates(self) -> Int { @for_new_groups / 4 * 3 }
+
+// Whether a failure may make this group, which has a template.
+pub fn Gauge.admits(self, state: State, group: Group) -> Bool {
+  last_with_room = if @has_room { @last_group } else { state.last_group_with_room }
+  footprint_after(state, last_with_room).templates + footprint_of(group) <= @for_templates()
+}
+
+// Whether RESORT may keep the groups that it has just made.
 pub fn Gauge.admits_groups_after(self, state: State, last: GroupId) -> Bool {
   made = footprint_after(state, last)
   total = footprint_after(state, state.last_group_with_room)
-  (made.templates == 0 or total.templates <= @for_new_groups / 4 * 3)
+  (made.templates == 0 or total.templates <= @for_templates())
     and (made.rule_groups == 0 or total.rule_groups <= @for_new_groups / 4)
 }
 
 type Footprint { templates: Int = 0, rule_groups: Int = 0 }
 
+// Groups are counted and not measured, since the store's cache can make a full server look several
+// times their share fuller or emptier.
 fn footprint_after(state: State, last: GroupId) -> Footprint {
   var total = Footprint {}
   for row in state.groups.all().after(last) {

@@ -1,10 +1,13 @@
+import ./client { fail_request, fields }
 import ./desk { Desk }
 
 // Each of these errors has a template of its own, of about 16 KB.
+fn long_error(name: Str) -> Text { name + " {"w".repeat(100)}".repeat(99) }
+
 fn Desk.add_long_templates(edit self, count: Int) {
   for _ in 0..count {
     name = "n{@state.last_message_id()}Error"
-    expect @deposit(name, name + " {"w".repeat(100)}".repeat(99)).starts_with("OK ")
+    expect @deposit(name, long_error(name)).starts_with("OK ")
   }
 }
 
@@ -69,4 +72,76 @@ test "rules' groups have a part of their own" {
   expect desk.send("DISCARD GROUP 1 why").starts_with("OK ")
   expect desk.send("DISCARD GROUP 2 why").starts_with("OK ")
   expect desk.admits(gauge, it => it.add_long_templates(1))
+}
+
+// ## Failures
+
+// The server is full, and this many messages are out, for replay 1 of group 1.
+fn full_desk(count: Int) -> Desk {
+  var desk = Desk {}
+  desk.deposit_many(count, "disk 1 broke")
+  _ = desk.send("REPLAY 1 sample={count} failure_limit=100")
+  expect desk.collect().size == count
+  desk.gauge(has_room: true).note_room(edit desk.state)
+  desk.memory = desk.gauge(has_room: false)
+  desk
+}
+
+// Reports that a message failed, and returns the cause that it's filed under.
+fn Desk.report(edit self, id: Int, error: Str, by_deposit: Bool = false) -> Text {
+  reply = if by_deposit { @deposit("{id}", error) } else { @send(fail_request("{id}.1", error)) }
+  @state.groups.get(GroupId(fields(reply, "group").to_int() else 0))?.cause() else panic("{reply}")
+}
+
+test "a failure whose template won't fit is unsorted, and counts as any other" {
+  var desk = full_desk(7)
+  by_deposit = each(false, true)
+  for (id, error, cause) in [
+    (1, long_error("aError"), long_error("aError")),
+    (2, long_error("bError"), long_error("bError")),
+    (3, long_error("cError"), "(unsorted)"),
+    (4, long_error("dError"), "(unsorted)"),
+    (5, "a short one", "a short one"),
+  ] {
+    expect desk.report(id, error, by_deposit) == cause
+  }
+
+  expect desk.status("status failed causes") == "paused 5 2:1,3:1,4:2,5:1"
+  expect desk.send("SHOW 4").ends_with("\n{long_error("dError")}\nbody of 4")
+
+  expect desk.send("DISCARD GROUP 2 why").starts_with("OK ")
+  expect desk.report(6, long_error("cError"), by_deposit) == long_error("cError")
+}
+
+test "with no room for a template, a rule or an existing one still takes a failure" {
+  var desk = full_desk(4)
+  desk.memory.for_new_groups = 0
+  _ = desk.send("RULE orders zip")
+  expect desk.report(1, "KeyError: 'zip'") == "(rule 1) zip"
+  expect desk.report(2, "disk 2 broke") == "disk <*> broke"
+  expect desk.report(3, "card expired") == "(unsorted)"
+}
+
+test "failures share their part with RESORT, and it starts again once there's room" {
+  var desk = full_desk(3)
+  expect desk.admits(desk.gauge(has_room: false), it => it.add_long_templates(2))
+  expect desk.report(1, long_error("aError")) == "(unsorted)"
+  desk.memory = desk.gauge(has_room: true)
+  expect desk.report(2, long_error("aError")) == long_error("aError")
+}
+
+data Report { word_count: u8, word_size: u8, by_deposit: Bool }
+
+test "whatever is reported, the new causes fit in the share" (reports: [Report; 30]) {
+  var desk = full_desk(reports.size)
+  var cause_bytes = 0
+  for index, report in reports {
+    error =
+      "n{index}Error" + " {"w".repeat(1 + Int(report.word_size))}".repeat(Int(report.word_count))
+    cause = desk.report(index + 1, error, report.by_deposit)
+    if cause != "(unsorted)" { cause_bytes += cause.size }
+  }
+
+  expect 0 < cause_bytes <= 36_000
+  expect desk.status("failed") == "30"
 }

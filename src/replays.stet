@@ -1,5 +1,6 @@
 // Starts replays, hands their messages out, and takes the consumers' answers.
 import ./filing
+import ./memory { Gauge }
 import ./pace { BatchSize, Failure, Pace, Plan, Status }
 import ./rejection { Rejection }
 import ./state { Message, NewError, Replay, State, max_messages_per_change }
@@ -337,7 +338,12 @@ pub spec fn has_counted(
 
 // Files the message under its new error, and returns the group. It goes to the back of the line,
 // where no replay that has already started will reach it.
-pub fn report_failure(edit state: State, receipt: Receipt, error: SentError) -> GroupId {
+pub fn report_failure(
+  edit state: State,
+  receipt: Receipt,
+  error: SentError,
+  gauge: Gauge,
+) -> GroupId {
   claim if succeeds { state.is_intact_since(old state) }
   claim if succeeds and (old state).is_valid() {
     state.is_valid() and state.has_filed_by_texts_since(old state)
@@ -349,7 +355,7 @@ pub fn report_failure(edit state: State, receipt: Receipt, error: SentError) -> 
 
   message = state.message_for(receipt)
   kept = values.shortened(error)
-  group = filing.group_for(edit state, message.queue, error, kept)
+  group = filing.group_for(edit state, message.queue, error, kept, gauge)
   place = state.new_place()
   state.messages.put(receipt.message, Message { ..message, group, place, custody: :waiting })
   state.new_errors.put(receipt.message, NewError { error: kept })

@@ -125,7 +125,7 @@ fn refile(edit state: State, id: MessageId, error: ErrorText) {
     panic("a message is in its queue's group")
   }
 
-  group = filing.group_for(edit state, message.queue, error, kept: error)
+  group = filing.group_for(edit state, message.queue, error, kept: error, gauge: none)
   place = state.new_place()
   state.messages.put(id, Message { ..message, group, place })
   state.remove_group_if_empty(message.group)

@@ -58,7 +58,7 @@ pub MessageIndexes is store.Indexes<MessageId, Message> {
 }
 
 // The messages of one queue that failed in the same way. The group with no template and no rule
-// takes what fits no other, once the queue has too many templates.
+// takes what fits no other, once the queue has too many templates or memory has no room for one.
 pub data Group { queue: Queue, template: Template?, rule: GroupRule? = none }
   where template is none or rule is none
 

@@ -87,7 +87,7 @@ fn respond(edit connection: Connection, caller: Caller, line: [u8]) -> List<u8> 
   claim before find(_, _, _) { caller.role is :engineer }
   claim before resort_queue(_) { caller.role is :engineer }
   claim before queries.run(_, _) { caller.role is :engineer }
-  claim before commands.run(_, command, _, _) { access.may_send(caller.role, :command(command)) }
+  claim before commands.run(_, command, _, _, _) { access.may_send(caller.role, :command(command)) }
 
   request = protocol.parse(line, size => read_payload(edit connection, size))
   if not access.may_send(caller.role, request) { fail Rejection.forbidden }
@@ -107,9 +107,11 @@ fn run_command(command: Command, caller: Caller) -> List<u8> {
   gauge = Gauge.now(database.state().value)
   database.change(rules.no_caller(), (state, tx) => {
     earlier_count = state.messages.size()
-    reply = commands.run(edit state, command, caller.name, tx.now)
+    last_group = state.last_group_id()
+    reply = commands.run(edit state, command, caller.name, tx.now, gauge)
     if state.messages.size() <= earlier_count {
       tx.allow_when_full()
+      if state.last_group_id() > last_group { gauge.note_room(edit state) }
     } else if gauge.has_room {
       gauge.note_room(edit state)
     } else {
