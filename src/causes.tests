@@ -1,5 +1,6 @@
 // Which errors share a group, as a client sees it. Mixing two causes lets one discard take both,
 // and splitting one can use up a queue's templates.
+import random
 import ./client { fields }
 import ./desk { Desk }
 
@@ -304,4 +305,40 @@ test "a status is from 100 to 599" {
   wording = each("HTTP Error N", "'status': N", "N Server Error")
   errors = Setting { surroundings: 0, capitals: 0 }.errors(wording, [99, 100, 599, 600, 1000])
   expect groups_of(errors) == "1 2 3 1 1"
+}
+
+// ## Colons
+
+test "an address or an id with a colon doesn't split its cause" {
+  hosts = ["2001:db8::1:2", "2001:db8::1:a", "::1", "10.0.0.7"]
+  devices = ["00:11:22:33:44:55", "00:11:22:33:44:a5", "aa:bb:cc:dd:ee:ff"]
+  errors = hosts.map(host => Text("connect ECONNREFUSED {host}:5432"))
+    + devices.map(device => Text("device {device} is offline"))
+    + ["could not lock order:9f1c22", "could not lock order:f91c22"]
+  expect groups_of(errors) == "1 1 1 1 2 2 2 3 3"
+}
+
+test "a cause beside a colon keeps its errors apart" {
+  errors: List<Text> = [
+    "call to db1:ECONNRESET",
+    "call to db1:ENOSPC",
+    "lock timeout:f1",
+    "lock refused:f1",
+    "got status:404",
+    "got status:503",
+    "raised Errno::EBADF",
+    "raised Errno::EPIPE",
+  ]
+  expect groups_of(errors) == "1 2 3 4 5 6 7 8"
+}
+
+test "fingerprints don't use up a queue's templates" {
+  set_time_limit(120s)
+  var desk = Desk {}, rng = random.new(1)
+  for _ in 0..2_000 {
+    fingerprint = List.filled_by(32, _ => rng.below(256).hex(2).upper_ascii()).join(":")
+    expect desk.groups_of(["certificate {fingerprint} has expired"]) == "1"
+  }
+
+  expect desk.groups_of(["card declined", "connection refused"]) == "2 3"
 }
