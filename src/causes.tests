@@ -342,3 +342,88 @@ test "fingerprints don't use up a queue's templates" {
 
   expect desk.groups_of(["card declined", "connection refused"]) == "2 3"
 }
+
+const hex_groups: List<Str> = ["0", "1", "a", "00", "5e", "e5", "FF", "db8", "2001", "face"]
+
+data Address { groups: [u8; 8], form: u8 }
+
+fn Address.text(self) -> Text {
+  groups = @groups.map(it => pick(hex_groups, it))
+  match @form % 8 {
+    0 => groups.join(":")
+    1 => groups[..3].join(":")
+    2 => "{groups[..2].join(":")}::{groups[2..4].join(":")}"
+    3 => "::{groups[0]}"
+    4 => "{groups[..2].join(":")}::"
+    5 => "::ffff:10.0.0.{@groups[0]}"
+    6 => "{groups[0]}::{groups[1]}"
+    else => "10.0.0.{@groups[0]}"
+  }
+}
+
+// In each of these, @ stands for a value.
+const places_for_values: List<Str> = [
+  "@",
+  "@ is offline",
+  "no route to @.",
+  "dial @: timeout",
+  "dial @:5432",
+  "dial [@]:443",
+  "dial @%eth0",
+  "dial /@/64",
+  "peer=@,port=1",
+  "lost peer:@ twice",
+  "peer:@:ECONNRESET",
+  "timeout:@",
+  "Offline:@",
+  `{"peer":"@"}`,
+]
+
+test "any address is one value" (addresses: [Address; 3]) {
+  for place in places_for_values {
+    expect_sorted(addresses.map(it => place.replace("@", it.text())), true)
+  }
+}
+
+const ids: List<Str> = [
+  "9f1c22", "f91c22", "123456", "fabcde", "x7", "7x", "7", "u-17", "bo@shop.test", "2bo@shop.test",
+]
+
+test "an id after a colon is a value, whatever it begins with" (choices: [u8; 3]) {
+  for place in ["order:@", "lock order:@:item:@.", "lock db1:@", "timeout:@ twice", "HTTP 503:@"] {
+    expect_sorted(choices.map(it => place.replace("@", pick(ids, it))), true)
+  }
+}
+
+const pairs_of_causes: List<(Str, Str)> = [
+  ("timeout", "refused"),
+  ("db.timeout", "db_closed"),
+  ("EBADF", "EPIPE"),
+  ("Errno::EBADF", "Errno::EPIPE"),
+  ("KeyError", "s3.TypeError"),
+  ("status:404", "status:503"),
+  ("http_status:404", "http_status:503"),
+  ("errno 2", "errno 13"),
+  ("HTTP/1.1 404", "HTTP/1.1 503"),
+  ("SQLSTATE 23505", "SQLSTATE 42P01"),
+]
+
+test "a cause counts beside a colon, whatever is on the other side" (address: Address, id: u8) {
+  for (one, other) in pairs_of_causes {
+    for value in [address.text(), pick(ids, id)] {
+      for place in ["it gave {value}:@", "it gave @:{value}", "it gave {value}:@:{value}"] {
+        expect_sorted([one, other, one].map(cause => place.replace("@", cause)), false)
+      }
+    }
+  }
+}
+
+test "so does a capitalized name that begins an error" (id: u8) {
+  names = ["shop.OutOfStock", "shop.FraudSuspected", "shop.OutOfStock"]
+  expect_sorted(names.map(name => Text("{name}:{pick(ids, id)}")), false)
+}
+
+test "a time or an address after a status's label is still a value" {
+  errors: List<Text> = ["bad status 12:30", "bad status 13:45", "bad status 00:11:22:33:44:a5"]
+  expect_sorted(errors, true)
+}
