@@ -33,6 +33,7 @@ None.
 - A group lasts while it has messages. If its cause comes back after that, it gets a new id, which no replay has accepted.
 - If several templates could take an error, it goes to the one that would have the fewest masked words, then the fewest masked values, and then to the oldest.
 - A status from 100 to 599 counts even inside a quotation or a longer word, as in `{'status': '404'}` or `http_status:404`. Part of a path, a name or a longer number doesn't, as in `/status/404`, `status_404`, `status=200.5` or `req-500 Server Error`.
+- What follows a colon is an id if it has a digit, is an address, or is six or more hex digits. The name before it is then masked with it, as in `db:5432`, unless that's a cause, a status or its label, or a capitalized name that begins the error, as in `OutOfStock:17`.
 - A queue has at most 1,000 templates, and its rules' groups aren't among them. An error that no rule takes and that fits none of them then goes to the group `(unsorted)`, so no message is refused for its error.
 - A replay covers the messages that were waiting in its group when it started, oldest first. Later arrivals and its own failures wait for another replay.
 - A group has one running or paused replay at a time. After one has halted, an engineer may start another, with a new count of failures.

@@ -20,7 +20,10 @@ pub fn Word.is_wording(self) -> Bool {
 const spaces = ascii_set_where(c => c <= ' ' or c == 0x7f)
 const punctuation = ascii_set(".,:;=!?()[]\{}<>'\"`")
 const quotes = ascii_set("'\"`")
+const digits = ascii_set("0123456789")
+const hex_digits = ascii_set_where(c => c.to_digit(16) is not none)
 const name_joints = ascii_set("_-.")
+const name_parts = ascii_set_where(c => c.is_letter() or c.is_digit() or name_joints.has(c))
 const json_padding = ascii_set(" \t\n\\")  // JSON inside a string has its quotes escaped.
 const url_endings = ascii_set("'\"`()<>")
 
@@ -48,8 +51,8 @@ pub fn of_error(error: [u8]) -> List<Word> {
     } else if quotes_hold_values and quoted_value(rest) is some(quotation) {
       (quotation, :value)
     } else {
-      first = first_word(rest)
-      (first, kind_of(first, words))
+      unquoted = word_at(text, at, words)
+      (unquoted, kind_of(unquoted, words, follows_colon: text.get(at - 1) == ':'))
     }
 
     end = at + word.size
@@ -121,47 +124,125 @@ fn quoted_value(text: Str) -> Str? {
   text[..closing + 1]
 }
 
-// Returns the word that the text starts with. A punctuation mark is a word by itself.
-fn first_word(text: Str) -> Str {
-  if punctuation.has(text[0]) { return text[..1] }
+// Colons join a name to its ids, as in "db:5432" or "order:f91c22", unless that would hide a cause.
+fn word_at(text: Str, start: Int, earlier: [Word]) -> Str {
+  if anchor_before_colon(text[start..], earlier) is some(anchor) { return anchor }
 
-  var is_url = false
-  for at in 1..text.size {
+  var part = part_at(text, start), end = start + part.size
+  while text.get(end) == ':' {
+    next = part_at(text, end + 1)
+    if not is_id(next) or stands_alone(part) or stands_alone(next) { break }
+    part = next
+    end += 1 + next.size
+  }
+
+  text[start..end]
+}
+
+// Some anchors are known only by their place, as in "HTTP 503:db1" or an opening "OutOfStock:17".
+fn anchor_before_colon(text: Str, earlier: [Word]) -> Str? {
+  name = name_at(text, 0)
+  if name.is_empty() or text.get(name.size) != ':' { return none }
+
+  is_anchor = if earlier.is_empty() {
+    (name.cut_last('.').1 else name).get(0) is some('A'..='Z')
+      and not (looks_like_data(name) or is_hex(name))
+  } else {
+    is_time_or_mac =
+      name.size == 2 and (text.skip(3, digits) == 5 or end_of_hex_run(text, 0) is not none)
+    name[0].is_digit() and is_status_code(name, earlier) and not is_time_or_mac
+  }
+
+  if is_anchor { name } else { none }
+}
+
+// Whether what follows a colon is an id. Fewer than six hex letters may be a word, such as "dead".
+fn is_id(part: Str) -> Bool {
+  (part.starts_with("::") or is_alphanumeric(part.get(0)))
+    and not part.contains("://")
+    and (looks_like_data(part) or part.has(':') or (part.size >= 6 and is_hex(part)))
+}
+
+fn stands_alone(part: Str) -> Bool {
+  is_mark(part) or names_a_cause(part) or status_code_sizes(part) is not none
+}
+
+// Returns a punctuation mark, or as much of a word as comes before a colon. Those of a URL or a run
+// of hex digits don't end it.
+fn part_at(text: Str, start: Int) -> Str {
+  var at = start, is_url = false
+  while at < text.size and not spaces.has(text[at]) {
+    if end_of_hex_run(text, at) is some(end) {
+      at = end
+      continue
+    }
+
+    if at == start and punctuation.has(text[at]) { return text[at..at + 1] }
     if text.bytes[at..].starts_with("://") { is_url = true }
     ends_here = if is_url { url_endings.has(text[at]) } else { separates_words(text, at) }
-    if ends_here or spaces.has(text[at]) { return text[..at] }
+    if ends_here { break }
+    at += 1
   }
 
-  text
+  text[start..at]
 }
 
-// Punctuation doesn't split "can't", "db.internal", "12:30" or "1,000".
+// Such a run has two or more colons, as in "::1" or "aa:bb:cc". "EBADF" is never part of one.
+fn end_of_hex_run(text: Str, start: Int) -> Int? {
+  if is_alphanumeric(text.get(start - 1)) { return none }
+  first_colon = text.skip(start, hex_digits)
+  if text.get(first_colon) != ':' or (first_colon == start and text.get(start + 1) != ':') {
+    return none
+  }
+
+  var end = start
+  while end == start or text.get(end) == ':' {
+    group = text.skip(end, ":")
+    after = text.skip(group, hex_digits)
+    if after == group or is_alphanumeric(text.get(after)) or names_a_cause(name_at(text, group)) {
+      break
+    }
+
+    end = after
+  }
+
+  // An address may end in "::", as "2001:db8::" does and "DB::Exception" doesn't.
+  if end > start and text[end..].starts_with("::") and not is_alphanumeric(text.get(end + 2)) {
+    end += 2
+  }
+
+  if text[start..end].count(":") >= 2 { end } else { none }
+}
+
+// Punctuation doesn't split "can't", "db.internal" or "1,000".
 fn separates_words(text: Str, at: Int) -> Bool {
-  if not punctuation.has(text[at]) { return false }
-  next = text.get(at + 1) else return true
   match text[at] {
-    '.' | '\'' => not (next.is_letter() or next.is_digit())
-    ':' => not next.is_digit() or status_code_sizes(text[..at]) is not none
-    ',' => not next.is_digit()
-    else => true
+    '.' | '\'' => not is_alphanumeric(text.get(at + 1))
+    ',' => text.get(at + 1) is not some('0'..='9')
+    else => punctuation.has(text[at])
   }
 }
 
-fn kind_of(text: Str, earlier: [Word]) -> Kind {
-  if punctuation.has(text[0]) or is_status_code(text, earlier) or names_a_cause(text) {
-    return :anchor
-  }
+fn name_at(text: Str, at: Int) -> Str { text[at..text.skip(at, name_parts)] }
 
-  if looks_like_data(text) { return :value }
+fn is_alphanumeric(byte: u8?) -> Bool { byte is some(c) and (c.is_letter() or c.is_digit()) }
+
+fn is_hex(text: Str) -> Bool { text.skip(0, hex_digits) == text.size }
+
+fn is_mark(text: Str) -> Bool { text.size == 1 and punctuation.has(text[0]) }
+
+fn kind_of(text: Str, earlier: [Word], follows_colon: Bool) -> Kind {
+  if is_mark(text) { return :anchor }
+  if text.has(':') { return :value }
+  if is_status_code(text, earlier) or names_a_cause(text) { return :anchor }
+  if looks_like_data(text) or (follows_colon and is_id(text)) { return :value }
 
   // The first word usually says what failed.
   if earlier.is_empty() { :anchor } else { :plain }
 }
 
 fn looks_like_data(text: Str) -> Bool {
-  is_address(text)
-    or text.bytes.any(c => c.is_digit())
-    or (text.size >= 8 and text.bytes.all(c => c.to_digit(16) is not none))
+  is_address(text) or text.bytes.any(c => c.is_digit()) or (text.size >= 8 and is_hex(text))
 }
 
 fn is_address(text: Str) -> Bool { text.bytes.any(c => c is '@' | '/' | '\\') }
@@ -176,7 +257,7 @@ fn is_status_code(text: Str, earlier: [Word]) -> Bool {
 
 // If the word is a label for a status code, returns the sizes of the shortest and longest code.
 fn status_code_sizes(label: Str) -> (Int, Int)? {
-  if label.size > max_word_size { return none }  // It's asked at each colon of a word.
+  if label.size > max_word_size { return none }  // A long one isn't worth copying.
   match label.lower_ascii()[..] {
     "http" | "http/1.0" | "http/1.1" | "http/2" | "http/2.0" | "http/3" => (1, 3)
     "status" | "code" | "status_code" | "statuscode" | "errno" => (1, 3)

@@ -188,6 +188,13 @@ const awkward_pieces: List<Str> = [
   "\r",
   ":",
   "://",
+  "::",
+  "a",
+  "status",
+  "404",
+  " server error",
+  "\n  File \"a\", line 1\n",
+  "+-+-- 1 --\n|",
   ".",
   "é",
   "1",
