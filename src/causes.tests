@@ -3,6 +3,10 @@
 import random
 import ./client { fields }
 import ./desk { Desk }
+import ./state { Group }
+import ./templates { Template }
+import ./values { GroupId }
+import ./words { Word }
 
 // Deposits the errors in order, and returns their groups with spaces between them.
 fn Desk.groups_of(edit self, errors: [Text]) -> Text {
@@ -32,6 +36,24 @@ test "an app's own exceptions get groups of their own" {
     "SystemExit",
   ]
   expect groups_of(last_lines.map(line => traceback(line))) == "1 2 1 3 4 5 6"
+}
+
+test "a stored template that masks an exception keeps its messages, and takes no more" {
+  errors = ["shop.OutOfStock: order 17", "shop.FraudSuspected: order 18"].map(it => traceback(it))
+  var desk = Desk {}
+  expect desk.groups_of([errors[0], errors[0]]) == "1 1"
+
+  // An earlier server took these names for plain words.
+  as_stored = errors.map(error => {
+    words.of_error(error)
+      .map(it => if it.text.starts_with("shop.") { Word { ..it, kind: :plain } } else { it })
+  })
+
+  template = Template(as_stored[0]).widened(as_stored[1])
+  desk.state.groups.put(GroupId(1), Group { queue: "orders", template })
+  expect desk.groups_of([traceback("shop.OutOfStock: order 19")]) == "2"
+  expect desk.send("GROUPS orders").lines()[1]
+    == "group=1 messages=2 replay=none cause={python_header} <*>: order <*>"
 }
 
 fn pick(items: [Str], choice: u8) -> Str { items[Int(choice) % items.size] }

@@ -9,6 +9,9 @@ BODY = os.urandom(SIZE)
 
 # These make the most lines, words or parts of a name, in a quotation and out of one.
 PIECES = [b"x", b"\n", b"a\n", b" ", b"a ", b"aB", b"a-", b'"', b":1", b"\xff", b"\xff\n", b"\xff-"]
+
+# These make the most colons, statuses and exceptions.
+PIECES += [b":", b"a:", b"x1:", b"status-404-", b' File "a", line 1\na\n', b"+-+- 1 -\n|a\n"]
 ERRORS = [end + (piece * SIZE)[: SIZE - 2] + end for piece in PIECES for end in [b"'", b"x"]]
 MESSAGES = len(ERRORS) + 2 * CLIENTS
 
