@@ -1,13 +1,13 @@
 # Notes
 
 ## Open questions
-None.
+- Should a plain name before an id count? `bad price:f1` and `bad address:f1` share a group, since each pair is one value, as `db:5432` is. Keeping them apart would also keep `db:5432` apart from `10.0.0.7:5432`.
 
 ## Rules that must always hold
 1. Every unresolved message is in exactly one group, which is of its own queue.
 2. A consumer gets the very bytes that were deposited. A body is never cut or altered, whatever is done to its error.
 3. A replay hands out nothing while it's paused, and nothing more once its failure limit is reached.
-4. A message leaves only when a consumer confirms it or an engineer's discard is recorded. A crash, a lost connection or a silent consumer never loses one.
+4. A message leaves only when a consumer confirms it or an engineer's discard is recorded. A crash, a lost connection or a silent consumer never loses one, so long as the data's files aren't damaged or cut short.
 5. A replay starts with a small sample, and only successes make a batch larger.
 6. A message is with one consumer at a time, and a replay hands it out only once.
 7. A discard takes only what it names, and never a message that a consumer holds. A group's discard takes nothing while that group has a running or paused replay.
@@ -19,7 +19,7 @@ None.
 13. RESORT never adds a message to a running or paused replay, or takes one from it.
 14. Once EXTEND gets `OK`, that message isn't taken back before the new lease ends, even across a restart.
 15. EXTEND changes no other message's lease.
-16. With 128 MB, COLLECT and FAIL work on a full server, whatever RESORT has done and whatever failures have been reported.
+16. With 128 MB, COLLECT and FAIL work on a full server, whatever RESORT has done and whatever failures have been reported. README.md's limits on a full disk, on ended replays and on many large replies at once still apply.
 17. Within the words that are compared, errors that differ in the name of an exception in a Python traceback or exception group, or in a status, as README.md defines those, never share a template.
 
 ## Other rules that a user would notice
@@ -46,9 +46,9 @@ None.
 - CONFIRM of a message that has been confirmed gets `OK`, whichever attempt the receipt names.
 - DISCARD GROUP skips the messages that are out with a consumer, and is refused while the group has a running or paused replay.
 - DISCARD GROUP covers the messages that were waiting when it began, and works in steps. If it's interrupted, the rest stay in the group. A replay that both starts and ends between two steps doesn't stop it. A discard that's stopped before its first step leaves a record with no messages.
-- A message's body and errors are removed when it leaves. Its outcome, and the records of discards and replays, are kept forever.
-- A new message gets `ERR full` once stored data and caches take 45% of the memory limit, or, with a limit over 256 MB, come within 64 MB of 70%. The rest is kept so that every other command works then, within the share below, as does a DEPOSIT of a message that's already there. For the largest messages, that takes a limit of 128 MB.
-- On a full server, RESORT makes a group only if it fits in a 64th of the memory limit, or 3 MB if that's more, along with the other groups that have been made since the server last had room. Three quarters of that is for templates and a quarter for rules' groups, so a merge still works when templates don't fit. Otherwise RESORT stops with `ERR full`, or with `ERR unsure` if it has moved a message, and doesn't turn to `(unsorted)`. A restart doesn't renew that share.
+- A message's body and errors can't be fetched once it has left, but that isn't an erasure. Its outcome, and the records of replays and of discards with their causes, are kept forever.
+- A new message gets `ERR full` once stored data and caches take 45% of the memory limit, or, with a limit over 256 MB, come within 64 MB of 70%. The rest is kept so that every other command works then, within the share below and README.md's limits, as does a DEPOSIT of a message that's already there. For the largest messages, that takes a limit of 128 MB.
+- On a full server, RESORT makes a group only if it fits in a 64th of the memory limit, or 3 MB if that's more, along with the other groups that have been made since the server last had room. Three quarters of that is for templates and a quarter for rules' groups, so a merge can still work when templates don't fit, unless a message that needs one comes earlier in its queue. At a group that doesn't fit, RESORT stops with `ERR full`, or with `ERR unsure` if it has moved a message, and doesn't turn to `(unsorted)`. A restart doesn't renew that share.
 - A failure's new template comes out of the same part of that share, whether FAIL or a second DEPOSIT reports it. If it won't fit, the failure goes to `(unsorted)`, gets `OK` and counts as any other. A rule's group or `(unsorted)` is made for a failure even beyond the share, and counts toward it.
-- When memory is short, COLLECT, SHOW, FIND and DISCARD GROUP wait their turn for it. One that waits too long gets `ERR crowded`, and has done nothing. A client that stops reading a large reply for a few seconds is then cut off.
+- When memory is short, COLLECT, SHOW, FIND and DISCARD GROUP wait their turn for it. One that waits too long gets `ERR crowded`, and has done nothing. A client that stops reading a large reply for a few seconds is then cut off, and so may others be if many large replies are asked for at once.
 - A connection is closed after ten idle minutes, or if one request takes over 30 seconds to arrive.
