@@ -340,6 +340,24 @@ test "an address or an id with a colon doesn't split its cause" {
   expect groups_of(errors) == "1 1 1 1 2 2 2 3 3"
 }
 
+test "a URL is one value whatever colons it has, and so is a plain name with its id" {
+  var desk = Desk {}
+  errors: List<Text> = [
+    "GET http://[2001:db8::1]:8080/a failed",
+    "GET http://db1:80/b:c failed",
+    "GET http://:::: failed",
+    "bad price:f1",
+    "bad address:f1",
+  ]
+  expect desk.groups_of(errors) == "1 1 1 2 2"
+  expect desk.send("GROUPS orders")
+    == "OK 2\ngroup=1 messages=3 replay=none cause=GET <*> failed"
+      + "\ngroup=2 messages=2 replay=none cause=bad <*>"
+
+  expect desk.send("RULE orders bad price:") == "OK rule=1"
+  expect desk.send("RESORT orders") == "OK moved=1 skipped=0"
+}
+
 test "a cause beside a colon keeps its errors apart" {
   errors: List<Text> = [
     "call to db1:ECONNRESET",

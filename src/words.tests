@@ -16,6 +16,26 @@ test "ids, times and addresses are single values" {
     == "[GET] <https://shop.test/a?b=c&d=e> via <db:5432> key [=] <deadbeef>"
 }
 
+test "a URL is one value, up to a space, a quote or an angle or round bracket" (choices: List<u8>) {
+  pieces = [":", "::", "://", "a", "1", "EBADF", ".", ",", "=", "[", "]", "é"]
+  inside = choices.first_items(12).map(it => pieces[Int(it) % pieces.size]).join("")
+  expect marked("GET http://{inside}") == "[GET] <http://{inside}>"
+  for ending in " \n\u{1}\u{7f}'\"`()<>".chars {
+    expect marked("GET http://{inside}{ending}x").starts_with("[GET] <http://{inside}> ")
+  }
+}
+
+test "a row of colons is part of an address if one follows, and is otherwise marks" {
+  count = each(2..7)
+  (colons, marks) = (":".repeat(count), " [:]".repeat(count))
+  expect marked("at {colons}1") == "[at] <{colons}1>"
+  expect marked("at db{colons}:1") == "[at] <db{colons}:1>"
+  expect marked("at timeout:{colons}1") == "[at] [timeout] [:] <{colons}1>"
+  expect marked("at {colons}") == "[at]{marks}"
+  expect marked("at {colons}a-timeout") == "[at]{marks} [a-timeout]"
+  expect marked("at 1::{colons}x") == "[at] <1::>{marks} x"
+}
+
 test "words that name a cause are anchors" {
   expect marked("write Refused by java.io.IOException: ECONNRESET NOT_FOUND EUR can't")
     == "[write] [Refused] by [java.io.IOException] [:] [ECONNRESET] [NOT_FOUND] EUR [can't]"
