@@ -1,4 +1,5 @@
-// Splits an error's text into words, and judges how likely each is to vary within one cause.
+// Splits an error's text into words, and judges how likely each is to vary within one cause. Every
+// write waits for this, so it mustn't read far ahead again for each byte or each word.
 import ./http_statuses
 import ./stack_frames { Remainder }
 
@@ -25,7 +26,7 @@ const hex_digits = ascii_set_where(c => c.to_digit(16) is not none)
 const name_joints = ascii_set("_-.")
 const name_parts = ascii_set_where(c => c.is_letter() or c.is_digit() or name_joints.has(c))
 const json_padding = ascii_set(" \t\n\\")  // JSON inside a string has its quotes escaped.
-const url_endings = ascii_set("'\"`()<>")
+const url_endings = ascii_set_where(c => spaces.has(c) or "'\"`()<>".has(c))
 
 // Two errors that differ in one of these have different causes, however alike they are otherwise.
 const cause_words: Set<Text> = Set.of(
@@ -170,7 +171,7 @@ fn stands_alone(part: Str) -> Bool {
 // Returns a punctuation mark, or as much of a word as comes before a colon. Those of a URL or a run
 // of hex digits don't end it.
 fn part_at(text: Str, start: Int) -> Str {
-  var at = start, is_url = false
+  var at = start
   while at < text.size and not spaces.has(text[at]) {
     if end_of_hex_run(text, at) is some(end) {
       at = end
@@ -178,18 +179,26 @@ fn part_at(text: Str, start: Int) -> Str {
     }
 
     if at == start and punctuation.has(text[at]) { return text[at..at + 1] }
-    if text.bytes[at..].starts_with("://") { is_url = true }
-    ends_here = if is_url { url_endings.has(text[at]) } else { separates_words(text, at) }
-    if ends_here { break }
+    if text.bytes[at..].starts_with("://") { return text[start..end_of_url(text, at)] }
+    if separates_words(text, at) { break }
     at += 1
   }
 
   text[start..at]
 }
 
+fn end_of_url(text: Str, from: Int) -> Int {
+  from + (text[from..].find_in(url_endings) else text.size - from)
+}
+
 // Such a run has two or more colons, as in "::1" or "aa:bb:cc". "EBADF" is never part of one.
 fn end_of_hex_run(text: Str, start: Int) -> Int? {
   if is_alphanumeric(text.get(start - 1)) { return none }
+
+  // A run that begins in a row of colons does so at the first or the second. Trying each of the
+  // others would read the rest of the row again, and the name after it.
+  if text.bytes[..start + 1].ends_with(":::") { return none }
+
   first_colon = text.skip(start, hex_digits)
   if text.get(first_colon) != ':' or (first_colon == start and text.get(start + 1) != ':') {
     return none
