@@ -6,6 +6,17 @@ from concurrent.futures import ThreadPoolExecutor
 from harness import Client, fields, run, server_with
 
 LONG_ERROR = b"http://" + b":" * 1_000_000
+MAX_SIZE = 1 << 20
+
+# Each has an opening, what fills the error, and an ending.
+SLOWEST_SHAPES = [
+    (b"http://", b":", b"\xff"),
+    (b"http://" + b":" * 500_000, b"aB", b"-timeout"),
+    (b"x:", b"\xff", b""),
+    (b":" * 99 + b"a-", b"\xff", b"-timeout"),
+    (b"code:404://=" * 20, b"\xff", b""),
+    (b"timeout:", b"a:", b""),
+]
 
 
 class ImpatientClient(Client):
@@ -68,12 +79,25 @@ def colons_before_a_long_name():
     assert ImpatientClient().deposit("z", 1, error, b"b") == {"message": "1", "group": "1"}
 
 
+def largest_errors():
+    """A byte that isn't UTF-8 is read as three, so those are the slowest."""
+    ann = ImpatientClient()
+    for n, (opening, filler, ending) in enumerate(SLOWEST_SHAPES):
+        error = (opening + filler * MAX_SIZE)[: MAX_SIZE - len(ending)] + ending
+        first, _ = [ann.deposit(n, key, b"oops", b"b") for key in [1, 2]]
+        ann.ask(f"REPLAY {first['group']}")
+        (receipt, _, _), _ = ann.collect(n, 2)
+        group = fields(ann.ask(f"FAIL {receipt} {MAX_SIZE}", error))["group"]
+        assert [ann.deposit(n, key, error, b"b")["group"] for key in [2, 3]] == [group, group]
+
+
 for case in [
     deposit_and_show,
     extend_in_another_queue,
     fail_and_deposit_again,
     resort,
     colons_before_a_long_name,
+    largest_errors,
 ]:
     with server_with("1G", case.__name__):
         run(case)
