@@ -1,8 +1,5 @@
 # Notes
 
-## Open questions
-- Should a plain name before an id count? `bad price:f1` and `bad address:f1` share a group, since each pair is one value, as `db:5432` is. Keeping them apart would also keep `db:5432` apart from `10.0.0.7:5432`.
-
 ## Rules that must always hold
 1. Every unresolved message is in exactly one group, which is of its own queue.
 2. A consumer gets the very bytes that were deposited. A body is never cut or altered, whatever is done to its error.
@@ -21,6 +18,7 @@
 15. EXTEND changes no other message's lease.
 16. With 128 MB, COLLECT and FAIL work on a full server, whatever RESORT has done and whatever failures have been reported. README.md's limits on a full disk, on ended replays and on many large replies at once still apply.
 17. Within the words that are compared, errors that differ in the name of an exception in a Python traceback or exception group, or in a status, as README.md defines those, never share a template.
+18. An error takes time in proportion to its size, whatever is in it and whichever command sorts it, so none of up to 1 MiB holds up other clients for seconds.
 
 ## Other rules that a user would notice
 - A DEPOSIT with the queue, key and body of a waiting message returns that message, and its error is ignored. With an unresolved message's queue and key and another body, it gets `ERR conflict`. Once the message has left, its key makes a new one.
