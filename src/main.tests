@@ -66,6 +66,48 @@ test "after a malformed request, the lines that follow aren't run as commands" {
   })
 }
 
+test "a command with too few or too many arguments leaves the connection open" {
+  bare_commands = """
+    COLLECT EXTEND CONFIRM GROUPS MESSAGES SHOW FIND RULE UNRULE RULES RESORT REPLAY STATUS PAUSE
+    CANCEL RESUME DISCARD DISCARDED
+    """.words()
+    .list()
+  with_server(() => {
+    for line in bare_commands + ["QUEUES a b", "REPLAYS 1 2", "DISCARDS 1 2"] {
+      reply = write_bytes("ann", "{line}\n", 1s)
+      expect rejection(reply.bytes().utf8_lossy()) == "arguments" and not reply.is_closed()
+    }
+  })
+}
+
+test "a line that isn't a command, or gives no size for its payload, closes the connection" {
+  with_server(() => {
+    for (line, expected) in [
+      (concat(["DEPOSIT"]), "framing"),
+      (concat(["FAIL"]), "framing"),
+      (concat([""]), "unknown"),
+      (concat(["queues"]), "unknown"),
+      (concat(["CONFIRM 1.1", [0xff]]), "unknown"),
+    ] {
+      reply = write_bytes("ann", concat([line, "\n"]), 1s)
+      expect rejection(reply.bytes().utf8_lossy()) == expected and reply.is_closed()
+      connect_engineer("ann")
+    }
+  })
+}
+
+test "a reason may have 1,000 bytes, and a line 4,096" {
+  with_server(() => {
+    deposit_many(1)
+    expect rejection(send("ann", "DISCARD MESSAGE 1 {"r".repeat(1_001)}")) == "arguments"
+    expect send("ann", "DISCARD MESSAGE 1 {"r".repeat(1_000)}") == "OK discard=1 messages=1"
+    expect send("ann", "QUEUES".pad_end(4_096)) == "OK 0"
+
+    reply = write_bytes("ann", "{"QUEUES".pad_end(4_097)}\n", 1s)
+    expect reply.bytes() == "ERR framing the line is too long\n" and reply.is_closed()
+  })
+}
+
 test "a deposit that's cut off isn't stored" {
   with_server(() => {
     expect send("shop", "DEPOSIT orders a 4 100\noops\nhalf") == ""

@@ -1,4 +1,4 @@
-import ./client { deposit_request }
+import ./client { deposit_request, fields }
 import ./desk { Desk }
 
 test "an engineer can go from the queues down to one message" {
@@ -47,6 +47,26 @@ test "listings come 100 lines at a time" {
   }
 
   expect desk.send("GROUPS web 9223372036854775807") == "OK 0"
+}
+
+test "so do the replays, and the messages of a discard" {
+  var desk = Desk {}
+  desk.deposit_many(101, "oops")
+  for id in 1..=101 {
+    expect desk.send("REPLAY 1") == "OK replay={id}" and desk.send("CANCEL {id}") == "OK"
+  }
+
+  expect desk.send("DISCARD GROUP 1 why") == "OK discard=1 messages=101"
+  for (request, field, ids) in [
+    ("REPLAYS", "replay", List.filled_by(100, i => 101 - i)),
+    ("REPLAYS 2", "replay", [1]),
+    ("DISCARDED 1", "message", List.filled_by(100, i => 1 + i)),
+    ("DISCARDED 1 100", "message", [101]),
+  ] {
+    lines = desk.send(request).lines()
+    expect lines[0] == "OK {ids.size}"
+    expect lines[1..].map(line => fields(line, field)) == ids.map(id => "{id}")
+  }
 }
 
 test "a bad query is told why" {

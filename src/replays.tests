@@ -46,6 +46,18 @@ test "only a message that was handed out can be confirmed, and a repeat counts o
   expect desk.status("confirmed left") == "1 2"
 }
 
+test "a discarded message's key makes a new one, and only that one's CONFIRM can be repeated" {
+  var desk = Desk {}
+  _ = desk.send(deposit_request("orders", "k", "oops", "a"))
+  expect desk.send("DISCARD MESSAGE 1 why") == "OK discard=1 messages=1"
+  expect desk.send(deposit_request("orders", "k", "oops", "b")) == "OK message=2 group=2"
+  expect desk.send("REPLAY 2") == "OK replay=1"
+  expect desk.send("COLLECT orders 10") == "OK 1\nreceipt=2.1 key=k body_size=1\nb"
+  for receipt in ["2.1", "2.9"] { expect desk.send("CONFIRM {receipt}") == "OK" }
+  expect desk.send("CONFIRM 1.1") == "ERR stale"
+  expect desk.status("confirmed") == "1"
+}
+
 test "a replay leaves alone other groups, and messages that arrive after it starts" {
   var desk = replaying(2, "")
   desk.deposit_many(1, "timeout")
@@ -85,6 +97,14 @@ test "a bad plan is rejected" {
   ] {
     expect desk.send("REPLAY 1 {plan}") == "ERR arguments"
   }
+}
+
+test "the default sample has to fit max_batch, and an option's last value counts" {
+  var desk = Desk {}
+  desk.deposit_many(3, "oops")
+  expect desk.send("REPLAY 1 max_batch=3") == "ERR arguments"
+  expect desk.send("REPLAY 1 sample=9 sample=2") == "OK replay=1"
+  expect desk.collect(10) == ["1.1", "2.1"]
 }
 
 test "a failure pauses the replay, and is filed under its new cause" {
@@ -149,6 +169,19 @@ test "an engineer can accept a cause, so that it doesn't pause the replay again"
   expect desk.status("status accepted") == "running 2"
   _ = desk.send(fail_request(desk.collect()[0], "bad price"))
   expect desk.status("status causes") == "paused 2:2,4:1"
+}
+
+test "RESUME accepts each of its causes once, or none of them if one is missing" {
+  var desk = replaying(4, "")
+  expect desk.collect().size == 4
+  expect desk.send(fail_request("1.1", "card expired")) == "OK group=2"
+  expect desk.send(fail_request("2.1", "disk is full")) == "OK group=3"
+  expect desk.send("RESUME 1 accept=2 accept=9") == "ERR missing"
+  expect desk.status("status accepted") == "paused none"
+
+  expect desk.send("RESUME 1 accept=2 accept=3 accept=2") == "OK"
+  expect desk.send(fail_request("3.1", "disk is full")) == "OK group=3"
+  expect desk.status("status causes accepted") == "running 2:1,3:2 2,3"
 }
 
 test "accepting one exception doesn't accept another from the same library" {

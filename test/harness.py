@@ -16,17 +16,21 @@ FILLER = "f" * 200  # Long names fill the memory with fewer messages.
 LONG_ENDING = f" {'w' * 100}" * 99
 
 
-def start_server(folder="data", **settings):
-    server = subprocess.Popen(
-        [os.environ["PROGRAM"], "--listen", f"127.0.0.1:{PORT}", "--data", folder],
+def launch(folder, port=PORT, **settings):
+    return subprocess.Popen(
+        [os.environ["PROGRAM"], "--listen", f"127.0.0.1:{port}", "--data", folder],
         env={
             **os.environ,
-            **settings,
             "SERVICE_TOKENS": f"shop:{TOKENS['service']}",
             "ENGINEER_TOKENS": f"ann:{TOKENS['engineer']}",
+            **settings,
         },
         stdout=subprocess.PIPE,
     )
+
+
+def start_server(folder="data", **settings):
+    server = launch(folder, **settings)
     assert server.stdout.readline().startswith(b"listening on ")
     return server
 
@@ -35,7 +39,7 @@ def start_server(folder="data", **settings):
 def server_with(memory, folder):
     server = start_server(folder, STET_MEMORY=memory)
     try:
-        yield
+        yield server
     finally:
         server.kill()
         server.wait()
