@@ -1,18 +1,11 @@
-// Shares the process's memory between the stored messages and the requests that work on them.
+// Decides what a full server still takes.
 import runtime
 import server/config
-import ./discards { max_bytes_per_step }
-import ./protocol { Request }
-import ./replays { max_collected_bytes }
 import ./state { Group, State }
-import ./values { GroupId, max_body_size, max_error_size }
-import ./walk
+import ./values { GroupId }
 
 // The store's cache can still grow by 32 MB, and the largest request needs less than the rest.
 const max_kept_free = 64 << 20
-
-// The runtime keeps up to about 6 MB after a burst of requests, which doesn't count as long-lived.
-const min_slack = 8 << 20
 
 // This holds the templates of any one step of a RESORT, and with 128 MB leaves room for a COLLECT.
 const min_group_share = 3 << 20
@@ -78,28 +71,4 @@ fn footprint_after(state: State, last: GroupId) -> Footprint {
 // A group's queue is in its row, and in two indexes at most.
 fn footprint_of(group: Group) -> Int {
   256 + 3 * group.queue.size + (group.template?.footprint() else 0) + (group.rule?.text.size else 0)
-}
-
-// How much to reserve before a request begins. One that ran out of memory later would be stopped,
-// and a COLLECT could by then have marked its messages as out.
-pub fn to_reserve_for(request: Request) -> Int {
-  limit = runtime.read(:memory_limit) else return 0
-  stored = runtime.read(:memory_long_lived) else return 0
-
-  // The listener grants nothing beyond three quarters of the limit, and most requests need far
-  // less.
-  grantable = limit / 4 * 3 - max(limit / 12, min_slack) - stored
-  min(most_needed_by(request), max(grantable, 0))
-}
-
-fn most_needed_by(request: Request) -> Int {
-  largest_letter = max_body_size + max_error_size
-  copies = 3  // What's read, the reply that's made of it, and that reply as it grows or is copied.
-  match request {
-    :command(:collect(_, _)) => copies * (max_collected_bytes + largest_letter)
-    :query(:show(_)) => copies * largest_letter
-    :discard_group(_, _) => max_bytes_per_step + largest_letter
-    :find(_, _) => walk.max_bytes_per_step + copies * largest_letter
-    else => 0
-  }
 }

@@ -13,6 +13,7 @@ import ./memory { Gauge }
 import ./protocol { Command }
 import ./queries
 import ./rejection { Rejection }
+import ./reservations
 import ./resort { Resort }
 import ./search { Search }
 import ./state { database }
@@ -92,7 +93,7 @@ fn respond(edit connection: Connection, caller: Caller, line: [u8]) -> List<u8> 
   request = protocol.parse(line, size => read_payload(edit connection, size))
   if not access.may_send(caller.role, request) { fail Rejection.forbidden }
 
-  connection.reserve_memory(memory.to_reserve_for(request))
+  connection.reserve_memory(reservations.bytes_for(request))
   match request {
     :command(command) => run_command(command, caller)
     :query(query) => store.read_state(database.state(), state => queries.run(state, query))
@@ -155,7 +156,7 @@ fn find(edit connection: Connection, queue: Queue, text: SoughtText) -> List<u8>
     search = next
     connection.send("")  // This ends the reservation.
     _ = tasks.yield_now()
-    connection.reserve_memory(memory.to_reserve_for(request))
+    connection.reserve_memory(reservations.bytes_for(request))
   }
 
   store.read_state(snapshot, state => search.reply(state))
