@@ -255,8 +255,8 @@ fn Model.begin_sweep(edit self, edit desk: Desk, heading: Heading) {
   group = @groups.get(heading) else return
   covers = @line.filter(id => @messages.get(id)?.heading == some(heading))
   is_replaying = @open_replay(heading) is not none
-  begun = desk.change((state, now) => {
-    discards.begin_sweep(edit state, GroupId(group), "why", "ann", now)
+  begun = desk.change((state, tx) => {
+    discards.begin_sweep(edit state, GroupId(group), "why", "ann", tx.now)
   }) catch e {
     expect e.name == if is_replaying { "replaying" } else if covers.is_empty() { "out" } else { "" }
     return

@@ -1,4 +1,5 @@
 // Handles requests as talk.stet does, but with no network and no disk.
+import error
 import server/saved_state
 import ./client { deposit_request, fields, receipts }
 import ./commands
@@ -11,21 +12,27 @@ import ./replays
 import ./resort { Resort }
 import ./search { Search }
 import ./state { State }
-import ./values { GroupId }
+import ./talk
 
 pub type Desk {
   pub state: State = State.new(),
   pub now: Moment = Moment.epoch(),
-  pub memory: Gauge = Gauge { has_room: true, last_group: GroupId(0), for_new_groups: 1 << 40 },
+  pub has_room: Bool = true,
+  pub for_new_groups: Int = 1 << 40,
+}
+
+// A test has no memory limit, so this stands in for `Gauge.now`.
+pub fn Desk.gauge(self) -> Gauge {
+  Gauge { has_room: @has_room, last_group: @state.last_group_id(), for_new_groups: @for_new_groups }
 }
 
 // Edits a draft, which is discarded if it's rejected, and has to keep the store's rules if not.
-pub fn Desk.change<R: Owned>(
+pub fn Desk.change<R: Owned, E>(
   edit self,
-  make_edit: fn(edit State, Moment) -> R fails Rejection,
+  make_edit: fn(edit State, edit saved_state.Tx) -> R fails E,
 ) -> R {
   var draft = copy @state, tx = saved_state.fake_tx("", @now)
-  answer = make_edit(edit draft, @now)
+  answer = make_edit(edit draft, edit tx)
   saved_state.run_rules(@state, draft, edit tx)
   expect tx.broken_rule.map(rule => "{rule.text()}") == none
   @state = draft
@@ -34,7 +41,13 @@ pub fn Desk.change<R: Owned>(
 
 // Returns the reply, or "ERR" and the name of the rejection.
 pub fn Desk.send(edit self, request: Str) -> Text {
-  reply = @respond(request) catch e { return "ERR {e.name}" }
+  reply = @respond(request) catch e {
+    return match e {
+      Rejection(reason) => "ERR {reason.name}"
+      error.Error(failure) => "ERR {client.rejection(talk.store_failure_reply(failure))}"
+    }
+  }
+
   reply.utf8_lossy()
 }
 
@@ -48,12 +61,14 @@ fn Desk.respond(edit self, request: Str) -> List<u8> {
 
   match parsed {
     :command(command) => {
-      gauge = @memory
-      @change((state, now) => commands.run(edit state, command, "ann", now, gauge))
+      (gauge, now) = (@gauge(), @now)
+      @change((state, tx) => gauge.admit(:command, edit state, edit tx, draft => {
+        commands.run(edit draft, command, "ann", now, gauge)
+      }))
     }
     :query(query) => queries.run(@state, query)
     :discard_group(group, reason) => {
-      begun = @change((state, now) => discards.begin_sweep(edit state, group, reason, "ann", now))
+      begun = @change((state, tx) => discards.begin_sweep(edit state, group, reason, "ann", tx.now))
       var total = 0
       while @sweep(begun) is :removed(count) { total += count }
       commands.discard_reply(begun.discard, total)
@@ -65,20 +80,28 @@ fn Desk.respond(edit self, request: Str) -> List<u8> {
     }
     :resort(queue) => {
       var progress = Resort(@state, queue)
-      while @resort(progress) is some(next) { progress = next }
-      progress.reply()
+      loop {
+        next = @resort(progress) catch error.Error(failure) {
+          fail progress.interrupted_by(failure)
+        }
+
+        progress = next else return progress.reply()
+      }
     }
   }
 }
 
 // Takes one step of a group's discard.
 pub fn Desk.sweep(edit self, begun: discards.Sweep) -> discards.Step {
-  @change((state, now) => discards.sweep(edit state, begun, now))
+  @change((state, tx) => discards.sweep(edit state, begun, tx.now))
 }
 
-// Takes one step of a RESORT.
-pub fn Desk.resort(edit self, progress: Resort) -> Resort? {
-  @change((state, _) => resort.step(edit state, progress)) catch e { panic("rejected: {e.name}") }
+// Takes one step of a RESORT. It may go by a gauge that was read before other changes were made.
+pub fn Desk.resort(edit self, progress: Resort, earlier_gauge: Gauge? = none) -> Resort? {
+  gauge = earlier_gauge else @gauge()
+  @change((state, tx) => {
+    gauge.admit(:resort_step, edit state, edit tx, draft => resort.step(edit draft, progress))
+  })
 }
 
 // Deposits a message in the queue "orders", with a body that's made from its key.
@@ -112,7 +135,7 @@ pub fn Desk.status(edit self, names: Str) -> Text { fields(@send("STATUS 1"), na
 // Lets time pass, and does what leases.stet would.
 pub fn Desk.wait(edit self, time: Duration) {
   @now += time
-  @change((state, now) => replays.take_back_overdue(edit state, now)) catch e {
+  @change((state, tx) => replays.take_back_overdue(edit state, tx.now)) catch e {
     panic("rejected: {e.name}")
   }
 }

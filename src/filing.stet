@@ -1,5 +1,5 @@
 // Takes messages in, and files each under the group for its error.
-import ./memory { Gauge }
+import ./memory { Filer, Gauge }
 import ./rejection { Rejection }
 import ./replays
 import ./sorting_rules
@@ -43,7 +43,7 @@ pub fn deposit(
   }
 
   kept = values.shortened(error)
-  group = group_for(edit state, queue, error, kept, gauge: none)
+  group = group_for(edit state, queue, error, kept, :new_message)
   id = state.new_message_id()
   state.letters.insert(id, Letter { error: kept, body, deposited_at: now })
   state.messages.insert(id, Message { queue, key, group, place: state.new_place() })
@@ -105,14 +105,13 @@ pub spec fn is_group_for(
 }
 
 // Returns the group for an error, after widening its template or making a new one if need be. Rules
-// go by what's kept of it, so that an engineer can see their text there. A failure can't be
-// refused, so it comes with a gauge, and is left unsorted if that has no room for its template.
+// go by what's kept of it, so that an engineer can see their text there.
 pub fn group_for(
   edit state: State,
   queue: Queue,
   error: SentError,
   kept: ErrorText,
-  gauge: Gauge?,
+  filer: Filer,
 ) -> GroupId {
   claim is_group_for(state, result, queue, error, kept)
   claim if (old state).groups.row(result) is some(group) {
@@ -138,7 +137,7 @@ pub fn group_for(
 
   if state.template_count(queue) < max_templates_per_queue {
     group = Group { queue, template: Template(error_words) }
-    if gauge?.admits(state, group) != false { return add_group(edit state, group) }
+    if filer.may_make_template(state, group) { return add_group(edit state, group) }
   }
 
   unsorted = state.groups.find(it => it.unsorted, queue).map(((id, _)) => id)

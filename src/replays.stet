@@ -355,7 +355,7 @@ pub fn report_failure(
 
   message = state.message_for(receipt)
   kept = values.shortened(error)
-  group = filing.group_for(edit state, message.queue, error, kept, gauge)
+  group = filing.group_for(edit state, message.queue, error, kept, :failure(gauge))
   place = state.new_place()
   state.messages.put(receipt.message, Message { ..message, group, place, custody: :waiting })
   state.new_errors.put(receipt.message, NewError { error: kept })

@@ -1,4 +1,5 @@
 // Applies a queue's rules to the messages that are already there, for RESORT.
+import error { Error }
 import ./filing
 import ./sorting_rules
 import ./state { Message, State, counts_agree, handouts_are_counted }
@@ -81,6 +82,11 @@ spec fn has_spared_other_queues(after: State, queue: Queue, before: State) -> Bo
 
 pub fn Resort.reply(self) -> List<u8> { "OK moved={@moved} skipped={@skipped}".into_bytes() }
 
+// A step that fails saves nothing, but the earlier ones may have.
+pub fn Resort.interrupted_by(self, take failure: Error) -> Error {
+  if @moved > 0 { failure.as_partly_done() } else { failure }
+}
+
 // A message stays if it's in the group of the rule that would take it, or if no rule would and it's
 // in no rule's group.
 fn verdict_on(state: State, message: Message, error: ErrorText) -> Verdict {
@@ -125,7 +131,7 @@ fn refile(edit state: State, id: MessageId, error: ErrorText) {
     panic("a message is in its queue's group")
   }
 
-  group = filing.group_for(edit state, message.queue, error, kept: error, gauge: none)
+  group = filing.group_for(edit state, message.queue, error, kept: error, filer: :resort)
   place = state.new_place()
   state.messages.put(id, Message { ..message, group, place })
   state.remove_group_if_empty(message.group)

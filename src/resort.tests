@@ -73,7 +73,7 @@ test "a group's discard that has begun spares the messages that RESORT moves in 
   _ = desk.deposit("stays", "disk 2 is full")
   _ = desk.deposit("out", "queue is full")
   begun =
-    desk.change((state, now) => discards.begin_sweep(edit state, GroupId(2), "why", "ann", now))
+    desk.change((state, tx) => discards.begin_sweep(edit state, GroupId(2), "why", "ann", tx.now))
   _ = desk.send("RULE orders queue")
   expect desk.send("RESORT orders") == "OK moved=2 skipped=0"
   expect desk.sweep(begun) == :removed(1)

@@ -68,7 +68,7 @@ fn send_rejection(edit connection: Connection, reason: Rejection) {
   connection.send("ERR {reason.name} {reason.explanation}\n")
 }
 
-fn store_failure_reply(failure: error.Error) -> Str {
+pub fn store_failure_reply(failure: error.Error) -> Str {
   if not failure.had_no_effect() { return "ERR unsure this may or may not have been saved\n" }
   if failure.status == 507 { return "ERR full there's no room, and nothing was saved\n" }
   "ERR down the store failed, and nothing was saved\n"
@@ -103,23 +103,13 @@ fn respond(edit connection: Connection, caller: Caller, line: [u8]) -> List<u8> 
   }
 }
 
-// When the server is full, it takes no new message, and everything that helps to empty it works.
 fn run_command(command: Command, caller: Caller) -> List<u8> {
   gauge = Gauge.now(database.state().value)
   database.change(rules.no_caller(), (state, tx) => {
-    earlier_count = state.messages.size()
-    last_group = state.last_group_id()
-    reply = commands.run(edit state, command, caller.name, tx.now, gauge)
-    if state.messages.size() <= earlier_count {
-      tx.allow_when_full()
-      if state.last_group_id() > last_group { gauge.note_room(edit state) }
-    } else if gauge.has_room {
-      gauge.note_room(edit state)
-    } else {
-      fail error.new(507, "the memory that's left is kept for replays and discards")
-    }
-
-    reply
+    now = tx.now
+    gauge.admit(:command, edit state, edit tx, draft => {
+      commands.run(edit draft, command, caller.name, now, gauge)
+    })
   })
 }
 
@@ -168,19 +158,9 @@ fn resort_queue(queue: Queue) -> List<u8> {
   loop {
     gauge = Gauge.now(database.state().value)
     next = database.change(rules.no_caller(), (state, tx) => {
-      tx.allow_when_full()
-      last_group = state.last_group_id()
-      stepped = resort.step(edit state, progress)
-      if state.last_group_id() > last_group {
-        gauge.note_room(edit state)
-        if not gauge.admits_groups_after(state, last_group) {
-          fail error.new(507, "there's no memory for more groups")
-        }
-      }
-
-      stepped
+      gauge.admit(:resort_step, edit state, edit tx, draft => resort.step(edit draft, progress))
     }) catch error.Error(failure) {
-      fail if progress.moved > 0 { failure.as_partly_done() } else { failure }
+      fail progress.interrupted_by(failure)
     }
 
     progress = next else return progress.reply()
