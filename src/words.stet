@@ -1,11 +1,15 @@
 // Splits an error's text into words, and judges how likely each is to vary within one cause. Every
 // write waits for this, so it mustn't read far ahead again for each byte or each word.
-import ./http_statuses
+import ./cause_names { names_a_cause }
+import ./spelling {
+  any_piece, digits, hex_digits, is_alphanumeric, is_hex, is_mark, looks_like_data, max_word_size,
+  name_at, punctuation, spaces,
+}
 import ./stack_frames { Remainder }
+import ./statuses
 
-// Only this much of an error is used to sort it.
+// Only this many of an error's words are used to sort it.
 const max_words = 100
-const max_word_size = 100
 
 pub type Kind =
   | anchor  // It names the cause or gives the error its shape, so it's never masked.
@@ -18,26 +22,9 @@ pub fn Word.is_wording(self) -> Bool {
   @kind is not :value and not @text.bytes.all(c => punctuation.has(c))
 }
 
-const spaces = ascii_set_where(c => c <= ' ' or c == 0x7f)
-const punctuation = ascii_set(".,:;=!?()[]\{}<>'\"`")
 const quotes = ascii_set("'\"`")
-const digits = ascii_set("0123456789")
-const hex_digits = ascii_set_where(c => c.to_digit(16) is not none)
-const name_joints = ascii_set("_-.")
-const name_parts = ascii_set_where(c => c.is_letter() or c.is_digit() or name_joints.has(c))
 const json_padding = ascii_set(" \t\n\\")  // JSON inside a string has its quotes escaped.
 const url_endings = ascii_set_where(c => spaces.has(c) or "'\"`()<>".has(c))
-
-// Two errors that differ in one of these have different causes, however alike they are otherwise.
-const cause_words: Set<Text> = Set.of(
-  """
-    aborted already broken can't canceled cancelled cannot closed conflict corrupt deadlock declined
-    denied duplicate empty exceeded exhausted expired forbidden full insufficient invalid locked
-    malformed mismatch missing nil no not null overflow refused rejected required reset revoked timed
-    timeout unauthorized unavailable undefined unexpected unknown unreachable unsupported
-    """.words()
-    .map(word => Text(word))
-)
 
 pub fn of_error(error: [u8]) -> List<Word> {
   Remainder { text, exceptions } = stack_frames.other_lines(error.utf8_lossy())
@@ -73,9 +60,9 @@ pub fn of_error(error: [u8]) -> List<Word> {
 fn add_value(edit words: List<Word>, text: Str, start: Int, end: Int) {
   var from = start
   for at in start..end {
-    if not http_statuses.is_at(text, at) { continue }
+    if not statuses.is_http_status_at(text, at) { continue }
     add_word(edit words, text, from, at, :value)
-    from = at + http_statuses.size
+    from = at + statuses.http_status_size
     add_word(edit words, text, at, from, :anchor)
   }
 
@@ -151,7 +138,7 @@ fn anchor_before_colon(text: Str, earlier: [Word]) -> Str? {
   } else {
     is_time_or_mac =
       name.size == 2 and (text.skip(3, digits) == 5 or end_of_hex_run(text, 0) is not none)
-    name[0].is_digit() and is_status_code(name, earlier) and not is_time_or_mac
+    name[0].is_digit() and statuses.is_labeled_code(name, earlier) and not is_time_or_mac
   }
 
   if is_anchor { name } else { none }
@@ -165,7 +152,7 @@ fn is_id(part: Str) -> Bool {
 }
 
 fn stands_alone(part: Str) -> Bool {
-  is_mark(part) or names_a_cause(part) or status_code_sizes(part) is not none
+  is_mark(part) or names_a_cause(part) or statuses.is_label(part)
 }
 
 // Returns a punctuation mark, or as much of a word as comes before a colon. Those of a URL or a run
@@ -232,98 +219,14 @@ fn separates_words(text: Str, at: Int) -> Bool {
   }
 }
 
-fn name_at(text: Str, at: Int) -> Str { text[at..text.skip(at, name_parts)] }
-
-fn is_alphanumeric(byte: u8?) -> Bool { byte is some(c) and (c.is_letter() or c.is_digit()) }
-
-fn is_hex(text: Str) -> Bool { text.skip(0, hex_digits) == text.size }
-
-fn is_mark(text: Str) -> Bool { text.size == 1 and punctuation.has(text[0]) }
-
 fn kind_of(text: Str, earlier: [Word], follows_colon: Bool) -> Kind {
   if is_mark(text) { return :anchor }
   if text.has(':') { return :value }
-  if is_status_code(text, earlier) or names_a_cause(text) { return :anchor }
+  if statuses.is_labeled_code(text, earlier) or names_a_cause(text) { return :anchor }
   if looks_like_data(text) or (follows_colon and is_id(text)) { return :value }
 
   // The first word usually says what failed.
   if earlier.is_empty() { :anchor } else { :plain }
-}
-
-fn looks_like_data(text: Str) -> Bool {
-  is_address(text) or text.bytes.any(c => c.is_digit()) or (text.size >= 8 and is_hex(text))
-}
-
-fn is_address(text: Str) -> Bool { text.bytes.any(c => c is '@' | '/' | '\\') }
-
-// "HTTP 404" and "HTTP 503" are different causes, although both end in a number.
-fn is_status_code(text: Str, earlier: [Word]) -> Bool {
-  if not text.bytes.any(c => c.is_digit()) { return false }
-  label =
-    earlier.last_where(word => not word.text.bytes.all(c => punctuation.has(c))) else return false
-  status_code_sizes(label.text) is some(sizes) and sizes.0 <= text.size <= sizes.1
-}
-
-// If the word is a label for a status code, returns the sizes of the shortest and longest code.
-fn status_code_sizes(label: Str) -> (Int, Int)? {
-  if label.size > max_word_size { return none }  // A long one isn't worth copying.
-  match label.lower_ascii()[..] {
-    "http" | "http/1.0" | "http/1.1" | "http/2" | "http/2.0" | "http/3" => (1, 3)
-    "status" | "code" | "status_code" | "statuscode" | "errno" => (1, 3)
-    "sqlstate" => (5, 5)
-    else => none
-  }
-}
-
-fn names_a_cause(text: Str) -> Bool {
-  if is_exception_name(text) { return true }
-  if looks_like_data(text) { return false }
-
-  is_capitals = text.bytes.all(c => c is 'A'..='Z' | '_')
-  is_constant = is_capitals and text.size >= 5 and (text.starts_with("E") or text.has('_'))
-
-  // A Norwegian host's name doesn't say no.
-  is_constant or any_piece(text.trim_suffix(".no"), name_joints, has_cause_word)
-}
-
-// Such a name isn't data even if it has a digit, as "psycopg2.errors.DiskFull" does.
-fn is_exception_name(text: Str) -> Bool {
-  (module, class) = text.cut_last('.')
-  is_in_module_of_errors = (module.ends_with(".errors") or module.ends_with(".exceptions"))
-    and class?.get(0) is some('A'..='Z')
-  not is_address(text)
-    and (text.ends_with("Error") or text.ends_with("Exception") or is_in_module_of_errors)
-}
-
-// Looks at each part of a name such as "cardDeclined" or "SSLTimeout".
-fn has_cause_word(name: Str) -> Bool {
-  var start = 0
-  for at in 1..=name.size {
-    if at == name.size or begins_part(name, at) {
-      if at - start <= max_word_size and cause_words.has(name[start..at].lower_ascii()) {
-        return true
-      }
-
-      start = at
-    }
-  }
-
-  false
-}
-
-fn begins_part(name: Str, at: Int) -> Bool {
-  name[at] is 'A'..='Z' and (name[at - 1] is 'a'..='z' or name.get(at + 1) is some('a'..='z'))
-}
-
-// This makes no list, as split_in would, since a text may have a million pieces.
-fn any_piece(text: Str, separators: AsciiSet, is_wanted: fn(Str) -> Bool) -> Bool {
-  var rest = text
-  while rest.find_in(separators) is some(end) {
-    if is_wanted(rest[..end]) { return true }
-    rest = rest[end + 1..]
-  }
-
-  is_wanted(rest)
 }
 
 // Words end up in listings, where a control character could end a line or drive a terminal.

@@ -1,3 +1,5 @@
+import ./cause_names { cause_words }
+
 // Writes the words of an error with spaces between them, an anchor as [word] and a value as <word>.
 fn marked(error: [u8]) -> Text {
   of_error(error)
