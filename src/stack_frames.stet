@@ -10,41 +10,68 @@ pub data Remainder {
   exceptions: List<Int> = [],  // The places in the text where Python would name an exception.
 }
 
-// Leaves out frames, the source code that Python indents below one, and the lines that it draws
-// around an exception group. An error may have a million lines, so they're never put in a list.
-pub fn other_lines(error: Str) -> Remainder {
+// What the lines so far have led up to.
+type Expected =
+  | wording
+  | exception                  // The next line that's kept would begin with an exception's name.
+  | source(frame_indent: Int)  // Python indents source code below a frame. Its exception follows.
+
+// Returns the error without its frames, and where it names Python's exceptions. It takes the frames
+// to tell that, so both are done in one pass.
+pub fn wording_and_exceptions(error: Str) -> Remainder {
   has_group = has_exception_group(error)
-  var kept = Remainder {}, rest = error.trim_prefix(byte_order_mark)
-  var python_indent: Int? = none, is_exception_next = false, was_in_margin = false
-  while not rest.is_empty() {
-    (line, after) = rest.cut('\n')
-    rest = after else ""
+  var kept = Remainder {}, expected: Expected = :wording
+  for line in Lines { rest: error.trim_prefix(byte_order_mark), has_group } {
+    if expected is :source(frame_indent) and line.indent > frame_indent { continue }
 
     // A group's own exception and each of its members begin a run of lines with a margin.
-    in_margin = if has_group { after_margin(line) } else { none }
-    if in_margin is not none and not was_in_margin { is_exception_next = true }
-    was_in_margin = in_margin is not none
-
-    unindented = (in_margin else line).trim_start()
-    indent = line.size - unindented.size
-    if python_indent is some(outer) and indent > outer { continue }
-    text = unindented.trim_end()
-    python_indent = if indent > 0 and is_python_frame(text) { indent } else { none }
-    is_left_out = text.is_empty()
-      or is_marker(text)
-      or (indent > 0 and is_other_frame(text))
-      or (has_group and is_divider(text))
-    if python_indent is not none {
-      is_exception_next = true
-    } else if not is_left_out {
-      if is_exception_next { kept.exceptions.push(kept.text.size) }
-      is_exception_next = chains_exceptions(text)
-      kept.text.add(text)
-      kept.text.push('\n')
+    is_exception_due = expected is not :wording or line.opens_margin
+    if line.indent > 0 and is_python_frame(line.text) {
+      expected = :source(line.indent)
+    } else if is_left_out(line, has_group) {
+      expected = if is_exception_due { :exception } else { :wording }
+    } else {
+      kept.add_line(line.text, begins_with_exception: is_exception_due)
+      expected = if chains_exceptions(line.text) { :exception } else { :wording }
     }
   }
 
   kept
+}
+
+fn Remainder.add_line(edit self, line: Str, begins_with_exception: Bool) {
+  if begins_with_exception { @exceptions.push(@text.size) }
+  @text.add(line)
+  @text.push('\n')
+}
+
+// Its text has no white space at either end, and no margin, which counts toward its indent.
+type Line { text: Str, indent: Int, opens_margin: Bool }
+
+// An error may have a million lines, so they're never put in a list. Python draws a margin only
+// beside an exception group.
+type Lines { rest: Str, has_group: Bool, is_in_margin: Bool = false }
+
+Lines is Iterator {
+  fn next(edit self) -> Line? {
+    if @rest.is_empty() { return none }
+    (whole, after) = @rest.cut('\n')
+    @rest = after else ""
+
+    inside = if @has_group { after_margin(whole) } else { none }
+    opens_margin = inside is not none and not @is_in_margin
+    @is_in_margin = inside is not none
+
+    unindented = (inside else whole).trim_start()
+    Line { text: unindented.trim_end(), indent: whole.size - unindented.size, opens_margin }
+  }
+}
+
+fn is_left_out(line: Line, has_group: Bool) -> Bool {
+  line.text.is_empty()
+    or is_marker(line.text)
+    or (line.indent > 0 and is_other_frame(line.text))
+    or (has_group and is_divider(line.text))
 }
 
 // A group that was never raised has no heading.

@@ -23,7 +23,7 @@ pub fn Word.is_wording(self) -> Bool {
 }
 
 pub fn of_error(error: [u8]) -> List<Word> {
-  Remainder { text, exceptions } = stack_frames.other_lines(error.utf8_lossy())
+  Remainder { text, exceptions } = stack_frames.wording_and_exceptions(error.utf8_lossy())
 
   // Elsewhere quotes surround data, but in JSON they surround the wording too.
   quotes_hold_values = not quotations.has_json(text)
