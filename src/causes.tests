@@ -9,13 +9,14 @@ import ./values { GroupId }
 import ./words { Word }
 
 // Deposits the errors in order, and returns their groups with spaces between them.
-fn Desk.groups_of(edit self, errors: [Text]) -> Text {
+fn Desk.deposit_each(edit self, errors: [Text]) -> Text {
   errors.map(error => fields(@deposit("k{@state.messages.size()}", error), "group")).join(" ")
 }
 
-fn groups_of(errors: [Text]) -> Text {
+// Does that on a new server.
+fn deposit_each(errors: [Text]) -> Text {
   var desk = Desk {}
-  desk.groups_of(errors)
+  desk.deposit_each(errors)
 }
 
 // ## Python's exceptions
@@ -35,13 +36,13 @@ test "an app's own exceptions get groups of their own" {
     "StopIteration",
     "SystemExit",
   ]
-  expect groups_of(last_lines.map(line => traceback(line))) == "1 2 1 3 4 5 6"
+  expect deposit_each(last_lines.map(line => traceback(line))) == "1 2 1 3 4 5 6"
 }
 
 test "a stored template that masks an exception keeps its messages, and takes no more" {
   errors = ["shop.OutOfStock: order 17", "shop.FraudSuspected: order 18"].map(it => traceback(it))
   var desk = Desk {}
-  expect desk.groups_of([errors[0], errors[0]]) == "1 1"
+  expect desk.deposit_each([errors[0], errors[0]]) == "1 1"
 
   // An earlier server took these names for plain words.
   as_stored = errors.map(error => {
@@ -51,7 +52,7 @@ test "a stored template that masks an exception keeps its messages, and takes no
 
   template = Template(as_stored[0]).widened(as_stored[1])
   desk.state.groups.put(GroupId(1), Group { queue: "orders", template })
-  expect desk.groups_of([traceback("shop.OutOfStock: order 19")]) == "2"
+  expect desk.deposit_each([traceback("shop.OutOfStock: order 19")]) == "2"
   expect desk.send("GROUPS orders").lines()[1]
     == "group=1 messages=2 replay=none cause={python_header} <*>: order <*>"
 }
@@ -103,7 +104,7 @@ fn reports_of(error: Str) -> List<Text> {
 
 // The first and third errors have one cause, and the second has it too or else another.
 fn expect_sorted(errors: [Text], is_one_cause: Bool) {
-  expect groups_of(errors) == if is_one_cause { "1 1 1" } else { "1 2 1" }
+  expect deposit_each(errors) == if is_one_cause { "1 1 1" } else { "1 2 1" }
 }
 
 test "tracebacks share a group just if their exceptions have one name" (
@@ -141,7 +142,7 @@ test "a task group's failures are sorted by their exceptions, and not their fram
     task_group(7, "shop.FraudSuspected: order 18"),
     task_group(1, "KeyError: 'zip'"),
   ]
-  expect desk.groups_of(errors) == "1 2 3 4 1"
+  expect desk.deposit_each(errors) == "1 2 3 4 1"
 
   listed = desk.send("GROUPS orders").lines()[1]
   expect listed.starts_with("group=1 ") and listed.contains("KeyError")
@@ -229,7 +230,7 @@ test "different statuses get different groups, and other numbers don't" {
     "order 404 is late",
     "order 503 is late",
   ]
-  expect groups_of(errors) == "1 2 3 4 5 6 7 8 9 9 10 10"
+  expect deposit_each(errors) == "1 2 3 4 5 6 7 8 9 9 10 10"
 }
 
 // In each wording, N stands for a number and ID for something that varies within one cause.
@@ -326,7 +327,7 @@ test "any other number may vary" (setting: Setting, one: Status, other: Status) 
 test "a status is from 100 to 599" {
   wording = each("HTTP Error N", "'status': N", "N Server Error")
   errors = Setting { surroundings: 0, capitals: 0 }.errors(wording, [99, 100, 599, 600, 1000])
-  expect groups_of(errors) == "1 2 3 1 1"
+  expect deposit_each(errors) == "1 2 3 1 1"
 }
 
 // ## Colons
@@ -337,7 +338,7 @@ test "an address or an id with a colon doesn't split its cause" {
   errors = hosts.map(host => Text("connect ECONNREFUSED {host}:5432"))
     + devices.map(device => Text("device {device} is offline"))
     + ["could not lock order:9f1c22", "could not lock order:f91c22"]
-  expect groups_of(errors) == "1 1 1 1 2 2 2 3 3"
+  expect deposit_each(errors) == "1 1 1 1 2 2 2 3 3"
 }
 
 test "a URL is one value whatever colons it has, and so is a plain name with its id" {
@@ -349,7 +350,7 @@ test "a URL is one value whatever colons it has, and so is a plain name with its
     "bad price:f1",
     "bad address:f1",
   ]
-  expect desk.groups_of(errors) == "1 1 1 2 2"
+  expect desk.deposit_each(errors) == "1 1 1 2 2"
   expect desk.send("GROUPS orders")
     == "OK 2\ngroup=1 messages=3 replay=none cause=GET <*> failed"
       + "\ngroup=2 messages=2 replay=none cause=bad <*>"
@@ -369,7 +370,7 @@ test "a cause beside a colon keeps its errors apart" {
     "raised Errno::EBADF",
     "raised Errno::EPIPE",
   ]
-  expect groups_of(errors) == "1 2 3 4 5 6 7 8"
+  expect deposit_each(errors) == "1 2 3 4 5 6 7 8"
 }
 
 test "fingerprints don't use up a queue's templates" {
@@ -377,10 +378,10 @@ test "fingerprints don't use up a queue's templates" {
   var desk = Desk {}, rng = random.new(1)
   for _ in 0..2_000 {
     fingerprint = List.filled_by(32, _ => rng.below(256).hex(2).upper_ascii()).join(":")
-    expect desk.groups_of(["certificate {fingerprint} has expired"]) == "1"
+    expect desk.deposit_each(["certificate {fingerprint} has expired"]) == "1"
   }
 
-  expect desk.groups_of(["card declined", "connection refused"]) == "2 3"
+  expect desk.deposit_each(["card declined", "connection refused"]) == "2 3"
 }
 
 const hex_groups: List<Str> = ["0", "1", "a", "00", "5e", "e5", "FF", "db8", "2001", "face"]

@@ -7,6 +7,10 @@ import ./client {
   connect_engineer, connect_service, deposit_request, fail_request, fields, five_errors, receipts,
   rejection, send, server_settings,
 }
+import ./scenes/helpers {
+  collect, connect, cut_power_and_restart, deposit_each, deposit_one_cause, expect_replies,
+  numbered_deposit, shown_groups, start_replay,
+}
 
 with scenarios
 
@@ -18,22 +22,10 @@ fn with_server(scenario: fn()) {
   })
 }
 
-fn connect() {
-  connect_service("shop")
-  connect_engineer("ann")
-}
-
-fn cut_power_and_restart() {
-  for connection in ["shop", "ann"] { close(connection) }
-  power_loss()
-  start([])
-  connect()
-}
-
 test "a deposit survives a power failure, byte for byte" {
   with_server(() => {
     body = List.filled_by(256, i => u8(i))
-    request = concat(["DEPOSIT orders a 4 256\r\noops\r\n", body, "\r\n"])
+    request = concat(["DEPOSIT q a 4 256\r\noops\r\n", body, "\r\n"])
     expect write_bytes("shop", request, 1s).bytes() == "OK message=1 group=1\n"
 
     cut_power_and_restart()
@@ -45,16 +37,16 @@ test "a deposit survives a power failure, byte for byte" {
 
 test "after a malformed request, the lines that follow aren't run as commands" {
   with_server(() => {
-    smuggled = deposit_request("orders", "a", "oops", "body")
+    smuggled = deposit_request("q", "a", "oops", "body")
     for (request, expected) in [
       ("HELLO", "unknown"),
-      ("DEPOSIT orders a 4", "framing"),
-      ("DEPOSIT orders é 4 4", "framing"),
-      ("DEPOSIT orders a 4 1048577", "framing"),
-      ("DEPOSIT orders a 1048577 4", "framing"),
+      ("DEPOSIT q a 4", "framing"),
+      ("DEPOSIT q é 4 4", "framing"),
+      ("DEPOSIT q a 4 1048577", "framing"),
+      ("DEPOSIT q a 1048577 4", "framing"),
       ("FAIL 1 4", "framing"),
       ("FAIL 1.1 1048577", "framing"),
-      ("DEPOSIT orders a 4 3\noops\nbody", "framing"),
+      ("DEPOSIT q a 4 3\noops\nbody", "framing"),
     ] {
       reply = write_bytes("shop", "{request}\n{smuggled}\n", 1s)
       expect rejection(reply.bytes().utf8_lossy()) == expected
@@ -98,7 +90,7 @@ test "a line that isn't a command, or gives no size for its payload, closes the 
 
 test "a reason may have 1,000 bytes, and a line 4,096" {
   with_server(() => {
-    deposit_many(1)
+    deposit_one_cause(1)
     expect rejection(send("ann", "DISCARD MESSAGE 1 {"r".repeat(1_001)}")) == "arguments"
     expect send("ann", "DISCARD MESSAGE 1 {"r".repeat(1_000)}") == "OK discard=1 messages=1"
     expect send("ann", "QUEUES".pad_end(4_096)) == "OK 0"
@@ -110,7 +102,7 @@ test "a reason may have 1,000 bytes, and a line 4,096" {
 
 test "a deposit that's cut off isn't stored" {
   with_server(() => {
-    expect send("shop", "DEPOSIT orders a 4 100\noops\nhalf") == ""
+    expect send("shop", "DEPOSIT q a 4 100\noops\nhalf") == ""
     close("shop")
     expect rejection(send("ann", "SHOW 1")) == "missing"
   })
@@ -118,7 +110,7 @@ test "a deposit that's cut off isn't stored" {
 
 test "nothing is done for a client without a token for its role" {
   with_server(() => {
-    smuggled = deposit_request("orders", "a", "oops", "body")
+    smuggled = deposit_request("q", "a", "oops", "body")
     for first_line in [
       "SHOW 1",
       "AUTH service",
@@ -139,7 +131,7 @@ test "a service can't use an engineer's commands" {
   with_server(() => {
     for request in [
       "QUEUES",
-      "GROUPS orders",
+      "GROUPS q",
       "MESSAGES 1",
       "SHOW 1",
       "REPLAY 1",
@@ -152,38 +144,24 @@ test "a service can't use an engineer's commands" {
       "DISCARD GROUP 1 why",
       "DISCARDS",
       "DISCARDED 1",
-      "FIND orders oops",
-      "RULE orders oops",
-      "RULES orders",
+      "FIND q oops",
+      "RULE q oops",
+      "RULES q",
       "UNRULE 1",
-      "RESORT orders",
+      "RESORT q",
     ] {
       expect rejection(send("shop", request)) == "forbidden"
     }
   })
 }
 
-// Deposits this many messages with one cause.
-fn deposit_many(count: Int) {
-  for n in 1..=count {
-    expect send("shop", deposit_request("orders", "{n}", "timeout", "body of {n}"))
-      == "OK message={n} group=1"
-  }
-}
-
-// Deposits this many messages with one cause, and starts replay 1 for them.
-fn start_replay(count: Int, options: Str) {
-  deposit_many(count)
-  expect send("ann", "REPLAY 1 {options}") == "OK replay=1"
-}
-
 test "a message that's out survives a restart, and comes back if its consumer never answers" {
   with_server(() => {
     start_replay(3, "sample=2 lease=30")
-    expect receipts(send("shop", "COLLECT orders 9")) == ["1.1", "2.1"]
+    expect collect(9) == ["1.1", "2.1"]
 
     cut_power_and_restart()
-    expect send("shop", "COLLECT orders 9") == "OK 0"
+    expect send("shop", "COLLECT q 9") == "OK 0"
     expect send("shop", "CONFIRM 1.1") == "OK"
     wait(31s)
     expect fields(send("ann", "STATUS 1"), "status out confirmed failed") == "paused 0 1 1"
@@ -193,15 +171,12 @@ test "a message that's out survives a restart, and comes back if its consumer ne
 
 test "a discard's record survives a power failure, and names the engineer" {
   with_server(() => {
-    for key in ["a", "b"] {
-      _ = send("shop", deposit_request("orders", key, "oops", "body"))
-    }
-
+    deposit_one_cause(2)
     expect send("ann", "DISCARD GROUP 1 duplicates") == "OK discard=1 messages=2"
 
     cut_power_and_restart()
     expect fields(send("ann", "DISCARDS"), "messages by reason") == "2 ann duplicates"
-    expect fields(send("ann", "SHOW 2"), "key state discard") == "b discarded 1"
+    expect fields(send("ann", "SHOW 2"), "key state discard") == "k2 discarded 1"
   })
 }
 
@@ -210,20 +185,20 @@ test "a consumer gets the very bytes of any body, whatever they look like" (draw
     awkward = ["", "\n", "\r", " a \r\n", "\nCONFIRM 1.1\n"].map(text => copy text.bytes)
     var expected = List<u8>()
     for i, body in awkward + [drawn, List.filled_by(256, n => u8(n))] {
-      request = concat(["DEPOSIT orders {i} 4 {body.size}\noops\n", body, "\n"])
+      request = concat(["DEPOSIT q {i} 4 {body.size}\noops\n", body, "\n"])
       expect write_bytes("shop", request, 1s).bytes() == "OK message={i + 1} group=1\n"
       expected.extend(concat(["receipt={i + 1}.1 key={i} body_size={body.size}\n", body, "\n"]))
     }
 
     expect send("ann", "REPLAY 1 sample=7") == "OK replay=1"
-    expect write_bytes("shop", "COLLECT orders 9\n", 1s).bytes() == concat(["OK 7\n", expected])
+    expect write_bytes("shop", "COLLECT q 9\n", 1s).bytes() == concat(["OK 7\n", expected])
   })
 }
 
 test "every lease that has ended is counted, even if one change can't hold them all" {
   with_server(() => {
     start_replay(101, "sample=101 failure_limit=101 lease=30")
-    _ = send("shop", "COLLECT orders 100\nCOLLECT orders 1")
+    _ = send("shop", "COLLECT q 100\nCOLLECT q 1")
     wait(28s)
     expect fields(send("ann", "STATUS 1"), "status out failed") == "running 101 0"
     wait(3s)
@@ -232,14 +207,6 @@ test "every lease that has ended is counted, even if one change can't hold them 
 }
 
 // ## Asking for more time
-
-fn replay_three(options: Str) {
-  for n in 1..=3 {
-    expect send("shop", numbered_deposit(n, "disk {n} is full")) == "OK message={n} group=1"
-  }
-
-  expect send("ann", "REPLAY 1 {options}") == "OK replay=1"
-}
 
 fn extend_for_six_seconds(held: [Str]) {
   for _ in 0..6 {
@@ -250,8 +217,8 @@ fn extend_for_six_seconds(held: [Str]) {
 
 test "a consumer that keeps extending keeps its messages, and holds up the next batch" {
   with_server(() => {
-    replay_three("sample=2 lease=3")
-    expect receipts(send("shop", "COLLECT q 5")) == ["1.1", "2.1"]
+    start_replay(3, "sample=2 lease=3")
+    expect collect(5) == ["1.1", "2.1"]
     extend_for_six_seconds(["1.1", "2.1"])
     expect fields(send("ann", "SHOW 1"), "state attempts") == "out 1"
     expect send("shop", "COLLECT q 5") == "OK 0"
@@ -265,8 +232,8 @@ test "a consumer that keeps extending keeps its messages, and holds up the next 
 
 test "silence is still a failure, beside an extended lease and after one" {
   with_server(() => {
-    replay_three("sample=2 lease=3")
-    expect receipts(send("shop", "COLLECT q 5")) == ["1.1", "2.1"]
+    start_replay(3, "sample=2 lease=3")
+    expect collect(5) == ["1.1", "2.1"]
     extend_for_six_seconds(["1.1"])
     expect fields(send("ann", "SHOW 2"), "state") == "overdue"
     expect fields(send("ann", "STATUS 1"), "status out failed") == "paused 1 1"
@@ -279,8 +246,8 @@ test "silence is still a failure, beside an extended lease and after one" {
 
 test "EXTEND works after its replay has halted, and a bad one leaves the connection open" {
   with_server(() => {
-    replay_three("sample=3 failure_limit=1")
-    expect receipts(send("shop", "COLLECT q 5")) == ["1.1", "2.1", "3.1"]
+    start_replay(3, "sample=3 failure_limit=1")
+    expect collect(5) == ["1.1", "2.1", "3.1"]
     expect_replies([
       ("EXTEND 1.1", "OK lease=300"),
       (fail_request("1.1", "card expired"), "OK group=2"),
@@ -307,8 +274,8 @@ test "EXTEND works after its replay has halted, and a bad one leaves the connect
 
 test "an extended lease survives a power failure, and then ends on time" {
   with_server(() => {
-    replay_three("sample=1 lease=6")
-    expect receipts(send("shop", "COLLECT q 5")) == ["1.1"]
+    start_replay(3, "sample=1 lease=6")
+    expect collect(5) == ["1.1"]
     wait(4s)
     expect send("shop", "EXTEND 1.1") == "OK lease=6"
 
@@ -323,10 +290,10 @@ test "an extended lease survives a power failure, and then ends on time" {
 
 test "EXTEND gives the lease of the replay that handed the message out" {
   with_server(() => {
-    replay_three("sample=1 lease=60")
-    expect receipts(send("shop", "COLLECT q 5")) == ["1.1"]
+    start_replay(3, "sample=1 lease=60")
+    expect collect(5) == ["1.1"]
     expect_replies([("CANCEL 1", "OK"), ("REPLAY 1 sample=1 lease=900", "OK replay=2")])
-    expect receipts(send("shop", "COLLECT q 5")) == ["2.1"]
+    expect collect(5) == ["2.1"]
     expect send("shop", "EXTEND 1.1") == "OK lease=60"
     expect send("shop", "EXTEND 2.1") == "OK lease=900"
     expect fields(send("ann", "STATUS 1"), "status out") == "canceled 1"
@@ -335,21 +302,10 @@ test "EXTEND gives the lease of the replay that handed the message out" {
 
 // ## Depositing again
 
-fn numbered_deposit(n: Int, error: Str) -> Text { deposit_request("q", "k{n}", error, "b{n}") }
-
-// Deposits this many messages with one cause, starts replay 1 for them, and collects the first.
-fn collect_first_of(count: Int, options: Str) {
-  for n in 1..=count {
-    expect send("shop", numbered_deposit(n, "tax table {n} missing")) == "OK message={n} group=1"
-  }
-
-  expect send("ann", "REPLAY 1 {options}") == "OK replay=1"
-  expect receipts(send("shop", "COLLECT q 1")) == ["1.1"]
-}
-
 test "depositing a message that's out counts as its failure, once" {
   with_server(() => {
-    collect_first_of(6, "")
+    start_replay(6)
+    expect collect(1) == ["1.1"]
     expect send("shop", numbered_deposit(1, "card expired")) == "OK message=1 group=2"
     expect rejection(send("shop", "CONFIRM 1.1")) == "stale"
     status = send("ann", "STATUS 1")
@@ -363,7 +319,7 @@ test "depositing a message that's out counts as its failure, once" {
     expect send("ann", "STATUS 1") == status and send("ann", "SHOW 1") == shown
 
     expect send("ann", "RESUME 1 accept=2") == "OK"
-    expect receipts(send("shop", "COLLECT q 1")) == ["2.1"]
+    expect collect(1) == ["2.1"]
     expect rejection(send("shop", deposit_request("q", "k2", "card expired", "zz"))) == "conflict"
     expect fields(send("ann", "STATUS 1"), "out failed") == "1 1"
     expect send("shop", numbered_deposit(2, "card expired")) == "OK message=2 group=2"
@@ -373,8 +329,9 @@ test "depositing a message that's out counts as its failure, once" {
 
 test "depositing it with the same error counts too, and can halt the replay" {
   with_server(() => {
-    collect_first_of(2, "failure_limit=1")
-    expect send("shop", numbered_deposit(1, "tax table 1 missing")) == "OK message=1 group=1"
+    start_replay(2, "failure_limit=1")
+    expect collect(1) == ["1.1"]
+    expect send("shop", numbered_deposit(1, "disk 1 is full")) == "OK message=1 group=1"
     expect fields(send("ann", "STATUS 1"), "status failed causes") == "halted 1 1:1"
     expect send("shop", "COLLECT q 1") == "OK 0"
   })
@@ -382,7 +339,8 @@ test "depositing it with the same error counts too, and can halt the replay" {
 
 test "depositing an overdue message refiles it, and doesn't count twice" {
   with_server(() => {
-    collect_first_of(2, "lease=1")
+    start_replay(2, "lease=1")
+    expect collect(1) == ["1.1"]
     wait(3s)
     expect fields(send("ann", "SHOW 1"), "state") == "overdue"
     expect send("shop", numbered_deposit(1, "card expired")) == "OK message=1 group=2"
@@ -409,7 +367,7 @@ test "a long stack trace is filed under its cause, and its two ends are kept" {
     )
 
     expect send("ann", "REPLAY 1") == "OK replay=1"
-    expect receipts(send("shop", "COLLECT q 1")) == ["1.1"]
+    expect collect(1) == ["1.1"]
     frames = "  File \"cart.py\", line 12, in total\n".repeat(2_000)
     traceback = "Traceback (most recent call last):\n{frames}RecursionError: too deep"
     expect send("shop", fail_request("1.1", traceback)) == "OK group=2"
@@ -463,8 +421,8 @@ fn expect_filed_by_every_request(size: TraceSize) {
   }
 
   with_server(() => {
-    collect_first_of(2, "")
-    expect receipts(send("shop", "COLLECT q 1")) == ["2.1"]
+    start_replay(2)
+    for receipt in ["1.1", "2.1"] { expect collect(1) == [receipt] }
     for (id, line, ending, reply) in [
       (1, "FAIL 1.1 {size}", "\n", "OK group=2\n"),
       (2, "DEPOSIT q k2 {size} 2", "\nb2\n", "OK message=2 group=2\n"),
@@ -490,24 +448,9 @@ test "so is one at each limit" {
 
 // ## Correcting the sorting
 
-// Expects each of the engineer's requests to get the reply beside it.
-fn expect_replies(exchanges: [(Str, Str)]) {
-  for (request, reply) in exchanges { expect rejection(send("ann", request)) == reply }
-}
-
-fn deposit_errors(errors: [Str]) {
-  for i, error in errors {
-    expect send("shop", numbered_deposit(i + 1, error)).starts_with("OK ")
-  }
-}
-
-fn groups_of(ids: [Int]) -> Text {
-  ids.map(id => fields(send("ann", "SHOW {id}"), "group")).join(" ")
-}
-
 fn merge_and_split() {
-  deposit_errors(five_errors)
-  expect groups_of([1, 2, 3, 4, 5]) == "1 1 1 2 3"
+  expect deposit_each(five_errors) == "1 1 1 2 3"
+  expect shown_groups([1, 2, 3, 4, 5]) == "1 1 1 2 3"
   groups = send("ann", "GROUPS q")
   expect_replies([
     ("RULE q returned 429", "OK rule=1"),
@@ -528,7 +471,7 @@ fn merge_and_split() {
 
 fn replay_first_rule() {
   expect send("ann", "REPLAY 4") == "OK replay=1"
-  expect receipts(send("shop", "COLLECT q 5")) == ["6.1", "1.1", "3.1"]
+  expect collect(5) == ["6.1", "1.1", "3.1"]
   expect send("shop", fail_request("6.1", "customer Cy Li has no address")) == "OK group=5"
   expect fields(send("ann", "STATUS 1"), "status") == "paused"
   expect send("ann", "RESUME 1 accept=5") == "OK"
@@ -552,9 +495,9 @@ fn take_rules_back() {
   expect send("ann", "GROUPS q")
     .contains("\ngroup=6 messages=3 replay=none cause=(rule 3) customer\n")
   expect send("ann", "RESORT q") == "OK moved=3 skipped=0"
-  expect groups_of([1, 4, 5, 6]) == "5 5 5 5"
+  expect shown_groups([1, 4, 5, 6]) == "5 5 5 5"
   expect_replies([("UNRULE 2", "OK"), ("RESORT q", "OK moved=4 skipped=0")])
-  expect groups_of([1, 4, 5, 6]) == "7 8 9 10"
+  expect shown_groups([1, 4, 5, 6]) == "7 8 9 10"
   expect send("ann", "GROUPS q")
     .contains("\ngroup=7 messages=1 replay=none cause=shop 7 has no address\n")
   expect_replies([("UNRULE 2", "missing"), ("RULE q has no address", "OK rule=4")])
@@ -571,9 +514,9 @@ test "an engineer can merge and split groups, replay the result, and take it all
 
 test "RESORT skips a message that's out, or whose group has a running replay" {
   with_server(() => {
-    deposit_errors(five_errors[..3])
+    expect deposit_each(five_errors[..3]) == "1 1 1"
     expect send("ann", "REPLAY 1 sample=1") == "OK replay=1"
-    expect receipts(send("shop", "COLLECT q 5")) == ["1.1"]
+    expect collect(5) == ["1.1"]
     expect_replies([("RULE q returned 429", "OK rule=1"), ("RESORT q", "OK moved=0 skipped=2")])
     expect fields(send("ann", "STATUS 1"), "status left out") == "running 2 1"
     expect_replies([
@@ -586,9 +529,8 @@ test "RESORT skips a message that's out, or whose group has a running replay" {
 
 test "an overdue message moves with its receipt, and its new group's replay doesn't get it" {
   with_server(() => {
-    deposit_errors(["disk 1 is full"])
-    expect send("ann", "REPLAY 1 lease=1") == "OK replay=1"
-    expect receipts(send("shop", "COLLECT q 5")) == ["1.1"]
+    start_replay(1, "lease=1")
+    expect collect(5) == ["1.1"]
     wait(3s)
     expect_replies([
       ("RULE q is full", "OK rule=1"),
@@ -597,7 +539,7 @@ test "an overdue message moves with its receipt, and its new group's replay does
       ("RESORT q", "OK moved=1 skipped=0"),
     ])
     expect fields(send("ann", "SHOW 1"), "group state attempts") == "2 overdue 1"
-    expect receipts(send("shop", "COLLECT q 5")) == ["2.1"]
+    expect collect(5) == ["2.1"]
     expect send("shop", "CONFIRM 1.1") == "OK"
     expect fields(send("ann", "STATUS 2"), "left out confirmed") == "0 1 0"
   })
@@ -644,25 +586,24 @@ fn send_together(requests: [Text]) -> List<Text> {
 test "consumers that collect at once share the sample, and no message goes to two" {
   with_server(() => {
     start_replay(6, "sample=3")
-    replies = simulate(only: [], () => send_together(List.filled(3, Text("COLLECT orders 2"))))
+    replies = simulate(only: [], () => send_together(List.filled(3, Text("COLLECT q 2"))))
     expect replies.flat_map(reply => receipts(reply)).sorted() == ["1.1", "2.1", "3.1"]
   })
 }
 
 test "services that deposit at once make one group, and store a repeat once" {
   with_server(() => {
-    requests = ["a", "a", "b"].map(key => deposit_request("orders", key, "user {key} left", "body"))
+    requests = ["a", "a", "b"].map(key => deposit_request("q", key, "user {key} left", "body"))
     replies = simulate(only: [], () => send_together(requests))
     expect replies[0] == replies[1]
-    expect send("ann", "GROUPS orders")
-      == "OK 1\ngroup=1 messages=2 replay=none cause=user <*> left"
+    expect send("ann", "GROUPS q") == "OK 1\ngroup=1 messages=2 replay=none cause=user <*> left"
   })
 }
 
 test "of two answers for one receipt, only one is taken" {
   with_server(() => {
-    start_replay(1, "")
-    _ = send("shop", "COLLECT orders 1")
+    start_replay(1)
+    expect collect(1) == ["1.1"]
     replies = simulate(only: [], () => send_together(["CONFIRM 1.1", fail_request("1.1", "oops")]))
     outcome = (replies.map(reply => rejection(reply)), fields(send("ann", "SHOW 1"), "state"))
     expect outcome == (["OK", "stale"], "confirmed")
@@ -672,7 +613,8 @@ test "of two answers for one receipt, only one is taken" {
 
 test "an EXTEND that races an answer doesn't bring the message back out" {
   with_server(() => {
-    collect_first_of(1, "")
+    start_replay(1)
+    expect collect(1) == ["1.1"]
     (answer, state) =
       each((Text("CONFIRM 1.1"), "confirmed"), (fail_request("1.1", "oops"), "waiting"))
     replies = simulate(only: [], () => send_together(["EXTEND 1.1", answer]))
@@ -683,7 +625,8 @@ test "an EXTEND that races an answer doesn't bring the message back out" {
 
 test "an EXTEND that's still being saved when the old lease ends keeps its message" {
   with_server(() => {
-    collect_first_of(1, "lease=10")
+    start_replay(1, "lease=10")
+    expect collect(1) == ["1.1"]
     wait(9s)
     set_disk_fault(:slow(3s))  // Until it's saved, each check of the leases sees the old deadline.
     expect send("shop", "EXTEND 1.1") == "OK lease=10"
@@ -694,7 +637,8 @@ test "an EXTEND that's still being saved when the old lease ends keeps its messa
 
 test "an EXTEND that arrives while its message is being taken back is stale" {
   with_server(() => {
-    collect_first_of(1, "lease=10")
+    start_replay(1, "lease=10")
+    expect collect(1) == ["1.1"]
     set_disk_fault(:slow(3s))
     wait(12s)
     expect fields(send("ann", "SHOW 1"), "state") == "out"
@@ -705,7 +649,8 @@ test "an EXTEND that arrives while its message is being taken back is stale" {
 
 test "a failure that's reported several ways at once counts once" {
   with_server(() => {
-    collect_first_of(2, "")
+    start_replay(2)
+    expect collect(1) == ["1.1"]
     again = numbered_deposit(1, "oops")
     replies = simulate(only: [], () => send_together([again, again, fail_request("1.1", "oops")]))
     expect replies[..2].all(reply => reply == "OK message=1 group=2")
@@ -716,7 +661,8 @@ test "a failure that's reported several ways at once counts once" {
 
 test "a deposit that races a confirmation is kept, whichever comes first" {
   with_server(() => {
-    collect_first_of(1, "")
+    start_replay(1)
+    expect collect(1) == ["1.1"]
     replies = simulate(only: [], () => send_together(["CONFIRM 1.1", numbered_deposit(1, "oops")]))
     outcome = "{rejection(replies[0])}, {replies[1]}"
     expect outcome == "stale, OK message=1 group=2" or outcome == "OK, OK message=2 group=2"
@@ -726,13 +672,10 @@ test "a deposit that races a confirmation is kept, whichever comes first" {
 
 test "a message is either handed out or discarded, if both are asked for at once" {
   with_server(() => {
-    start_replay(1, "")
+    start_replay(1)
     (collected, discarded) = simulate(
       only: [],
-      () => tasks.all(
-        () => receipts(send("shop", "COLLECT orders 1")),
-        () => rejection(send("ann", "DISCARD MESSAGE 1 why")),
-      ),
+      () => tasks.all(() => collect(1), () => rejection(send("ann", "DISCARD MESSAGE 1 why"))),
     )
 
     outcome = "{collected.size} {discarded} {fields(send("ann", "SHOW 1"), "state")}"
@@ -742,7 +685,7 @@ test "a message is either handed out or discarded, if both are asked for at once
 
 test "engineers who discard one group at once each report just what they removed" {
   with_server(() => {
-    deposit_many(250)
+    deposit_one_cause(250)
     connect_engineer("bo")
     set_disk_fault(:slow(1s))
     replies = tasks.map(["ann", "bo"], name => send(name, "DISCARD GROUP 1 why"))
@@ -756,7 +699,7 @@ test "engineers who discard one group at once each report just what they removed
 
 test "a replay that starts during a group's discard keeps all that's left" {
   with_server(() => {
-    deposit_many(250)
+    deposit_one_cause(250)
     connect_engineer("bo")
     set_disk_fault(:slow(1s))  // The discard is recorded in one second, and takes a step in each.
     replies = tasks.all(
@@ -770,34 +713,34 @@ test "a replay that starts during a group's discard keeps all that's left" {
     expect replies == ("OK discard=1 messages=100 stopped_by_replay=1", "OK replay=1")
     expect fields(send("ann", "STATUS 1"), "status left") == "running 150"
     expect fields(send("ann", "DISCARDS"), "messages") == "100"
-    expect receipts(send("shop", "COLLECT orders 1")) == ["101.1"]
+    expect collect(1) == ["101.1"]
   })
 }
 
 test "engineers who send RESORT at once move each message once, and keep their order" {
   with_server(() => {
-    deposit_many(250)
+    deposit_one_cause(250)
     connect_engineer("bo")
-    expect send("ann", "RULE orders timeout") == "OK rule=1"
+    expect send("ann", "RULE q is full") == "OK rule=1"
     set_disk_fault(:slow(1s))
-    replies = tasks.map(["ann", "bo"], name => send(name, "RESORT orders"))
+    replies = tasks.map(["ann", "bo"], name => send(name, "RESORT q"))
 
     expect replies.sum(reply => fields(reply, "moved").to_int() else panic("{reply}")) == 250
     expect send("ann", "REPLAY 2 sample=100") == "OK replay=1"
-    expect receipts(send("shop", "COLLECT orders 100")) == List.filled_by(100, i => "{i + 1}.1")
+    expect collect(100) == List.filled_by(100, i => "{i + 1}.1")
   })
 }
 
 test "a replay that starts during a RESORT keeps just the messages that it began with" {
   with_server(() => {
-    deposit_many(250)
+    deposit_one_cause(250)
     connect_engineer("bo")
-    expect send("ann", "RULE orders timeout") == "OK rule=1"
+    expect send("ann", "RULE q is full") == "OK rule=1"
     set_disk_fault(:slow(1s))
     (group, reply, left) =
       each((1, "OK moved=200 skipped=50", "50"), (2, "OK moved=250 skipped=0", "200"))
     replies = tasks.all(
-      () => send("ann", "RESORT orders"),
+      () => send("ann", "RESORT q"),
       () => {
         wait(1500ms)
         send("bo", "REPLAY {group}")
@@ -811,9 +754,10 @@ test "a replay that starts during a RESORT keeps just the messages that it began
 
 test "a late failure that races a RESORT is filed under its own error" {
   with_server(() => {
-    collect_first_of(1, "lease=1")
+    start_replay(1, "lease=1")
+    expect collect(1) == ["1.1"]
     wait(3s)
-    expect send("ann", "RULE q tax table") == "OK rule=1"
+    expect send("ann", "RULE q is full") == "OK rule=1"
     (resorted, failed) = simulate(
       only: [],
       () => tasks.all(
@@ -835,33 +779,34 @@ test "a late failure that races a RESORT is filed under its own error" {
 
 test "whatever fails, an acknowledged deposit is kept, and trying again stores it once" {
   with_server(() => {
-    request = deposit_request("orders", "a", "oops", "body")
+    request = deposit_request("q", "a", "oops", "body")
     reply = simulate(() => send("shop", request))
 
     connect_engineer("after")
     if reply.starts_with("OK") { expect send("after", "SHOW 1").ends_with("\noops\nbody") }
     expect send("after", request) == "OK message=1 group=1"
-    expect send("after", "QUEUES") == "OK 1\nqueue=orders messages=1 groups=1"
+    expect send("after", "QUEUES") == "OK 1\nqueue=q messages=1 groups=1"
   })
 }
 
 test "whatever fails, a refiled message is whole, and the replay that it halted stays halted" {
   with_server(() => {
     start_replay(2, "failure_limit=1")
-    _ = send("shop", "COLLECT orders 1")
+    expect collect(1) == ["1.1"]
     reply = simulate(() => send("shop", fail_request("1.1", "refused")))
 
     connect_engineer("after")
     shown = send("after", "SHOW 1")
     outcome = "{fields(shown, "group state")} {fields(send("after", "STATUS 1"), "status")}"
     expect outcome == "2 waiting halted" or (outcome == "1 out running" and reply != "OK group=2")
-    expect shown.ends_with("\nbody of 1")
+    expect shown.ends_with("\nb1")
   })
 }
 
 test "whatever fails, a second deposit counts once, and if it's acknowledged its receipt is stale" {
   with_server(() => {
-    collect_first_of(2, "")
+    start_replay(2)
+    expect collect(1) == ["1.1"]
     request = numbered_deposit(1, "refused")
     reply = simulate(() => send("shop", request))
 
@@ -876,7 +821,7 @@ test "whatever fails, a second deposit counts once, and if it's acknowledged its
 test "whatever fails, an acknowledged EXTEND keeps its message, and no other" {
   with_server(() => {
     start_replay(2, "lease=120")
-    _ = send("shop", "COLLECT orders 2")
+    expect collect(2) == ["1.1", "2.1"]
     wait(100s)
     reply = simulate(() => send("shop", "EXTEND 1.1"))
 
@@ -891,10 +836,7 @@ test "whatever fails, an acknowledged EXTEND keeps its message, and no other" {
 
 test "whatever fails, each message of a discarded group is either still there or on record" {
   with_server(() => {
-    for key in ["a", "b"] {
-      _ = send("shop", deposit_request("orders", key, "oops", "body"))
-    }
-
+    deposit_one_cause(2)
     reply = simulate(() => send("ann", "DISCARD GROUP 1 why"))
 
     connect_engineer("after")
@@ -910,7 +852,7 @@ test "whatever fails, each message of a discarded group is either still there or
 
 test "a group's discard that fails partway doesn't say that nothing was saved" {
   with_server(() => {
-    deposit_many(250)
+    deposit_one_cause(250)
     set_disk_fault(:slow(1s))
     (reply, _) = tasks.all(
       () => send("ann", "DISCARD GROUP 1 why"),
@@ -930,7 +872,7 @@ test "a group's discard that fails partway doesn't say that nothing was saved" {
 
 test "whatever fails, RESORT loses no message, and sending it again finishes the job" {
   with_server(() => {
-    deposit_errors(five_errors)
+    expect deposit_each(five_errors) == "1 1 1 2 3"
     expect send("ann", "RULE q has no address") == "OK rule=1"
     reply = simulate(() => send("ann", "RESORT q"))
 
@@ -947,11 +889,11 @@ test "whatever fails, RESORT loses no message, and sending it again finishes the
 
 test "a RESORT that fails partway doesn't say that nothing was saved" {
   with_server(() => {
-    deposit_many(250)
-    expect send("ann", "RULE orders timeout") == "OK rule=1"
+    deposit_one_cause(250)
+    expect send("ann", "RULE q is full") == "OK rule=1"
     set_disk_fault(:slow(1s))
     (reply, _) = tasks.all(
-      () => send("ann", "RESORT orders"),
+      () => send("ann", "RESORT q"),
       () => {
         wait(500ms)
         set_disk_fault(:full)
@@ -961,14 +903,14 @@ test "a RESORT that fails partway doesn't say that nothing was saved" {
     expect rejection(reply) == "unsure"
     set_disk_fault(:ok)
     cut_power_and_restart()
-    expect send("ann", "RESORT orders") == "OK moved=150 skipped=0"
+    expect send("ann", "RESORT q") == "OK moved=150 skipped=0"
   })
 }
 
 test "a deposit that can't be saved is refused, and isn't seen" {
   with_server(() => {
     set_disk_fault(:full)
-    expect rejection(send("shop", deposit_request("orders", "a", "oops", "body"))) == "full"
+    expect rejection(send("shop", deposit_request("q", "a", "oops", "body"))) == "full"
     expect send("ann", "QUEUES") == "OK 0"
   })
 }
@@ -977,7 +919,7 @@ test "a shutdown waits for a deposit that has begun" {
   with_server(() => {
     set_disk_fault(:slow(1s))
     (reply, _) = tasks.all(
-      () => send("shop", deposit_request("orders", "a", "oops", "body")),
+      () => send("shop", deposit_request("q", "a", "oops", "body")),
       () => {
         wait(100ms)
         send_sigterm()
