@@ -1,26 +1,24 @@
 #!/usr/bin/env python3
 """Reports failures with new causes to a full server, and then collects from that."""
-import os
 import random
 
-from harness import (
-    CLIENTS, Client, fields, fill, fill_cache, in_parallel, largest_group, own_cause, run,
-    server_with,
+from full_server import (
+    collect_big, collect_largest_all_at_once, deposit_big, deposit_largest,
+    fill_with_small_messages,
 )
+from harness import CLIENTS, Client, fields, in_parallel, own_cause, run, server_with
 
-BODY = os.urandom(1 << 20)
 PER_QUEUE = 100
 
 
 def fail_with_long_causes():
     ann = Client("engineer")
-    for n in range(8):
-        ann.deposit("big", n, b"disk 1 broke", BODY)
+    deposit_big()
     for queue in "abcd":
         for n in range(1_000):
             ann.deposit(queue, n, b"disk 1 broke", b"small")
 
-    fill()
+    fill_with_small_messages()
     receipts = []
     for group, queue in enumerate("abcd", 2):
         ann.ask(f"REPLAY {group} sample=1000 failure_limit=2000")
@@ -31,8 +29,7 @@ def fail_with_long_causes():
 
     assert [fields(ann.ask(f"STATUS {replay}"))["failed"] for replay in "1234"] == ["1000"] * 4
     assert ann.listing("GROUPS d")[0].endswith(" cause=(unsorted)")
-    ann.ask("REPLAY 1")
-    assert [delivery[2] for delivery in Client("service").collect("big", 5)] == [BODY] * 4
+    collect_big()
 
 
 def drawn_error(rng, n):
@@ -42,13 +39,12 @@ def drawn_error(rng, n):
 
 
 def hand_out_from_many_queues():
-    """Each client has a queue. Five of the largest messages are the most that a COLLECT holds."""
+    """Each client has a queue."""
 
     def hand_out(index, client):
         for n in range(PER_QUEUE):
             group = client.deposit(f"{index:0200}", n, b"oops", b"small")["group"]
-        for n in range(5):
-            client.deposit("largest", f"{index}-{n}", b"x" * (64 << 10), BODY[1:])
+        deposit_largest(index, client)
 
         Client("engineer").ask(f"REPLAY {group} sample={PER_QUEUE} failure_limit=1000 lease=3600")
         return client.collect(f"{index:0200}", PER_QUEUE)
@@ -71,13 +67,6 @@ def fail_in_every_way_at_once():
     assert [(it["failed"], it["out"]) for it in replays] == [(str(PER_QUEUE), "0")] * CLIENTS
 
 
-def collect_all_at_once():
-    fill_cache()
-    Client("engineer").ask(f"REPLAY {largest_group('largest')} sample=1000")
-    for deliveries in in_parallel(lambda _, client: client.collect("largest", 100)):
-        assert [delivery[2] for delivery in deliveries] == [BODY[1:]] * 5
-
-
 with server_with("128M", "long"):
     run(fail_with_long_causes)
 
@@ -87,5 +76,5 @@ with server_with("128M", "drawn"):
 
 # The restart empties the store's cache, which then grows while the server is full.
 with server_with("128M", "drawn"):
-    for step in [fill, fail_in_every_way_at_once, collect_all_at_once]:
+    for step in [fill_with_small_messages, fail_in_every_way_at_once, collect_largest_all_at_once]:
         run(step)

@@ -1,18 +1,12 @@
 #!/usr/bin/env python3
 """Has RESORT make all the groups that it will on a full server, and then collects from that."""
-import os
-
-from harness import (
-    CLIENTS, FILLER, LONG_ENDING, Client, fields, fill, fill_cache, in_parallel, largest_group,
-    own_cause, run, server_with,
+from full_server import (
+    FILLER, collect_big, collect_largest_all_at_once, deposit_big, deposit_largest, fill_cache,
+    fill_with_small_messages,
 )
-
-BODY = os.urandom(1 << 20)
-
-
-def deposit_big():
-    for n in range(8):
-        assert Client("service").deposit("big", n, b"disk 1 broke", BODY)["group"] == "1"
+from harness import (
+    CLIENTS, LONG_ENDING, Client, fields, in_parallel, largest_group, own_cause, run, server_with,
+)
 
 
 def deposit_causes(queue, ending, count=1_000):
@@ -29,25 +23,18 @@ def deposit_causes(queue, ending, count=1_000):
 
 
 def resort(queue):
-    """Returns the reply, or just the word that names its rejection."""
-    ann = Client("engineer")
-    ann.socket.sendall(f"RESORT {queue}\n".encode())
-    reply = ann.read_line()
-    return reply.split()[1] if reply.startswith("ERR ") else reply
+    return Client("engineer").try_ask(f"RESORT {queue}")
 
 
 def collect_after_long_templates():
     deposit_big()
     deposit_causes("a", LONG_ENDING)
     deposit_causes("b", LONG_ENDING)
-    fill()
+    fill_with_small_messages()
     assert [resort("a"), resort("b")] == ["unsure", "full"]
 
-    ann = Client("engineer")
-    assert not any("(unsorted)" in line for line in ann.listing("GROUPS a"))
-    ann.ask("REPLAY 1")
-    deliveries = Client("service").collect("big", 5)
-    assert [delivery[2] for delivery in deliveries] == [BODY] * 4
+    assert not any("(unsorted)" in line for line in Client("engineer").listing("GROUPS a"))
+    deliveries = collect_big()
     assert Client("service").ask(f"EXTEND {deliveries[0][0]}") == "OK lease=300"
 
 
@@ -68,15 +55,14 @@ def make_short_templates():
     deposit_big()
     deposit_causes("a", " www")
     deposit_causes("c", " www")
-    fill()
+    fill_with_small_messages()
     assert resort("a") == "OK moved=1000 skipped=0"
     fill_cache()
     assert resort("c") == "OK moved=1000 skipped=0"
 
 
 def deposit_the_worst():
-    """Each client has a queue that needs 100 long templates, and one that needs 100 rules' groups.
-    Five of the largest messages are the most that a COLLECT holds."""
+    """Each client has a queue that needs 100 long templates, and one for 100 rules' groups."""
 
     def deposit(index, _):
         ann = Client("engineer")
@@ -84,8 +70,7 @@ def deposit_the_worst():
             ann.deposit(f"{index:0200}", n, f"{n:0200}".encode(), b"")
         for n in range(100):
             ann.ask(f"RULE {index:0200} {n:0200}")
-        for n in range(5):
-            ann.deposit("largest", f"{index}-{n}", b"x" * (64 << 10), BODY[1:])
+        deposit_largest(index, ann)
 
     in_parallel(deposit)
     for index in range(CLIENTS):
@@ -96,13 +81,6 @@ def resort_all_at_once():
     for queue_name in ["long{}", "{:0200}"]:
         replies = in_parallel(lambda index, _: resort(queue_name.format(index)))
         assert "full" in replies and set(replies) <= {"full", "unsure", "OK moved=100 skipped=0"}
-
-
-def collect_all_at_once():
-    fill_cache()
-    Client("engineer").ask(f"REPLAY {largest_group('largest')} sample=1000")
-    for deliveries in in_parallel(lambda _, client: client.collect("largest", 100)):
-        assert [delivery[2] for delivery in deliveries] == [BODY[1:]] * 5
 
 
 with server_with("128M", "long"):
@@ -120,5 +98,5 @@ with server_with("128M", "worst"):
 
 # The restart empties the store's cache, which then grows while the server is full.
 with server_with("128M", "worst"):
-    for step in [fill, resort_all_at_once, collect_all_at_once]:
+    for step in [fill_with_small_messages, resort_all_at_once, collect_largest_all_at_once]:
         run(step)

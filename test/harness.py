@@ -1,10 +1,8 @@
 """Starts the built server and talks to it, for the scripts beside this file."""
-import itertools
 import os
 import socket
 import subprocess
 import time
-import uuid
 from concurrent.futures import ThreadPoolExecutor
 from contextlib import contextmanager
 
@@ -12,7 +10,6 @@ PORT = int(os.environ["PORT"])
 TOKENS = {"service": "service-token-for-tests", "engineer": "engineer-token-for-tests"}
 CLIENTS = 50
 LONGEST_CAUSE = (b"w" * 100 + b" ") * 100
-FILLER = "f" * 200  # Long names fill the memory with fewer messages.
 LONG_ENDING = f" {'w' * 100}" * 99
 
 
@@ -49,6 +46,10 @@ def fields(line):
     return dict(word.split("=", 1) for word in line.split() if "=" in word)
 
 
+def deposit_request(queue, key, error, body):
+    return f"DEPOSIT {queue} {key} {len(error)} {len(body)}", error, body
+
+
 class Client:
     def __init__(self, role):
         self.socket = socket.create_connection(("127.0.0.1", PORT), timeout=120)
@@ -61,9 +62,18 @@ class Client:
     def read_payload(self, size):
         return self.input.read(int(size) + 1)[:-1]
 
-    def ask(self, line, *payloads):
+    def send(self, line, *payloads):
         self.socket.sendall(b"\n".join([line.encode(), *payloads, b""]))
+
+    def try_ask(self, line, *payloads):
+        """Returns the reply's first line, or just the word that names its rejection."""
+        self.send(line, *payloads)
         reply = self.read_line()
+        return reply.split()[1] if reply.startswith("ERR ") else reply
+
+    def ask(self, line, *payloads):
+        """Returns the reply's first line, which has to be OK."""
+        reply = self.try_ask(line, *payloads)
         assert reply.startswith("OK"), f"{line}: {reply}"
         return reply
 
@@ -71,7 +81,13 @@ class Client:
         return [self.read_line() for _ in range(int(self.ask(line).split()[1]))]
 
     def deposit(self, queue, key, error, body):
-        return fields(self.ask(f"DEPOSIT {queue} {key} {len(error)} {len(body)}", error, body))
+        return fields(self.ask(*deposit_request(queue, key, error, body)))
+
+    def deposit_if_room(self, queue, key, error, body):
+        """Returns whether the message was taken. Any rejection but `full` is a failure."""
+        reply = self.try_ask(*deposit_request(queue, key, error, body))
+        assert reply == "full" or reply.startswith("OK"), f"DEPOSIT {queue} {key}: {reply}"
+        return reply != "full"
 
     def collect(self, queue, count):
         deliveries = []
@@ -87,49 +103,23 @@ def in_parallel(work):
         return list(pool.map(lambda i: work(i, Client("service")), range(CLIENTS)))
 
 
-def fill_for_good():
-    """Each deposit makes a template of the largest size, in a queue of its own. The store frees
-    its buffers now and then, so this goes on until the server has stayed full through a pause."""
-
-    def fill(_, client):
-        for stored in itertools.count():
-            try:
-                client.deposit(uuid.uuid4(), "key", LONGEST_CAUSE, b"")
-            except AssertionError as rejection:
-                assert ": ERR full " in str(rejection)
-                return stored
-
-    while sum(in_parallel(fill)) > 0:
-        time.sleep(0.5)
-
-
-def fill():
-    keys = itertools.count()
-
-    def deposit(_, client):
-        for stored in itertools.count():
-            try:
-                client.deposit(FILLER, f"{next(keys):0200}", b"oops", b"x" * 300)
-            except AssertionError as rejection:
-                assert ": ERR full " in str(rejection)
-                return stored
-
-    while sum(in_parallel(deposit)) > 0:
-        time.sleep(0.5)
-
-
-def fill_cache():
-    Client("engineer").ask(f"FIND {FILLER} oops")
-
-
 def largest_group(queue):
     return fields(Client("engineer").listing(f"GROUPS {queue}")[0])["group"]
 
 
+def exception_name(n):
+    """A name such as bzczError, which keeps an error apart from any other number's."""
+    return "".join(f"{chr(ord('b') + int(digit))}z" for digit in str(n)) + "Error"
+
+
 def own_cause(n, ending=LONG_ENDING):
-    """Its first word, such as bzczError, keeps it apart from any other number's."""
-    name = "".join(f"{chr(ord('b') + int(digit))}z" for digit in str(n))
-    return f"{name}Error{ending}".encode()
+    """An error that needs a template of its own, which by default is the longest."""
+    return f"{exception_name(n)}{ending}".encode()
+
+
+def own_cause_at_end(n):
+    """The same, but it takes longest to tell from the others, as only its last word differs."""
+    return LONGEST_CAUSE[:-101] + exception_name(n).encode()
 
 
 def run(step):

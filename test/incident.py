@@ -5,7 +5,9 @@ import random
 import time
 import uuid
 
-from harness import CLIENTS, Client, fields, in_parallel, run, start_server
+from harness import (
+    CLIENTS, Client, fields, in_parallel, largest_group, own_cause_at_end, run, start_server,
+)
 
 MESSAGES = 50_000
 
@@ -48,7 +50,7 @@ def check_causes():
 def replay_largest_group():
     """The fix works, apart from for seven messages, whose new cause the engineer accepts."""
     ann = Client("engineer")
-    group = fields(ann.listing("GROUPS orders")[0])["group"]
+    group = largest_group("orders")
     replay = fields(ann.ask(f"REPLAY {group} max_batch=10000"))["replay"]
 
     def consume(index, client):
@@ -103,12 +105,9 @@ def largest_messages():
 
 
 def most_causes():
-    """These errors are as long as a template can be, and differ only in their last word."""
-
     def deposit(first, client):
         for n in range(first, 1_100, CLIENTS):
-            cause = "".join(chr(ord("g") + int(digit)) for digit in str(n))
-            client.deposit("noisy", n, f"{('w' * 100 + ' ') * 99}{cause}Error".encode(), b"")
+            client.deposit("noisy", n, own_cause_at_end(n), b"")
 
     in_parallel(deposit)
     ann = Client("engineer")
@@ -122,7 +121,13 @@ try:
     server.kill()
     server.wait()
     server = start_server()
-    for step in [check_causes, replay_largest_group, discard_the_rest, largest_messages, most_causes]:
+    for step in [
+        check_causes,
+        replay_largest_group,
+        discard_the_rest,
+        largest_messages,
+        most_causes,
+    ]:
         run(step)
     server.terminate()
     assert server.wait(30) == 0

@@ -1,11 +1,9 @@
 #!/usr/bin/env python3
-"""Sends the largest requests to a full server, with errors in the shapes that are hardest to sort."""
-import os
-
-from harness import CLIENTS, Client, fields, fill_for_good, in_parallel, run, server_with
+"""Sends the largest requests to a full server, with the errors that are hardest to sort."""
+from full_server import BODY, fill_with_long_templates
+from harness import CLIENTS, Client, fields, in_parallel, run, server_with
 
 SIZE = 1 << 20
-BODY = os.urandom(SIZE)
 
 # These make the most lines, words or parts of a name, in a quotation and out of one.
 PIECES = [b"x", b"\n", b"a\n", b" ", b"a ", b"aB", b"a-", b'"', b":1", b"\xff", b"\xff\n", b"\xff-"]
@@ -49,13 +47,7 @@ def fail_all_at_once():
 
 
 def refuse_new_messages():
-    def deposit(n, client):
-        try:
-            client.deposit("new", n, error_of(n), BODY)
-        except AssertionError as rejection:
-            assert ": ERR full " in str(rejection), rejection
-
-    in_parallel(deposit)
+    in_parallel(lambda n, client: client.deposit_if_room("new", n, error_of(n), BODY))
 
 
 def check_what_was_kept():
@@ -75,7 +67,7 @@ with server_with("128M", "data"):
 # The restart empties the store's cache, which then grows while the server is full.
 with server_with("128M", "data"):
     for step in [
-        fill_for_good,
+        fill_with_long_templates,
         fail_one_at_a_time,
         fail_all_at_once,
         refuse_new_messages,

@@ -3,22 +3,15 @@
 import os
 import time
 
+from full_server import fill_with, fill_with_long_templates
 from harness import (
-    CLIENTS, LONGEST_CAUSE, Client, fields, fill_for_good, in_parallel, run, server_with,
+    CLIENTS, LONGEST_CAUSE, Client, fields, in_parallel, largest_group, run, server_with,
 )
 
 
 def drain_when_full():
     """A server with no room for deposits can still replay, take back and discard."""
-
-    def fill(first, client):
-        try:
-            for n in range(first, 1_000_000, CLIENTS):
-                client.deposit("flood", f"{n:0200}", b"oops", b"body")
-        except AssertionError as rejection:
-            return ": ERR full " in str(rejection)
-
-    assert all(in_parallel(fill))
+    fill_with(lambda n: ("flood", f"{n:0200}", b"oops", b"body"))
     ann = Client("engineer")
     ann.ask("REPLAY 1 sample=10000 max_batch=10000 lease=1")
     receipt, _, _ = ann.collect("flood", 10_000)[0]
@@ -38,7 +31,7 @@ def collect_ordinary_bodies_when_full():
     for n in range(500):
         ann.deposit("orders", n, b"oops", body)
 
-    fill_for_good()
+    fill_with_long_templates()
     ann.ask("REPLAY 1 sample=500")
     for _ in range(5):
         deliveries = Client("service").collect("orders", 100)
@@ -72,9 +65,9 @@ def recover_every_size_when_full():
     def ask(line, *payloads):
         return fields(Client("engineer").ask(line, *payloads))
 
-    fill_for_good()
+    fill_with_long_templates()
     for queue, error, body, count in messages_of_every_size():
-        group = fields(Client("engineer").listing(f"GROUPS {queue}")[0])["group"]
+        group = largest_group(queue)
         ann = Client("engineer")
         first = fields(ann.listing(f"MESSAGES {group}")[0])["message"]
         ann.ask(f"SHOW {first}")
@@ -123,7 +116,7 @@ def many_large_replies_at_once():
 
     ann.ask("REPLAY 1 sample=1000")
     in_parallel(consume)
-    fill_for_good()
+    fill_with_long_templates()
     in_parallel(consume)
     in_parallel(inspect)
     assert fields(ann.ask("STATUS 1"))["out"] == str(8 * CLIENTS)

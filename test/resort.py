@@ -4,9 +4,8 @@ import os
 import time
 from concurrent.futures import ThreadPoolExecutor
 
-from harness import (
-    CLIENTS, LONGEST_CAUSE, Client, fields, fill_for_good, in_parallel, run, server_with,
-)
+from full_server import fill_with_long_templates
+from harness import CLIENTS, Client, fields, in_parallel, own_cause_at_end, run, server_with
 
 MESSAGES = 50_000
 LONGEST_KEPT = b"x" * (64 << 10)
@@ -49,7 +48,7 @@ def begin_resort():
     """The server is killed as soon as another client sees that some messages have moved."""
     ann, watcher = Client("engineer"), Client("engineer")
     ann.ask("RULE q returned 429")
-    ann.socket.sendall(b"RESORT q\n")
+    ann.send("RESORT q")
     deadline = time.monotonic() + 60
     while len(watcher.listing("GROUPS q")) < 2:
         assert time.monotonic() < deadline
@@ -74,9 +73,8 @@ def deposit_the_hardest():
 
     def deposit(first, client):
         for n in range(first, 1_100, CLIENTS):
-            cause = "".join(chr(ord("g") + int(digit)) for digit in str(n))
             for queue in ["noisy", "noisy2"]:
-                client.deposit(queue, n, LONGEST_CAUSE[:-101] + f"{cause}Error".encode(), b"")
+                client.deposit(queue, n, own_cause_at_end(n), b"")
 
     in_parallel(deposit)
 
@@ -119,9 +117,7 @@ def resort_with_no_room_for_templates():
 
     def stop_partway(queue):
         remove_rules(queue)
-        ann = Client("engineer")
-        ann.socket.sendall(f"RESORT {queue}\n".encode())
-        assert ann.read_line().startswith("ERR unsure ")
+        assert Client("engineer").try_ask(f"RESORT {queue}") == "unsure"
 
     stop_partway("noisy")
     groups = int(fields(ask("FIND noisy Error"))["groups"])
@@ -169,9 +165,14 @@ with server_with("128M", "data"):
 
 # The restart empties the store's cache, which then grows while the server is full.
 with server_with("128M", "data"):
-    for step in [fill_for_good, find_when_full, find_beside_resort_when_full, resort_when_full]:
+    for step in [
+        fill_with_long_templates,
+        find_when_full,
+        find_beside_resort_when_full,
+        resort_when_full,
+        resort_with_no_room_for_templates,
+    ]:
         run(step)
-    run(resort_with_no_room_for_templates)
 
 with server_with("512M", "data"):
     run(resort_with_room_for_templates)

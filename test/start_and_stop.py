@@ -45,8 +45,7 @@ def restore_a_backup():
         assert shown["state"] == "waiting"
         assert ann.read_payload(shown["error_size"]) == b"oops"
         assert ann.read_payload(shown["body_size"]) == b"b"
-        ann.socket.sendall(b"SHOW 2\n")
-        assert ann.read_line().startswith("ERR missing ")
+        assert ann.try_ask("SHOW 2") == "missing"
         assert ann.ask("DISCARDS") == "OK 0"
 
 
