@@ -52,63 +52,94 @@ pub fn parse_sign_in(line: [u8]) -> (Role, Text)? {
   (try Role.from_name(role), token)
 }
 
+// Each command has one arm, which reads the rest of the line as that command needs.
 pub fn parse<E>(line: [u8], read_payload: fn(PayloadSize) -> List<u8> fails E) -> Request {
   (name, rest) = cut_word(line)
-  if name == "FIND" or name == "RULE" {
-    (queue, sought) = parse_queue_and_text(rest)
-    return if name == "FIND" { :find(queue, sought) } else { :command(:rule(queue, sought)) }
-  }
-
-  // A receipt that isn't UTF-8 is malformed like any other, and doesn't close the connection.
-  if name == "EXTEND" {
-    return :command(:extend(parse_receipt(rest.utf8_lossy()) else fail Rejection.arguments))
-  }
-
-  text = line.utf8() else fail Rejection.unknown
-  words = text.words().list()
-  match words[..] {
-    ["DEPOSIT", ..] => :command(parse_deposit(words[1..], read_payload))
-    ["COLLECT", queue, count] => :command(:collect(parse_queue(queue), parse_batch_size(count)))
-    ["CONFIRM", receipt] => :command(:confirm(parse_receipt(receipt) else fail Rejection.arguments))
-    ["FAIL", ..] => :command(parse_failure(words[1..], read_payload))
-    ["REPLAY", group, ..] => :command(parse_replay(GroupId(number(group)), words[2..]))
-    ["PAUSE", replay] => :command(:pause(ReplayId(number(replay))))
-    ["RESUME", replay, ..] =>
-      :command(:resume(ReplayId(number(replay)), words[2..].map(word => parse_accepted(word))))
-    ["CANCEL", replay] => :command(:cancel(ReplayId(number(replay))))
-    ["DISCARD", "MESSAGE", message, ..] =>
-      :command(:discard_message(MessageId(number(message)), parse_reason(words[3..])))
-    ["DISCARD", "GROUP", group, ..] =>
-      :discard_group(GroupId(number(group)), parse_reason(words[3..]))
-    ["UNRULE", rule] => :command(:unrule(RuleId(number(rule))))
-    ["RESORT", queue] => :resort(parse_queue(queue))
-    ["RULES", queue] => :query(:rules(parse_queue(queue)))
-    ["STATUS", replay] => :query(:status(ReplayId(number(replay))))
-    ["REPLAYS"] => :query(:replays(none))
-    ["REPLAYS", before] => :query(:replays(ReplayId(number(before))))
-    ["QUEUES"] => :query(:queues(none))
-    ["QUEUES", after] => :query(:queues(parse_queue(after)))
-    ["GROUPS", queue] => :query(:groups(parse_queue(queue), 0))
-    ["GROUPS", queue, skip] => :query(:groups(parse_queue(queue), number(skip)))
-    ["MESSAGES", group] => :query(:messages(GroupId(number(group)), MessageId(0)))
-    ["MESSAGES", group, after] =>
-      :query(:messages(GroupId(number(group)), MessageId(number(after))))
-    ["SHOW", message] => :query(:show(MessageId(number(message))))
-    ["DISCARDS"] => :query(:discards(none))
-    ["DISCARDS", before] => :query(:discards(DiscardId(number(before))))
-    ["DISCARDED", discard] => :query(:discarded(DiscardId(number(discard)), MessageId(0)))
-    ["DISCARDED", discard, after] =>
-      :query(:discarded(DiscardId(number(discard)), MessageId(number(after))))
-    [word, ..] if is_command(word) => fail Rejection.arguments
+  command = name.utf8() else fail Rejection.unknown
+  match command {
+    "DEPOSIT" => :command(parse_deposit(words_of(rest), read_payload))
+    "COLLECT" => :command(parse_collect(words_of(rest)))
+    // An EXTEND that isn't UTF-8 is malformed like any other, and doesn't close the connection.
+    "EXTEND" => :command(:extend(parse_receipt(rest.utf8_lossy()) else fail Rejection.arguments))
+    "CONFIRM" => :command(:confirm(parse_receipt(one_word(rest)) else fail Rejection.arguments))
+    "FAIL" => :command(parse_failure(words_of(rest), read_payload))
+    "QUEUES" => :query(:queues(optional_word(rest).map(word => parse_queue(word))))
+    "GROUPS" => {
+      (queue, skip) = word_and_position(rest)
+      :query(:groups(parse_queue(queue), skip))
+    }
+    "MESSAGES" => {
+      (group, after) = word_and_position(rest)
+      :query(:messages(GroupId(number(group)), MessageId(after)))
+    }
+    "SHOW" => :query(:show(MessageId(number(one_word(rest)))))
+    "FIND" => {
+      (queue, text) = queue_and_text(rest)
+      :find(queue, text)
+    }
+    "RULE" => {
+      (queue, text) = queue_and_text(rest)
+      :command(:rule(queue, text))
+    }
+    "UNRULE" => :command(:unrule(RuleId(number(one_word(rest)))))
+    "RULES" => :query(:rules(parse_queue(one_word(rest))))
+    "RESORT" => :resort(parse_queue(one_word(rest)))
+    "REPLAY" => :command(parse_replay(words_of(rest)))
+    "STATUS" => :query(:status(ReplayId(number(one_word(rest)))))
+    "REPLAYS" => :query(:replays(optional_word(rest).map(word => ReplayId(number(word)))))
+    "PAUSE" => :command(:pause(ReplayId(number(one_word(rest)))))
+    "CANCEL" => :command(:cancel(ReplayId(number(one_word(rest)))))
+    "RESUME" => :command(parse_resume(words_of(rest)))
+    "DISCARD" => parse_discard(words_of(rest))
+    "DISCARDS" => :query(:discards(optional_word(rest).map(word => DiscardId(number(word)))))
+    "DISCARDED" => {
+      (discard, after) = word_and_position(rest)
+      :query(:discarded(DiscardId(number(discard)), MessageId(after)))
+    }
     else => fail Rejection.unknown
   }
 }
 
-fn is_command(word: Str) -> Bool {
-  word is "COLLECT" | "CONFIRM" | "REPLAY" | "PAUSE" | "RESUME" | "CANCEL" | "STATUS" | "QUEUES"
-    | "GROUPS" | "MESSAGES" | "SHOW" | "DISCARD" | "DISCARDS" | "DISCARDED" | "REPLAYS" | "RULES"
-    | "UNRULE" | "RESORT"
+// ## The rest of a line
+
+// Returns the first word and what follows it, with no white space around either.
+fn cut_word(line: [u8]) -> ([u8], [u8]) {
+  trimmed = line.trim()
+  size = trimmed.words().first()?.size else 0
+  (trimmed[..size], trimmed[size..].trim_start())
 }
+
+// A line that isn't UTF-8 is taken for no command at all.
+fn words_of(arguments: [u8]) -> List<Str> {
+  (arguments.utf8() else fail Rejection.unknown).words().list()
+}
+
+fn optional_word(arguments: [u8]) -> Str? {
+  match words_of(arguments)[..] {
+    [] => none
+    [word] => word
+    else => fail Rejection.arguments
+  }
+}
+
+fn one_word(arguments: [u8]) -> Str { optional_word(arguments) else fail Rejection.arguments }
+
+// A listing begins at position 0, unless a second word gives another.
+fn word_and_position(arguments: [u8]) -> (Str, Int) {
+  match words_of(arguments)[..] {
+    [word] => (word, 0)
+    [word, position] => (word, number(position))
+    else => fail Rejection.arguments
+  }
+}
+
+// The text is the rest of the line, byte for byte, so it isn't split into words.
+fn queue_and_text(arguments: [u8]) -> (Queue, SoughtText) {
+  (queue, text) = cut_word(arguments)
+  (parse_queue(queue.utf8_lossy()), SoughtText.of(text) else fail Rejection.arguments)
+}
+
+// ## Commands with several arguments
 
 fn parse_deposit<E>(
   arguments: [Str],
@@ -124,6 +155,11 @@ fn parse_deposit<E>(
   :deposit(Deposit { queue, key, error, body })
 }
 
+fn parse_collect(arguments: [Str]) -> Command {
+  [queue, count] = arguments else fail Rejection.arguments
+  :collect(parse_queue(queue), parse_batch_size(count))
+}
+
 fn parse_failure<E>(
   arguments: [Str],
   read_payload: fn(PayloadSize) -> List<u8> fails E,
@@ -133,16 +169,11 @@ fn parse_failure<E>(
   :report_failure(receipt, read_payload(payload_size(error_word, max_sent_error_size)))
 }
 
-fn payload_size(word: Str, limit: PayloadSize) -> PayloadSize {
-  size = word.parse_digits(10) else fail Rejection.framing
-  if size > limit { fail Rejection.framing }
-  size
-}
-
-fn parse_replay(group: GroupId, options: [Str]) -> Command {
+fn parse_replay(arguments: [Str]) -> Command {
+  [group, ..] = arguments else fail Rejection.arguments
   var sample: BatchSize = 5, max_batch: BatchSize = 1_000, failure_limit: FailureLimit = 10
   var lease = 5m
-  for option in options {
+  for option in arguments[1..] {
     match option.cut('=') {
       ("sample", some(value)) => sample = parse_batch_size(value)
       ("max_batch", some(value)) => max_batch = parse_batch_size(value)
@@ -155,7 +186,29 @@ fn parse_replay(group: GroupId, options: [Str]) -> Command {
   }
 
   if sample > max_batch { fail Rejection.arguments }
-  :replay(group, Plan { sample, max_batch, failure_limit }, lease)
+  :replay(GroupId(number(group)), Plan { sample, max_batch, failure_limit }, lease)
+}
+
+fn parse_resume(arguments: [Str]) -> Command {
+  [replay, ..] = arguments else fail Rejection.arguments
+  :resume(ReplayId(number(replay)), arguments[1..].map(option => parse_accepted(option)))
+}
+
+fn parse_discard(arguments: [Str]) -> Request {
+  match arguments {
+    ["MESSAGE", message, ..] =>
+      :command(:discard_message(MessageId(number(message)), parse_reason(arguments[2..])))
+    ["GROUP", group, ..] => :discard_group(GroupId(number(group)), parse_reason(arguments[2..]))
+    else => fail Rejection.arguments
+  }
+}
+
+// ## Single arguments
+
+fn payload_size(word: Str, limit: PayloadSize) -> PayloadSize {
+  size = word.parse_digits(10) else fail Rejection.framing
+  if size > limit { fail Rejection.framing }
+  size
 }
 
 fn parse_accepted(option: Str) -> GroupId {
@@ -164,19 +217,6 @@ fn parse_accepted(option: Str) -> GroupId {
 
 fn parse_batch_size(word: Str) -> BatchSize {
   BatchSize.of(number(word)) else fail Rejection.arguments
-}
-
-// The text is the rest of the line, byte for byte, so it isn't split into words.
-fn parse_queue_and_text(arguments: [u8]) -> (Queue, SoughtText) {
-  (queue, text) = cut_word(arguments)
-  (parse_queue(queue.utf8_lossy()), SoughtText.of(text) else fail Rejection.arguments)
-}
-
-// Returns the first word and what follows it, with no white space around either.
-fn cut_word(line: [u8]) -> ([u8], [u8]) {
-  trimmed = line.trim()
-  size = trimmed.words().first()?.size else 0
-  (trimmed[..size], trimmed[size..].trim_start())
 }
 
 fn parse_reason(words: [Str]) -> Reason { Reason.of(words.join(" ")) else fail Rejection.arguments }
