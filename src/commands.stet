@@ -1,9 +1,12 @@
 // The commands that write. Each edits a draft of the State, which is discarded if it's rejected.
+import ./answers
 import ./discards
 import ./filing
+import ./handouts { Delivery }
+import ./leases
 import ./memory { Gauge }
 import ./protocol { Command }
-import ./replays { Delivery }
+import ./replays
 import ./sorting_rules
 import ./state { State }
 import ./values { DiscardId, MessageId, ReplayId, RuleId }
@@ -24,11 +27,11 @@ pub fn run(edit state: State, command: Command, by: Str, now: Moment, gauge: Gau
       (id, group) = filing.deposit(edit state, deposit, now, gauge)
       reply.add(" message={id} group={group}")
     }
-    :collect(queue, count) => return deliver(replays.collect(edit state, queue, count, now))
-    :extend(receipt) => reply.add(" lease={replays.extend(edit state, receipt, now).seconds()}")
-    :confirm(receipt) => replays.confirm(edit state, receipt, by, now)
+    :collect(queue, count) => return deliver(handouts.collect(edit state, queue, count, now))
+    :extend(receipt) => reply.add(" lease={leases.extend(edit state, receipt, now).seconds()}")
+    :confirm(receipt) => answers.confirm(edit state, receipt, by, now)
     :report_failure(receipt, error) =>
-      reply.add(" group={replays.report_failure(edit state, receipt, error, gauge)}")
+      reply.add(" group={answers.report_failure(edit state, receipt, error, gauge)}")
     :replay(group, plan, lease) =>
       reply.add(" replay={replays.start(edit state, group, plan, lease)}")
     :pause(replay) => replays.pause(edit state, replay)
@@ -60,15 +63,15 @@ spec fn has_carried_out(
         and reply == "OK message={id} group={message.group}".bytes
     }
     :collect(queue, _) => has_counted_nothing(after, before) and any deliveries: List<Delivery> {
-      replays.has_collected(after, queue, deliveries, before) and reply == on_the_wire(deliveries)
+      handouts.has_collected(after, queue, deliveries, before) and reply == on_the_wire(deliveries)
     }
     :extend(receipt) => any lease: Duration {
-      replays.has_extended(after, receipt, lease, now, before)
+      leases.has_extended(after, receipt, lease, now, before)
         and reply == "OK lease={lease.seconds()}".bytes
     }
-    :confirm(receipt) => replays.has_confirmed(after, receipt, by, before)
+    :confirm(receipt) => answers.has_confirmed(after, receipt, by, before)
     :report_failure(receipt, error) => after.messages.row(receipt.message) is some(message)
-      and replays.has_refiled(after, receipt, error, message.group, before)
+      and answers.has_refiled(after, receipt, error, message.group, before)
       and reply == "OK group={message.group}".bytes
     :replay(group, plan, _) => every id: MessageId { after.has_left_alone(id, before) }
       and any id: ReplayId {

@@ -4,11 +4,11 @@ import server/saved_state
 import ./client { deposit_request, fields, receipts }
 import ./commands
 import ./discards
+import ./leases
 import ./memory { Gauge }
 import ./protocol
 import ./queries
 import ./rejection { Rejection }
-import ./replays
 import ./resort { Resort }
 import ./search { Search }
 import ./state { State }
@@ -135,7 +135,16 @@ pub fn Desk.status(edit self, names: Str) -> Text { fields(@send("STATUS 1"), na
 // Lets time pass, and does what leases.stet would.
 pub fn Desk.wait(edit self, time: Duration) {
   @now += time
-  @change((state, tx) => replays.take_back_overdue(edit state, tx.now)) catch e {
+  @change((state, tx) => leases.take_back_overdue(edit state, tx.now)) catch e {
     panic("rejected: {e.name}")
   }
+}
+
+// Returns a desk on which replay 1 has just been started, for a group of `count` messages.
+pub fn replaying(count: Int, options: Str) -> Desk {
+  var desk = Desk {}
+  desk.deposit_many(count, "timeout")
+  expect desk.collect() == []
+  expect desk.send("REPLAY 1 {options}") == "OK replay=1"
+  desk
 }

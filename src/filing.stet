@@ -1,7 +1,7 @@
 // Takes messages in, and files each under the group for its error.
+import ./answers
 import ./memory { Filer, Gauge }
 import ./rejection { Rejection }
-import ./replays
 import ./sorting_rules
 import ./state { Group, GroupRule, Letter, Message, State }
 import ./templates { Template }
@@ -39,7 +39,7 @@ pub fn deposit(
     if state.letter(id).body != body { fail Rejection.conflict }
     if earlier.custody is :waiting { return (id, earlier.group) }
     receipt = Receipt { message: id, attempt: earlier.attempts }
-    return (id, replays.report_failure(edit state, receipt, error, gauge))
+    return (id, answers.report_failure(edit state, receipt, error, gauge))
   }
 
   kept = values.shortened(error)
@@ -72,7 +72,7 @@ pub spec fn has_stored(
         and is_group_for(after, group, deposit.queue, deposit.error, letter.error)
         and identical(after.replays, before.replays)
       some(earlier) if earlier.custody is :waiting => identical(after, before)
-      some(earlier) => replays.has_refiled(
+      some(earlier) => answers.has_refiled(
         after,
         Receipt { message: id, attempt: earlier.attempts },
         deposit.error,

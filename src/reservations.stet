@@ -1,8 +1,8 @@
 // How much memory to set aside for a request, so that large ones wait their turn for it.
 import runtime
 import ./discards
+import ./handouts
 import ./protocol { Request }
-import ./replays
 import ./values
 import ./walk
 
@@ -25,7 +25,7 @@ fn most_needed_by(request: Request) -> Int {
   largest_letter = values.max_body_size + values.max_error_size
   copies = 3  // What's read, the reply that's made of it, and that reply as it grows or is copied.
   match request {
-    :command(:collect(_, _)) => copies * (replays.max_collected_bytes + largest_letter)
+    :command(:collect(_, _)) => copies * (handouts.max_collected_bytes + largest_letter)
     :query(:show(_)) => copies * largest_letter
     :discard_group(_, _) => discards.max_bytes_per_step + largest_letter
     :find(_, _) => walk.max_bytes_per_step + copies * largest_letter
