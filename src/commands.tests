@@ -269,7 +269,7 @@ fn Model.begin_sweep(edit self, edit desk: Desk, heading: Heading) {
 
 fn Model.finish_sweep(edit self, edit desk: Desk) {
   ModelSweep { begun, heading, covers } = @sweep.take() else return
-  step = desk.sweep(begun)
+  step = desk.sweep_step(begun)
   if covers.is_empty() {
     expect step == :done
   } else if @open_replay(heading) is some(i) {

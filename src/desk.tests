@@ -70,18 +70,18 @@ fn Desk.respond(edit self, request: Str) -> List<u8> {
     :discard_group(group, reason) => {
       begun = @change((state, tx) => discards.begin_sweep(edit state, group, reason, "ann", tx.now))
       var total = 0
-      while @sweep(begun) is :removed(count) { total += count }
+      while @sweep_step(begun) is :removed(count) { total += count }
       commands.discard_reply(begun.discard, total)
     }
     :find(queue, text) => {
       var search = Search(@state, queue, text)
-      while search.advanced(@state) is some(next) { search = next }
+      while search.step(@state) is some(next) { search = next }
       search.reply(@state)
     }
     :resort(queue) => {
       var progress = Resort(@state, queue)
       loop {
-        next = @resort(progress) catch error.Error(failure) {
+        next = @resort_step(progress) catch error.Error(failure) {
           fail progress.interrupted_by(failure)
         }
 
@@ -92,15 +92,15 @@ fn Desk.respond(edit self, request: Str) -> List<u8> {
 }
 
 // Takes one step of a group's discard.
-pub fn Desk.sweep(edit self, begun: discards.Sweep) -> discards.Step {
-  @change((state, tx) => discards.sweep(edit state, begun, tx.now))
+pub fn Desk.sweep_step(edit self, begun: discards.Sweep) -> discards.Step {
+  @change((state, tx) => begun.step(edit state, tx.now))
 }
 
 // Takes one step of a RESORT. It may go by a gauge that was read before other changes were made.
-pub fn Desk.resort(edit self, progress: Resort, earlier_gauge: Gauge? = none) -> Resort? {
+pub fn Desk.resort_step(edit self, progress: Resort, earlier_gauge: Gauge? = none) -> Resort? {
   gauge = earlier_gauge else @gauge()
   @change((state, tx) => {
-    gauge.admit(:resort_step, edit state, edit tx, draft => resort.step(edit draft, progress))
+    gauge.admit(:resort_step, edit state, edit tx, draft => progress.step(edit draft))
   })
 }
 

@@ -5,7 +5,7 @@ import ./state { Discard, Place, State, max_messages_per_change }
 import ./values { DiscardId, GroupId, MessageId, Reason, ReplayId }
 
 // One step of a group's discard stops once its letters add up to this.
-pub const max_bytes_per_step = 8 << 20
+pub const max_swept_bytes = 8 << 20
 
 // A group's discard that has begun. It covers the messages that were in line when it did.
 pub type Sweep { pub readonly discard: DiscardId, last_place: Place }
@@ -47,7 +47,7 @@ pub fn discard_message(
   discard
 }
 
-// Records the discard of a group. Call `sweep` next, until it's done or stopped.
+// Records the discard of a group. Take the Sweep's steps next, until it's done or stopped.
 pub fn begin_sweep(
   edit state: State,
   group: GroupId,
@@ -73,32 +73,32 @@ pub fn begin_sweep(
 
 // Discards some more of the messages. A replay may have started since the last step, and then the
 // discard gives way, since it's the one that can't be undone.
-pub fn sweep(edit state: State, begun: Sweep, now: Moment) -> Step {
+pub fn Sweep.step(self, edit state: State, now: Moment) -> Step {
   claim if succeeds { state.is_intact_since(old state) }
   claim if succeeds and (old state).is_valid() {
     state.is_valid() and state.has_filed_by_texts_since(old state)
   }
 
-  claim if succeeds { has_only_swept(state, begun, old state) }
+  claim if succeeds { has_only_swept(state, self, old state) }
   claim if succeeds { state.has_counted_handouts_since(old state) }
   claim if succeeds and result is :removed(count) {
     count > 0 and state.messages.size() == old state.messages.size() - count
   }
 
-  group = state.discards.get(begun.discard)?.group else panic("a discard's record is kept")
-  ids = state.front_of_line(group, begun.last_place, max_messages_per_change)
+  group = state.discards.get(@discard)?.group else panic("a discard's record is kept")
+  ids = state.front_of_line(group, @last_place, max_messages_per_change)
   if ids.is_empty() { return :done }
   if state.open_replay(group) is some(replay) { return :stopped(replay) }
 
   var count: Size = 0, bytes = 0
   for id in ids {
     invariant state.is_intact_since(old state)
-    invariant has_only_swept(state, begun, old state)
+    invariant has_only_swept(state, self, old state)
 
-    if bytes >= max_bytes_per_step { break }
+    if bytes >= max_swept_bytes { break }
     letter = state.letter(id)
     bytes += letter.body.size + letter.error.size
-    state.resolve(id, :discarded(begun.discard), now)
+    state.resolve(id, :discarded(@discard), now)
     count += 1
   }
 

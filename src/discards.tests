@@ -67,11 +67,11 @@ test "a large group goes in steps, which spare a message that arrives meanwhile"
   var desk = Desk {}
   desk.deposit_many(1_001, "oops")
   begun = begin_sweep(edit desk.state, GroupId(1), "why", "ann", desk.now)
-  expect desk.sweep(begun) == :removed(100)
+  expect desk.sweep_step(begun) == :removed(100)
   desk.deposit_many(1, "oops")
-  for count in List.filled(9, 100) + [1] { expect desk.sweep(begun) == :removed(count) }
+  for count in List.filled(9, 100) + [1] { expect desk.sweep_step(begun) == :removed(count) }
 
-  expect desk.sweep(begun) == :done
+  expect desk.sweep_step(begun) == :done
   expect desk.send("MESSAGES 1").starts_with("OK 1\nmessage=1002 ")
 }
 
@@ -80,7 +80,7 @@ fn mid_sweep(count: Int) -> (Desk, Sweep) {
   var desk = Desk {}
   desk.deposit_many(count, "oops")
   begun = begin_sweep(edit desk.state, GroupId(1), "why", "ann", desk.now)
-  expect desk.sweep(begun) == :removed(100)
+  expect desk.sweep_step(begun) == :removed(100)
   (desk, begun)
 }
 
@@ -90,7 +90,7 @@ test "a group's discard stops for a replay that's running or paused" {
   expect desk.send("REPLAY 1") == "OK replay=1"
   expect desk.collect().size == 5
   expect desk.send(each("PAUSE 1", "RESUME 1")) == "OK"
-  expect desk.sweep(begun) == :stopped(ReplayId(1))
+  expect desk.sweep_step(begun) == :stopped(ReplayId(1))
   expect desk.status("left out") == "5 5"
 }
 
@@ -101,8 +101,8 @@ test "a group's discard carries on past a replay that has ended, and spares what
   expect desk.collect(2) == ["101.1", "102.1"]
   expect desk.send(fail_request("101.1", "oops")) == "OK group=1"
   _ = desk.send("CANCEL 1")
-  expect desk.sweep(begun) == :removed(8)
-  expect desk.sweep(begun) == :done
+  expect desk.sweep_step(begun) == :removed(8)
+  expect desk.sweep_step(begun) == :done
   expect desk.send("MESSAGES 1").lines()[1..].map(line => fields(line, "key")) == ["101", "102"]
 }
 
@@ -110,9 +110,9 @@ test "a group's discard that has nothing left isn't stopped by a replay of later
   (start, begun) = mid_sweep(101)
   var desk = start
   desk.deposit_many(1, "oops")
-  expect desk.sweep(begun) == :removed(1)
+  expect desk.sweep_step(begun) == :removed(1)
   expect desk.send("REPLAY 1") == "OK replay=1"
-  expect desk.sweep(begun) == :done
+  expect desk.sweep_step(begun) == :done
 }
 
 test "a step of a group's discard takes only a few large bodies" {
@@ -122,5 +122,7 @@ test "a step of a group's discard takes only a few large bodies" {
   }
 
   begun = begin_sweep(edit desk.state, GroupId(1), "why", "ann", desk.now)
-  for step in [Step.removed(8), Step.removed(1), Step.done] { expect desk.sweep(begun) == step }
+  for step in [Step.removed(8), Step.removed(1), Step.done] {
+    expect desk.sweep_step(begun) == step
+  }
 }

@@ -96,10 +96,10 @@ test "steps that all saw the same room have to share it" {
   for queue in ["a", "b", "c"] { desk.prepare_templates(queue, 1) }
   gauge = desk.gauge()
   for queue in ["a", "b"] {
-    expect desk.resort(Resort(desk.state, queue), gauge)?.moved == 1
+    expect desk.resort_step(Resort(desk.state, queue), gauge)?.moved == 1
   }
 
-  expect desk.resort(Resort(desk.state, "c"), gauge) fails error.Error { status: 507, .. }
+  expect desk.resort_step(Resort(desk.state, "c"), gauge) fails error.Error { status: 507, .. }
 }
 
 test "rules' groups have a part of their own, and each part works while the other is overdrawn" {

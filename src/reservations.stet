@@ -27,8 +27,8 @@ fn most_needed_by(request: Request) -> Int {
   match request {
     :command(:collect(_, _)) => copies * (handouts.max_collected_bytes + largest_letter)
     :query(:show(_)) => copies * largest_letter
-    :discard_group(_, _) => discards.max_bytes_per_step + largest_letter
-    :find(_, _) => walk.max_bytes_per_step + copies * largest_letter
+    :discard_group(_, _) => discards.max_swept_bytes + largest_letter
+    :find(_, _) => walk.max_walked_bytes + copies * largest_letter
     else => 0
   }
 }

@@ -15,8 +15,8 @@ type Verdict = stay | skip | move
 pub fn Resort.new(state: State, queue: Queue) -> Resort { Resort { walk: Walk(state, queue) } }
 
 // Goes through a few more messages, and returns how far that got, or none if there were no more.
-pub fn step(edit state: State, resort: Resort) -> Resort? {
-  claim if succeeds { has_only_moved(state, resort.walk.queue, old state) }
+pub fn Resort.step(self, edit state: State) -> Resort? {
+  claim if succeeds { has_only_moved(state, @walk.queue, old state) }
   claim if succeeds and (old state).is_valid() {
     state.is_valid() and state.has_filed_by_texts_since(old state)
   }
@@ -26,9 +26,9 @@ pub fn step(edit state: State, resort: Resort) -> Resort? {
     if succeeds { counts_agree(old state, state) }
   }
 
-  var next = copy resort
+  var next = copy self
   for Visit { id, error } in try next.walk.step(state) {
-    invariant has_only_moved(state, resort.walk.queue, old state)
+    invariant has_only_moved(state, @walk.queue, old state)
     invariant if (old state).is_valid() { state.has_kept_group_rules_since(old state) }
     invariant state.has_counted_handouts_since(old state)
 

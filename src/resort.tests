@@ -51,18 +51,18 @@ test "RESORT covers the messages that it began with, and each step goes by the s
   begun = Resort(desk.state, "orders")
   desk.deposit_many(1, "oops")
   _ = desk.send("RULE orders oops")
-  first = desk.resort(begun) else panic("there's more")
+  first = desk.resort_step(begun) else panic("there's more")
   expect first.reply() == "OK moved=100 skipped=0"
 
   expect desk.send("REPLAY 1") == "OK replay=1"
-  second = desk.resort(first) else panic("there's more")
+  second = desk.resort_step(first) else panic("there's more")
   expect second.reply() == "OK moved=100 skipped=100"
   expect desk.status("left") == "151"
 
   for request in ["CANCEL 1", "DISCARD MESSAGE 250 why"] { _ = desk.send(request) }
-  third = desk.resort(second) else panic("there's more")
+  third = desk.resort_step(second) else panic("there's more")
   expect third.reply() == "OK moved=149 skipped=100"
-  expect desk.resort(third) is none
+  expect desk.resort_step(third) is none
   expect desk.send("RESORT orders") == "OK moved=101 skipped=0"
 }
 
@@ -76,8 +76,8 @@ test "a group's discard that has begun spares the messages that RESORT moves in 
     desk.change((state, tx) => discards.begin_sweep(edit state, GroupId(2), "why", "ann", tx.now))
   _ = desk.send("RULE orders queue")
   expect desk.send("RESORT orders") == "OK moved=2 skipped=0"
-  expect desk.sweep(begun) == :removed(1)
-  expect desk.sweep(begun) == :done
+  expect desk.sweep_step(begun) == :removed(1)
+  expect desk.sweep_step(begun) == :done
   expect fields(desk.send("SHOW 2"), "state") == "discarded"
 }
 
@@ -88,5 +88,5 @@ test "a step takes only a few large letters" {
   }
 
   _ = desk.send("RULE orders oops")
-  expect desk.resort(Resort(desk.state, "orders"))?.moved == 2
+  expect desk.resort_step(Resort(desk.state, "orders"))?.moved == 2
 }

@@ -12,7 +12,7 @@ pub fn Search.new(state: State, queue: Queue, text: SoughtText) -> Search {
 }
 
 // Returns the search one step further on, or none if it has seen every message.
-pub fn Search.advanced(self, state: State) -> Search? {
+pub fn Search.step(self, state: State) -> Search? {
   var next = copy self
   for Visit { id, error } in try next.walk.step(state) {
     if error.contains(@text) { next.matches.increment(state.message(id).group) }

@@ -124,7 +124,7 @@ fn discard_group(group: GroupId, reason: Reason, caller: Caller) -> List<u8> {
   loop {
     step = database.change(rules.no_caller(), (state, tx) => {
       tx.allow_when_full()
-      discards.sweep(edit state, begun, tx.now)
+      begun.step(edit state, tx.now)
     }) catch error.Error(failure) {
       fail failure.as_partly_done()
     }
@@ -142,7 +142,7 @@ fn find(edit connection: Connection, queue: Queue, text: SoughtText) -> List<u8>
   request: protocol.Request = :find(queue, text)
   snapshot = database.state()
   var search = Search(snapshot.value, queue, text)
-  while store.read_state(copy snapshot, state => search.advanced(state)) is some(next) {
+  while store.read_state(copy snapshot, state => search.step(state)) is some(next) {
     search = next
     connection.send("")  // This ends the reservation.
     _ = tasks.yield_now()
@@ -158,7 +158,7 @@ fn resort_queue(queue: Queue) -> List<u8> {
   loop {
     gauge = Gauge.now(database.state().value)
     next = database.change(rules.no_caller(), (state, tx) => {
-      gauge.admit(:resort_step, edit state, edit tx, draft => resort.step(edit draft, progress))
+      gauge.admit(:resort_step, edit state, edit tx, draft => progress.step(edit draft))
     }) catch error.Error(failure) {
       fail progress.interrupted_by(failure)
     }

@@ -4,7 +4,7 @@ import ./state { State, max_messages_per_change }
 import ./values { ErrorText, MessageId, Queue }
 
 // A step stops once its letters add up to this. An error can't be read without its body.
-pub const max_bytes_per_step = 1 << 20
+pub const max_walked_bytes = 1 << 20
 
 // It looks at no more than this many messages, counting those of other queues.
 const max_ids_per_step = 1_000
@@ -33,7 +33,7 @@ pub fn Walk.step(edit self, state: State) -> List<Visit>? {
 
   var visits = List<Visit>(), bytes = 0
   for id in ids {
-    if visits.size >= max_messages_per_change or bytes >= max_bytes_per_step { break }
+    if visits.size >= max_messages_per_change or bytes >= max_walked_bytes { break }
     @reached = id
     if state.messages.get(id)?.queue != @queue { continue }
     error = state.latest_error(id)
