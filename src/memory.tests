@@ -91,6 +91,18 @@ test "the groups that there was room for don't count against the share" {
   expect desk.send("RESORT c") == "OK moved=2 skipped=0"
 }
 
+test "a group counts against the share until the memory has been measured with it, and had room" {
+  var desk = Desk { for_new_groups: share }
+  for (queue, count) in [("a", 2), ("b", 1), ("c", 1), ("d", 1)] {
+    desk.prepare_templates(queue, count)
+  }
+
+  for queue in ["a", "b"] { expect desk.send("RESORT {queue}").starts_with("OK ") }
+  desk.has_room = false
+  expect desk.send("RESORT c") == "OK moved=1 skipped=0"
+  expect desk.send("RESORT d") == "ERR full"
+}
+
 test "steps that all saw the same room have to share it" {
   var desk = Desk { for_new_groups: share }
   for queue in ["a", "b", "c"] { desk.prepare_templates(queue, 1) }
